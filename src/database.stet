@@ -1,0 +1,39 @@
+// The tables.
+import server/db
+import server/idempotency_sql
+
+pub type Migrations {}
+
+// At startup the server runs any of these that it hasn't run before. To change a table, add a step
+// at the end, and never edit one that has run.
+pub Migrations is db.Schema {
+  steps = [
+    // Another app has another id, so neither starts on the other's database. Only change it if you
+    // copy this project to begin a new app.
+    db.app_id("d27a438b873dfdf8"),
+    idempotency_sql.create_table,
+    db.step(
+      "create_account",
+      """
+        create table account (
+          id bigserial primary key,
+          name text not null,
+          role text not null check (role in ('operator', 'planner')),
+          token_hash bytea unique);
+        insert into account (name, role) values ('admin', 'planner')
+        """,
+    ),
+    db.step(
+      "create_stop",
+      """
+        create table stop (
+          id bigserial primary key,
+          code text not null unique,
+          name text not null,
+          easting bigint not null check (easting between 0 and 1000000),
+          northing bigint not null check (northing between 6500000 and 8000000),
+          bearing integer not null check (bearing between 0 and 359))
+        """,
+    ),
+  ]
+}

@@ -1,0 +1,8 @@
+// The kinds of field that several requests share.
+
+pub type Name = Text
+  where not it.is_blank() and it.char_count() <= 100, "must have 1 to 100 characters"
+
+// What a sign or a printed timetable shows, such as "H1234" for a stop or "550B" for a route.
+pub type Code = Text
+  where not it.is_blank() and it.char_count() <= 40, "must have 1 to 40 characters"

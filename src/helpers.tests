@@ -1,0 +1,47 @@
+// What the scenes share: clients, and calls that build a network.
+import json
+import keys { FakeKeys }
+import server/scenarios { Reply, TestClient, as_user }
+
+const admin_token: Str = "the admin's token for tests"
+
+// The test database accepts any client, so its password is empty.
+pub fn test_keys() -> FakeKeys {
+  FakeKeys.with_keys([("DATABASE_URL", "".bytes), ("ADMIN_TOKEN", admin_token.bytes)])
+}
+
+fn with_token(name: Str, token: Str) -> TestClient {
+  as_user(name).with_header("authorization", "Bearer {token}")
+}
+
+pub fn planner() -> TestClient { with_token("admin", admin_token) }
+
+// Sends a planner's request that has to add a row, and returns the row's id.
+pub fn create(path: Str, body: Str) -> Int {
+  reply = planner().post(path, body)
+  expect reply.status() == 201
+  reply.int_at("id")
+}
+
+pub data Operator { id: Int, client: TestClient }
+
+pub fn add_operator(name: Str) -> Operator {
+  id = create("/accounts", json.object().put("name", name).put("role", "operator").finish())
+  token = planner().post("/accounts/{id}/token", "").text_at("token")
+  Operator { id, client: with_token(name, token) }
+}
+
+// The stop stands `east` meters along one street.
+pub fn stop_json(code: Str, east: Int, bearing: Int = 90) -> Text {
+  json.object()
+    .put("code", code)
+    .put("name", "{code} street")
+    .put("easting", 385_000 + east)
+    .put("northing", 6_672_000)
+    .put("bearing", bearing)
+    .finish()
+}
+
+pub fn add_stop(code: Str, east: Int, bearing: Int = 90) -> Int {
+  create("/stops", stop_json(code, east, bearing))
+}
