@@ -14,6 +14,9 @@ import server/tables
 // To the server library, planners are the staff.
 pub type Planner = Staff<Text>
 
+// A planner or an operator.
+pub type Reader = MaybeStaff<Text>
+
 // In order of rank, since the library knows a role by its number.
 pub type Role = operator | planner
 pub Role is Json
@@ -41,6 +44,7 @@ pub fn sign_in(request: http.SignInRequest, admin_token: keys.Key) -> auth.SignI
 }
 
 // ## Tables
+// Only a Planner gets rows that can be written.
 
 pub type Accounts {}
 
@@ -64,3 +68,21 @@ pub Stops is row_ids.Table {
 }
 
 pub fn stops(_: Planner) -> sql.Writable<Stops, sql.Everyone> { Stops.rows() }
+
+pub type Routes {}
+Routes is tables.Shared { name = "route" }
+
+pub Routes is row_ids.Table {
+  Key = Int
+  fn column() -> row_ids.Column { Routes.whole().ids_in("id") }
+}
+
+pub fn routes(_: Planner) -> sql.Writable<Routes, sql.Everyone> { Routes.rows() }
+
+// All else that an operator may read follows from its routes.
+pub fn visible_routes(reader: Reader) -> sql.Rows<Routes> {
+  all = Routes.rows().read_only()
+  if reader.staff is not none { return all }
+  operator_id = reader.caller.id.to_int() else panic("sign_in only gives numbers as ids")
+  all.where("operator_id = {operator_id}")
+}

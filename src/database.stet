@@ -35,5 +35,16 @@ pub Migrations is db.Schema {
           bearing integer not null check (bearing between 0 and 359))
         """,
     ),
+    db.step(
+      "create_route",
+      """
+        create table route (
+          id bigserial primary key,
+          code text not null,
+          name text not null,
+          operator_id bigint not null references account);
+        create index route_by_operator on route (operator_id, id)
+        """,
+    ),
   ]
 }

@@ -1,7 +1,11 @@
 // What the scenes share: clients, and calls that build a network.
 import json
 import keys { FakeKeys }
+import server/db { Schema }
 import server/scenarios { Reply, TestClient, as_user }
+import server/test_db
+import ./database
+import ./main
 
 const admin_token: Str = "the admin's token for tests"
 
@@ -9,6 +13,9 @@ const admin_token: Str = "the admin's token for tests"
 pub fn test_keys() -> FakeKeys {
   FakeKeys.with_keys([("DATABASE_URL", "".bytes), ("ADMIN_TOKEN", admin_token.bytes)])
 }
+
+// Runs the real server beside an empty database, on a simulated network and clock.
+pub fn with_server(scene: fn()) { test_db.run(main.main, database.Migrations.steps, scene) }
 
 fn with_token(name: Str, token: Str) -> TestClient {
   as_user(name).with_header("authorization", "Bearer {token}")
@@ -44,4 +51,16 @@ pub fn stop_json(code: Str, east: Int, bearing: Int = 90) -> Text {
 
 pub fn add_stop(code: Str, east: Int, bearing: Int = 90) -> Int {
   create("/stops", stop_json(code, east, bearing))
+}
+
+pub fn route_json(code: Str, operator_id: Int) -> Text {
+  json.object()
+    .put("code", code)
+    .put("name", "Line {code}")
+    .put("operator_id", operator_id)
+    .finish()
+}
+
+pub fn add_route(code: Str, operator: Operator) -> Int {
+  create("/routes", route_json(code, operator.id))
 }

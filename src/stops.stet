@@ -10,7 +10,7 @@ import ./access { Planner, Stops }
 import ./fields { Code, Name }
 import ./geometry { Bearing, Easting, Northing }
 
-pub fn add_routes(edit router: http.Router<Text>) { router.change("POST /stops", add_stop) }
+pub fn add_routes(edit router: http.Router<Text>) { router.change("POST /stops", create_stop) }
 
 data NewStop is Json {
   code: Code,
@@ -29,7 +29,7 @@ data Stop is Json, Row {
   bearing: Bearing,
 }
 
-fn add_stop(planner: Planner, edit tx: Tx, new: NewStop) -> Created<Stop> {
+fn create_stop(planner: Planner, edit tx: Tx, new: NewStop) -> Created<Stop> {
   added = tx.execute_one<Stop>("""
     insert into {access.stops(planner)} (code, name, easting, northing, bearing)
     values ({new.code}, {new.name}, {new.easting}, {new.northing}, {new.bearing})
