@@ -69,6 +69,12 @@ pub Stops is row_ids.Table {
 
 pub fn stops(_: Planner) -> sql.Writable<Stops, sql.Everyone> { Stops.rows() }
 
+pub fn visible_stops(reader: Reader) -> sql.Rows<Stops> {
+  all = Stops.rows().read_only()
+  if reader.staff is not none { return all }
+  all.where("id in (select pattern_call.stop_id from {visible_calls(reader)})")
+}
+
 pub type Routes {}
 Routes is tables.Shared { name = "route" }
 
@@ -85,4 +91,30 @@ pub fn visible_routes(reader: Reader) -> sql.Rows<Routes> {
   if reader.staff is not none { return all }
   operator_id = reader.caller.id.to_int() else panic("sign_in only gives numbers as ids")
   all.where("operator_id = {operator_id}")
+}
+
+pub type Patterns {}
+
+Patterns is tables.Shared {
+  name = "pattern"
+  fixed = ["route_id", "direction"]
+}
+
+pub fn patterns(_: Planner) -> sql.Writable<Patterns, sql.Everyone> { Patterns.rows() }
+
+pub fn visible_patterns(reader: Reader) -> sql.Rows<Patterns> {
+  all = Patterns.rows().read_only()
+  if reader.staff is not none { return all }
+  all.where("route_id in (select route.id from {visible_routes(reader)})")
+}
+
+pub type Calls {}
+Calls is tables.Shared { name = "pattern_call" }
+
+pub fn calls(_: Planner) -> sql.Writable<Calls, sql.Everyone> { Calls.rows() }
+
+pub fn visible_calls(reader: Reader) -> sql.Rows<Calls> {
+  all = Calls.rows().read_only()
+  if reader.staff is not none { return all }
+  all.where("pattern_id in (select pattern.id from {visible_patterns(reader)})")
 }

@@ -1,5 +1,6 @@
 // The tables.
 import server/db
+import server/db_rules
 import server/idempotency_sql
 
 pub type Migrations {}
@@ -44,6 +45,31 @@ pub Migrations is db.Schema {
           name text not null,
           operator_id bigint not null references account);
         create index route_by_operator on route (operator_id, id)
+        """,
+    ),
+    db.step(
+      "create_pattern",
+      """
+        create table pattern (
+          id bigserial primary key,
+          route_id bigint not null references route,
+          direction text not null check (direction in ('outbound', 'inbound')));
+        create index pattern_by_route on pattern (route_id, id);
+        create table pattern_call (
+          pattern_id bigint not null references pattern on delete cascade,
+          position integer not null check (position >= 0),
+          stop_id bigint not null references stop,
+          primary key (pattern_id, position));
+        create index call_by_stop on pattern_call (stop_id, pattern_id)
+        """,
+    ),
+    // Positions count from 0, and have no gaps.
+    db_rules.always(
+      "pattern_has_two_calls",
+      "pattern",
+      """
+        (select count(*) >= 2 and max(position) = count(*) - 1
+          from pattern_call where pattern_id = pattern.id)
         """,
     ),
   ]

@@ -64,3 +64,15 @@ pub fn route_json(code: Str, operator_id: Int) -> Text {
 pub fn add_route(code: Str, operator: Operator) -> Int {
   create("/routes", route_json(code, operator.id))
 }
+
+pub fn pattern_json(route_id: Int, stop_ids: [Int], direction: Str = "outbound") -> Text {
+  json.object()
+    .put("route_id", route_id)
+    .put("direction", direction)
+    .put("stop_ids", stop_ids)
+    .finish()
+}
+
+pub fn add_pattern(route_id: Int, stop_ids: [Int], direction: Str = "outbound") -> Int {
+  create("/patterns", pattern_json(route_id, stop_ids, direction))
+}

@@ -2,15 +2,19 @@
 import error
 import json { Json }
 import sql { Row }
-import server/db { Tx }
+import server/db { Page, Tx }
 import server/http { Created }
 import server/row_ids { Id }
 import server/verbs { Verbs }
-import ./access { Planner, Stops }
-import ./fields { Code, Name }
+import ./access { Planner, Reader, Stops }
+import ./fields { Code, Name, Paging }
 import ./geometry { Bearing, Easting, Northing }
 
-pub fn add_routes(edit router: http.Router<Text>) { router.change("POST /stops", create_stop) }
+pub fn add_routes(edit router: http.Router<Text>) {
+  router.read("GET /stops", list_stops)
+  router.read("GET /stops/:id", show_stop)
+  router.change("POST /stops", create_stop)
+}
 
 data NewStop is Json {
   code: Code,
@@ -27,6 +31,14 @@ data Stop is Json, Row {
   easting: Easting,
   northing: Northing,
   bearing: Bearing,
+}
+
+fn list_stops(reader: Reader, paging: Paging) -> Page<Stop> {
+  db.page<Stop>(access.visible_stops(reader), "id", paging.page())
+}
+
+fn show_stop(reader: Reader, id: Int) -> Stop {
+  error.found(db.find<Stop>(access.visible_stops(reader), id))
 }
 
 fn create_stop(planner: Planner, edit tx: Tx, new: NewStop) -> Created<Stop> {
