@@ -118,3 +118,19 @@ pub fn visible_calls(reader: Reader) -> sql.Rows<Calls> {
   if reader.staff is not none { return all }
   all.where("pattern_id in (select pattern.id from {visible_patterns(reader)})")
 }
+
+pub type Trips {}
+Trips is tables.Shared { name = "trip" }
+
+pub Trips is row_ids.Table {
+  Key = Int
+  fn column() -> row_ids.Column { Trips.whole().ids_in("id") }
+}
+
+pub fn trips(_: Planner) -> sql.Writable<Trips, sql.Everyone> { Trips.rows() }
+
+pub fn visible_trips(reader: Reader) -> sql.Rows<Trips> {
+  all = Trips.rows().read_only()
+  if reader.staff is not none { return all }
+  all.where("pattern_id in (select pattern.id from {visible_patterns(reader)})")
+}

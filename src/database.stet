@@ -72,5 +72,31 @@ pub Migrations is db.Schema {
           from pattern_call where pattern_id = pattern.id)
         """,
     ),
+    // A trip's times are arrays, so that a merge at a busy stop writes thousands of rows and not
+    // hundreds of thousands.
+    db.step(
+      "create_trip",
+      """
+        create function runs_forward(arrivals bigint[], departures bigint[]) returns boolean
+          language sql immutable
+          return not exists (
+            select from generate_subscripts(arrivals, 1) i
+            where (arrivals[i] <= departures[i]) is not true or arrivals[i] < departures[i - 1]);
+        create table trip (
+          id bigserial primary key,
+          pattern_id bigint not null references pattern,
+          code text not null,
+          arrivals bigint[] not null,
+          departures bigint[] not null,
+          constraint times_are_paired check (cardinality(arrivals) = cardinality(departures)),
+          constraint times_run_forward check (runs_forward(arrivals, departures)));
+        create index trip_by_pattern on trip (pattern_id, id)
+        """,
+    ),
+    db_rules.always(
+      "trip_times_each_call",
+      "trip",
+      "cardinality(arrivals) = (select count(*) from pattern_call where pattern_id = trip.pattern_id)",
+    ),
   ]
 }

@@ -6,6 +6,8 @@ import server/scenarios { Reply, TestClient, as_user }
 import server/test_db
 import ./database
 import ./main
+import ./service_time { Time }
+import ./timetable { Call }
 
 const admin_token: Str = "the admin's token for tests"
 
@@ -75,4 +77,47 @@ pub fn pattern_json(route_id: Int, stop_ids: [Int], direction: Str = "outbound")
 
 pub fn add_pattern(route_id: Int, stop_ids: [Int], direction: Str = "outbound") -> Int {
   create("/patterns", pattern_json(route_id, stop_ids, direction))
+}
+
+// Reads calls that are written as "1 08:00, 2 08:02-08:03". Each is a stop's id and its times.
+pub fn parse_calls(text: Str) -> List<Call> {
+  text.split(',').map(call => {
+    (stop_id, rest) = call.trim().cut(' ')
+    (arrival, departure) = (rest else "").cut('-')
+    Call {
+      stop_id: stop_id.to_int() else panic("a call begins with a stop's id"),
+      arrival: parse_time(arrival),
+      departure: parse_time(departure else arrival),
+    }
+  })
+}
+
+pub fn parse_time(text: Str) -> Time { Time.read(text) else panic("that isn't a time") }
+
+// Writes calls as `parse_calls` reads them.
+pub fn show_calls(calls: [Call]) -> Text {
+  calls
+    .map(call => {
+      arrival = "{call.stop_id} {show_time(call.arrival)}"
+      if call.departure == call.arrival { arrival } else { "{arrival}-{show_time(call.departure)}" }
+    })
+    .join(", ")
+}
+
+fn show_time(time: Time) -> Text { copy "{time}".trim_suffix(":00") }
+
+pub fn trip_json(pattern_id: Int, calls: Str, code: Str = "T") -> Text {
+  json.object()
+    .put("pattern_id", pattern_id)
+    .put("code", code)
+    .put("calls", parse_calls(calls))
+    .finish()
+}
+
+pub fn add_trip(pattern_id: Int, calls: Str, code: Str = "T") -> Int {
+  create("/trips", trip_json(pattern_id, calls, code))
+}
+
+pub fn calls_of(trip_id: Int) -> Text {
+  show_calls(json.decode<List<Call>>(planner().get("/trips/{trip_id}").json_at("calls")))
 }

@@ -15,12 +15,14 @@ import ./database
 import ./patterns
 import ./routes
 import ./stops
+import ./trips
 
 fn add_routes(edit router: http.Router<Text>) {
   accounts.add_routes(edit router)
   stops.add_routes(edit router)
   routes.add_routes(edit router)
   patterns.add_routes(edit router)
+  trips.add_routes(edit router)
   router.health("/healthz", () => true)
 }
 
@@ -34,7 +36,7 @@ pub fn main() {
     fail config.invalid("ADMIN_TOKEN", "it's under 16 bytes, so it could be guessed")
   }
 
-  http_config = http.Config { max_body: 65_536, staff_role: Int(Role.planner) }
+  http_config = http.Config { max_body: 256 << 10, staff_role: Int(Role.planner) }
 
   // Check the settings first, since a migration can't be undone.
   http_config.validate(host)
