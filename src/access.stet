@@ -134,3 +134,23 @@ pub fn visible_trips(reader: Reader) -> sql.Rows<Trips> {
   if reader.staff is not none { return all }
   all.where("pattern_id in (select pattern.id from {visible_patterns(reader)})")
 }
+
+pub type Connections {}
+
+Connections is tables.Shared {
+  name = "connection"
+  fixed = ["from_trip_id", "to_trip_id"]
+}
+
+pub fn connections(_: Planner) -> sql.Writable<Connections, sql.Everyone> { Connections.rows() }
+
+// An operator has to know of a connection at either end, since its bus has to keep it.
+pub fn visible_connections(reader: Reader) -> sql.Rows<Connections> {
+  all = Connections.rows().read_only()
+  if reader.staff is not none { return all }
+  trips = visible_trips(reader)
+  all.where_any([
+    "from_trip_id in (select trip.id from {trips})",
+    "to_trip_id in (select trip.id from {trips})",
+  ])
+}

@@ -98,5 +98,39 @@ pub Migrations is db.Schema {
       "trip",
       "cardinality(arrivals) = (select count(*) from pattern_call where pattern_id = trip.pattern_id)",
     ),
+    db.step(
+      "create_connection",
+      """
+        create table connection (
+          id bigserial primary key,
+          from_trip_id bigint not null references trip,
+          from_position integer not null,
+          to_trip_id bigint not null references trip,
+          to_position integer not null,
+          extra_walk_seconds integer not null check (extra_walk_seconds >= 0));
+        create index connection_by_feeder on connection (from_trip_id);
+        create index connection_by_onward_trip on connection (to_trip_id)
+        """,
+    ),
+    // The handlers refuse such a change first, and say why. This covers any that forgets to.
+    db_rules.always(
+      "connection_can_be_walked",
+      "connection",
+      """
+        exists (
+          select 1 from trip feeder
+          join pattern_call off_call on off_call.pattern_id = feeder.pattern_id
+          join stop off_stop on off_stop.id = off_call.stop_id
+          join trip onward on onward.id = connection.to_trip_id
+          join pattern_call on_call on on_call.pattern_id = onward.pattern_id
+          join stop on_stop on on_stop.id = on_call.stop_id
+          where feeder.id = connection.from_trip_id
+            and off_call.position = connection.from_position
+            and on_call.position = connection.to_position
+            and onward.departures[on_call.position + 1] - feeder.arrivals[off_call.position + 1]
+              >= connection.extra_walk_seconds + sqrt(
+                (off_stop.easting - on_stop.easting) ^ 2 + (off_stop.northing - on_stop.northing) ^ 2))
+        """,
+    ),
   ]
 }

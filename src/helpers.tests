@@ -121,3 +121,46 @@ pub fn add_trip(pattern_id: Int, calls: Str, code: Str = "T") -> Int {
 pub fn calls_of(trip_id: Int) -> Text {
   show_calls(json.decode<List<Call>>(planner().get("/trips/{trip_id}").json_at("calls")))
 }
+
+// Each end is a trip's id and a stop's.
+pub fn connection_json(from: (Int, Int), to: (Int, Int), extra: Int = 0) -> Text {
+  json
+    .object()
+    .object("from", json.object().put("trip_id", from.0).put("stop_id", from.1))
+    .object("to", json.object().put("trip_id", to.0).put("stop_id", to.1))
+    .put("extra_walk_seconds", extra)
+    .finish()
+}
+
+pub fn connect(from: (Int, Int), to: (Int, Int), extra: Int = 0) -> Int {
+  create("/connections", connection_json(from, to, extra))
+}
+
+// Ann's feeder calls at A, B, C and D. Bo's onward trip leaves X, which is 100 m before B, three
+// minutes after the feeder has reached B.
+pub data Interchange {
+  ann: Operator,
+  bo: Operator,
+  a: Int,
+  b: Int,
+  c: Int,
+  d: Int,
+  x: Int,
+  y: Int,
+  route: Int,
+  pattern: Int,
+  feeder: Int,
+  onward: Int,
+}
+
+pub fn add_interchange() -> Interchange {
+  (ann, bo) = (add_operator("ann"), add_operator("bo"))
+  (a, b) = (add_stop("A", 0), add_stop("B", 500))
+  (c, d) = (add_stop("C", 540), add_stop("D", 1_000))
+  (x, y) = (add_stop("X", 400), add_stop("Y", 3_000))
+  route = add_route("1", ann)
+  pattern = add_pattern(route, [a, b, c, d])
+  feeder = add_trip(pattern, "{a} 08:00, {b} 08:02, {c} 08:02:30, {d} 08:04", code: "feeder")
+  onward = add_trip(add_pattern(add_route("2", bo), [x, y]), "{x} 08:05, {y} 08:15", code: "onward")
+  Interchange { ann, bo, a, b, c, d, x, y, route, pattern, feeder, onward }
+}

@@ -11,6 +11,7 @@ import server/db { Db, Tx }
 import server/http
 import ./access { Role }
 import ./accounts
+import ./connections
 import ./database
 import ./patterns
 import ./routes
@@ -23,6 +24,7 @@ fn add_routes(edit router: http.Router<Text>) {
   routes.add_routes(edit router)
   patterns.add_routes(edit router)
   trips.add_routes(edit router)
+  connections.add_routes(edit router)
   router.health("/healthz", () => true)
 }
 
