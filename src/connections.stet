@@ -11,6 +11,7 @@ import ./access { Calls, Connections, Planner, Reader, Stops, Trips }
 import ./fields { Paging }
 import ./geometry { Point }
 import ./promise { Connection, End }
+import ./refusal
 import ./service_time { Seconds, Time }
 
 pub fn add_routes(edit router: http.Router<Text>) {
@@ -106,6 +107,28 @@ fn Ends.connection(self, row: ConnectionRow) -> Connection? {
     extra_walk_seconds: row.extra_walk_seconds,
   }
 }
+
+// Returns every connection from or to one of these trips.
+pub fn of_trips(planner: Planner, edit tx: Tx, trip_ids: [Int]) -> List<Connection> {
+  rows = tx.all<ConnectionRow>("""
+    select * from {access.connections(planner)}
+    where from_trip_id = any({trip_ids}) or to_trip_id = any({trip_ids}) order by id
+    """)
+  ends = load_ends(edit tx, all_calls(planner), rows)
+  rows.map(row => ends.connection(row) else panic("the database keeps both ends at a call"))
+}
+
+// Call this after changing the trips' times or moving one of their stops. Its failure undoes that.
+pub fn refuse_if_too_tight(planner: Planner, edit tx: Tx, trip_ids: [Int]) {
+  too_tight = of_trips(planner, edit tx, trip_ids).filter(it => it.is_too_tight())
+  if too_tight.is_empty() { return }
+  fail refusal.with_details(
+    error.conflict("a connection would be shorter than its walking time", code: "too_tight"),
+    TooTight { too_tight: too_tight.map(view) },
+  )
+}
+
+data TooTight is Json { too_tight: List<View> }
 
 // An end on another operator's line is left out, along with the numbers that would give it away.
 pub data View is Json {

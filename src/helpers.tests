@@ -118,6 +118,13 @@ pub fn add_trip(pattern_id: Int, calls: Str, code: Str = "T") -> Int {
   create("/trips", trip_json(pattern_id, calls, code))
 }
 
+pub fn retime(trip_id: Int, calls: Str) -> Reply {
+  planner().put(
+    "/trips/{trip_id}",
+    json.object().put("code", "T").put("calls", parse_calls(calls)).finish(),
+  )
+}
+
 pub fn calls_of(trip_id: Int) -> Text {
   show_calls(json.decode<List<Call>>(planner().get("/trips/{trip_id}").json_at("calls")))
 }

@@ -14,6 +14,7 @@ import ./accounts
 import ./connections
 import ./database
 import ./patterns
+import ./refusal
 import ./routes
 import ./stops
 import ./trips
@@ -57,7 +58,7 @@ pub fn main() {
         port,
         http_config,
         request => access.sign_in(request, admin_token),
-        http.json_errors,
+        refusal.respond,
         add_routes,
       )
     }

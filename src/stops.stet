@@ -7,13 +7,18 @@ import server/http { Created }
 import server/row_ids { Id }
 import server/verbs { Verbs }
 import ./access { Planner, Reader, Stops }
+import ./connections
 import ./fields { Code, Name, Paging }
 import ./geometry { Bearing, Easting, Northing }
+
+// For a request that goes through every trip at a stop, which may be many thousands.
+pub const whole_stop = http.Options { cpu: 10s }
 
 pub fn add_routes(edit router: http.Router<Text>) {
   router.read("GET /stops", list_stops)
   router.read("GET /stops/:id", show_stop)
   router.change("POST /stops", create_stop)
+  router.with(whole_stop, group => group.change("PUT /stops/:id", replace_stop))
 }
 
 data NewStop is Json {
@@ -47,6 +52,30 @@ fn create_stop(planner: Planner, edit tx: Tx, new: NewStop) -> Created<Stop> {
     values ({new.code}, {new.name}, {new.easting}, {new.northing}, {new.bearing})
     on conflict (code) do nothing returning *
     """)
-    else fail error.conflict("another stop has that code", code: "code_taken")
+    else fail code_taken()
   Created(added)
+}
+
+fn replace_stop(planner: Planner, edit tx: Tx, id: Int, new: NewStop) -> Stop {
+  stops = access.stops(planner)
+  if tx.one<Int>("select id from {stops} where code = {new.code} and id <> {id}") is not none {
+    fail code_taken()
+  }
+
+  replaced = error.found(tx.execute_one<Stop>("""
+    update {stops}
+    set code = {new.code}, name = {new.name},
+      easting = {new.easting}, northing = {new.northing}, bearing = {new.bearing}
+    where id = {id} returning *
+    """))
+  trip_ids = tx.all<Int>("""
+    select id from {access.trips(planner)}
+    where pattern_id in (select c.pattern_id from {access.calls(planner)} c where c.stop_id = {id})
+    """)
+  connections.refuse_if_too_tight(planner, edit tx, trip_ids)
+  replaced
+}
+
+fn code_taken() -> error.Error {
+  error.conflict("another stop has that code", code: "code_taken")
 }

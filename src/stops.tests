@@ -1,6 +1,8 @@
 import keys { KeyChecks }
 import server/scenarios { anonymous }
-import ./helpers { add_operator, add_stop, planner, stop_json, with_server }
+import ./helpers {
+  add_interchange, add_operator, connect, add_stop, planner, stop_json, with_server,
+}
 
 with scenarios
 with Keys, KeyChecks = helpers.test_keys()
@@ -13,5 +15,22 @@ test "a planner adds a stop, with a code of its own and a place in Finland" {
     expect planner().post("/stops", stop_json("B", 0, bearing: 360)).status() == 400
     expect planner().post("/stops", stop_json(" ", 0)).status() == 400
     expect add_operator("ann").client.post("/stops", stop_json("B", 0)).status() == 403
+  })
+}
+
+test "a stop can be moved only as far as its connections allow" {
+  with_server(() => {
+    net = add_interchange()
+    id = connect((net.feeder, net.b), (net.onward, net.x))
+    for (stop, code, east) in [(net.b, "B", 581), (net.x, "X", 319)] {
+      refused = planner().put("/stops/{stop}", stop_json(code, east))
+      expect refused.status() == 409 and refused.int_at("details.too_tight.0.id") == id
+    }
+
+    expect planner().get("/connections/{id}").int_at("walk_seconds") == 100
+    expect planner().put("/stops/{net.b}", stop_json("B", 580)).status() == 200
+    expect planner().get("/connections/{id}").int_at("walk_seconds") == 180
+    expect planner().put("/stops/{net.b}", stop_json("A", 580)).text_at("code") == "code_taken"
+    expect planner().put("/stops/999", stop_json("Z", 0)).status() == 404
   })
 }

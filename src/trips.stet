@@ -8,6 +8,7 @@ import server/row
 import server/row_ids { Id }
 import server/verbs { Verbs }
 import ./access { Calls, Planner, Reader, Trips }
+import ./connections
 import ./fields { Code, Paging }
 import ./patterns
 import ./service_time { Seconds, Time }
@@ -17,6 +18,7 @@ pub fn add_routes(edit router: http.Router<Text>) {
   router.read("GET /trips", list_trips)
   router.read("GET /trips/:id", show_trip)
   router.change("POST /trips", create_trip)
+  router.change("PUT /trips/:id", replace_trip)
   router.change("DELETE /trips/:id", delete_trip)
 }
 
@@ -40,6 +42,10 @@ fn with_stops(trips: sql.Rows<Trips>, calls: sql.Rows<Calls>) -> sql.Rows<TripRo
 
 fn visible(reader: Reader) -> sql.Rows<TripRow> {
   with_stops(access.visible_trips(reader), access.visible_calls(reader))
+}
+
+pub fn all(planner: Planner) -> sql.Rows<TripRow> {
+  with_stops(access.trips(planner).read_only(), access.calls(planner).read_only())
 }
 
 pub fn TripRow.calls(self) -> List<Call> {
@@ -84,6 +90,20 @@ fn create_trip(planner: Planner, edit tx: Tx, new: NewTrip) -> Created<TripView>
     returning id
     """))
   Created(TripView { id, pattern_id: pattern.id, code: new.code, calls: schedule.calls })
+}
+
+data TripEdit is Json { code: Code, calls: List<Call> }
+
+fn replace_trip(planner: Planner, edit tx: Tx, id: Int, new: TripEdit) -> TripView {
+  trip = error.found(tx.find<TripRow>(all(planner), id))
+  schedule = checked_schedule(new.calls, trip.stop_ids)
+  tx.must_change("""
+    update {access.trips(planner)}
+    set code = {new.code}, arrivals = {schedule.arrivals()}::int8[], departures = {schedule.departures()}::int8[]
+    where id = {id}
+    """)
+  connections.refuse_if_too_tight(planner, edit tx, [id])
+  TripView { id: trip.id, pattern_id: trip.pattern_id, code: new.code, calls: schedule.calls }
 }
 
 fn checked_schedule(calls: [Call], stop_ids: [Int]) -> Schedule {

@@ -1,8 +1,8 @@
 import keys { KeyChecks }
 import server/scenarios
 import ./helpers {
-  add_operator, add_pattern, add_route, add_stop, add_trip, calls_of, planner, trip_json,
-  with_server,
+  add_interchange, add_operator, connect, retime, add_pattern, add_route, add_stop, add_trip,
+  calls_of, planner, trip_json, with_server,
 }
 
 with scenarios
@@ -59,5 +59,23 @@ test "a retry doesn't add a trip twice, even if a reply is lost" {
     _ = simulate(only: [:lost_reply], () => client.post("/trips", body))
     expect client.post("/trips", body).status() == 201
     expect planner().get("/trips").int_at("items.size") == 1
+  })
+}
+
+test "a trip can be retimed only as far as its connections allow" {
+  with_server(() => {
+    net = add_interchange()
+    id = connect((net.feeder, net.b), (net.onward, net.x))
+    early = retime(net.onward, "{net.x} 08:03:39, {net.y} 08:15")
+    expect early.status() == 409 and early.text_at("code") == "too_tight"
+    expect early.int_at("details.too_tight.0.id") == id
+    expect calls_of(net.onward) == "{net.x} 08:05, {net.y} 08:15"
+
+    expect retime(net.onward, "{net.x} 08:16, {net.y} 08:15").status() == 400
+    expect retime(net.onward, "{net.x} 08:03:40, {net.y} 08:15").status() == 200
+    expect calls_of(net.onward) == "{net.x} 08:03:40, {net.y} 08:15"
+
+    late = "{net.a} 08:00, {net.b} 08:02:01, {net.c} 08:03, {net.d} 08:04"
+    expect retime(net.feeder, late).int_at("details.too_tight.0.gap_seconds") == 99
   })
 }
