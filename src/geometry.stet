@@ -26,3 +26,10 @@ pub fn meters_between(a: Point, b: Point) -> Int {
 
 // The way that buses travel past a stop, in degrees clockwise from north.
 pub type Bearing = Int where 0 <= it <= 359
+
+// Whether two bearings are more than a right angle apart.
+pub fn face_apart(a: Bearing, b: Bearing) -> Bool {
+  claim result == (min((a - b).floor_mod(360), (b - a).floor_mod(360)) > 90)
+
+  90 < (a - b).abs() < 270
+}
