@@ -2,6 +2,7 @@
 // nothing, so a preview and the real change can't disagree.
 import json { Json }
 import ./geometry { Bearing, Point }
+import ./promise { Connection, End }
 import ./rewrite { Change }
 import ./timetable { Direction, Pattern, Schedule, min_calls }
 
@@ -10,8 +11,14 @@ pub data Stop { point: Point, bearings: List<Bearing> }
 pub data Trip { id: Int, pattern_id: Int, code: Text, schedule: Schedule }
 
 // The whole network, or just the part that a change needs. That's every pattern of the routes that
-// call at the stop, with their stops and the one to merge into, and the trips that call there.
-pub data Network { stops: Map<Int, Stop>, patterns: List<Pattern>, trips: List<Trip> }
+// call at the stop, with their stops and the one to merge into, and the trips that call there, with
+// their connections.
+pub data Network {
+  stops: Map<Int, Stop>,
+  patterns: List<Pattern>,
+  trips: List<Trip>,
+  connections: List<Connection>,
+}
 
 fn Network.stop(self, id: Int) -> read Stop {
   @stops.get(id) else panic("a network has each stop that it names")
@@ -23,24 +30,30 @@ pub data PatternChange { before: Pattern, stop_ids: List<Int>, united_into: Int?
 // `schedule` is none if the trip would be left with too few calls.
 pub data TripChange { before: Trip, pattern_id: Int, schedule: Schedule? }
 
+// The two are equal if the change leaves the connection alone.
+pub data ConnectionChange { before: Connection, after: Connection }
+
 pub type Plan {
   pub readonly change: Change,
   pub readonly joins_opposites: Bool,
   pub readonly patterns: List<PatternChange>,
   pub readonly trips: List<TripChange>,
+  pub readonly connections: List<ConnectionChange>,
 }
 
 pub fn Plan.new(network: Network, change: Change) -> Plan {
   patterns = change_patterns(network.patterns, change)
+  trips = change_trips(network.trips, patterns, change)
   Plan {
     change,
     joins_opposites: change.into is some(into) and are_opposite(network, change.stop_id, into),
-    trips: change_trips(network.trips, patterns, change),
+    connections: change_connections(network, trips, change),
     patterns,
+    trips,
   }
 }
 
-pub type Refusal = opposite_directions | too_few_calls
+pub type Refusal = opposite_directions | too_few_calls | too_tight
 pub Refusal is Json
 
 // The change is allowed if there are none.
@@ -51,6 +64,7 @@ fn Plan.has(self, refusal: Refusal) -> Bool {
     :opposite_directions => @joins_opposites
     :too_few_calls => @patterns.any(pattern => pattern.stop_ids.size < min_calls)
       or @trips.any(trip => trip.schedule is none)
+    :too_tight => @connections.any(connection => connection.after.is_too_tight())
   }
 }
 
@@ -98,4 +112,65 @@ fn change_trips(trips: [Trip], patterns: [PatternChange], change: Change) -> Lis
       schedule: rewrite.new_schedule(trip.schedule, change),
     }
   })
+}
+
+fn change_connections(
+  network: Network,
+  trips: [TripChange],
+  change: Change,
+) -> List<ConnectionChange> {
+  trip_at = Map.of_pairs(List.filled_by(trips.size, i => (trips[i].before.id, i)))
+  network.connections.map(before => {
+    var arrivals: List<End> = [before.from], departures: List<End> = [before.to]
+    if trip_at.get(before.from.trip_id) is some(i) {
+      arrivals = new_ends(network, trips[i], before.from, :getting_off, change)
+    }
+
+    if trip_at.get(before.to.trip_id) is some(i) {
+      departures = new_ends(network, trips[i], before.to, :getting_on, change)
+    }
+
+    ConnectionChange { before, after: roomiest(before, arrivals, departures) }
+  })
+}
+
+type Side = getting_off | getting_on
+
+// Returns where passengers could get off or on after the change, in place of `end`.
+fn new_ends(network: Network, trip: TripChange, end: End, side: Side, change: Change) -> List<End> {
+  // The plan is refused anyway, and there's no trip left to move the end along.
+  schedule = trip.schedule else return [end]
+
+  kept = rewrite.kept_calls(trip.before.schedule.stop_ids(), change)
+  var positions = rewrite.stand_ins(kept, end.position, change)
+
+  // Nobody rides to a trip's first call, or from its last.
+  no_ride = match side {
+    :getting_off => 0
+    :getting_on => schedule.calls.size - 1
+  }
+
+  if positions.size > 1 { positions.retain(position => position != no_ride) }
+
+  positions.map(position => {
+    call = schedule.calls[position]
+    time = match side {
+      :getting_off => call.arrival
+      :getting_on => call.departure
+    }
+
+    End {
+      trip_id: end.trip_id,
+      position,
+      stop_id: call.stop_id,
+      point: network.stop(call.stop_id).point,
+      time,
+    }
+  })
+}
+
+// Chooses the ends that leave the most time to spare, and in a tie the earliest.
+fn roomiest(connection: Connection, arrivals: [End], departures: [End]) -> Connection {
+  choices = arrivals.flat_map(from => departures.map(to => Connection { ..connection, from, to }))
+  choices.min_by(choice => -choice.spare_seconds()) else panic("every call has a stand-in")
 }

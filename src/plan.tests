@@ -1,4 +1,5 @@
 import ./helpers { parse_calls }
+import ./service_time { Seconds }
 
 // Stops 1 to 9 stand 100 m apart along a street, and face east.
 fn street() -> Network {
@@ -7,7 +8,7 @@ fn street() -> Network {
     stops[id] = Stop { point: Point { easting: id * 100, northing: 7_000_000 }, bearings: [90] }
   }
 
-  Network { stops, patterns: [], trips: [] }
+  Network { stops, patterns: [], trips: [], connections: [] }
 }
 
 // Adds a pattern with one trip. They have the same id, which counts from 1.
@@ -16,6 +17,37 @@ fn Network.run(edit self, route_id: Int, calls: Str, direction: Direction = :out
   id = @patterns.size + 1
   @patterns.push(Pattern { id, route_id, direction, stop_ids: schedule.stop_ids() })
   @trips.push(Trip { id, pattern_id: id, code: "T", schedule })
+}
+
+// Each end is a trip's id and a position in it.
+fn Network.connect(edit self, from: (Int, Size), to: (Int, Size), extra: Seconds = 0) {
+  (off, on) = (@trips[from.0 - 1].schedule.calls[from.1], @trips[to.0 - 1].schedule.calls[to.1])
+  connection = Connection {
+    id: @connections.size + 1,
+    from: End {
+      trip_id: from.0,
+      position: from.1,
+      stop_id: off.stop_id,
+      point: @stop(off.stop_id).point,
+      time: off.arrival,
+    },
+    to: End {
+      trip_id: to.0,
+      position: to.1,
+      stop_id: on.stop_id,
+      point: @stop(on.stop_id).point,
+      time: on.departure,
+    },
+    extra_walk_seconds: extra,
+  }
+
+  expect not connection.is_too_tight()
+  @connections.push(connection)
+}
+
+// Each connection's new stops and its seconds to spare.
+fn Plan.walks(self) -> List<(Int, Int, Int)> {
+  @connections.map(it => (it.after.from.stop_id, it.after.to.stop_id, it.after.spare_seconds()))
 }
 
 fn Network.merge(self, stop_id: Int, into: Int) -> Plan { Plan(self, Change { stop_id, into }) }
@@ -65,4 +97,51 @@ test "stops that a route calls at in different directions aren't merged, however
   expect network.merge(5, 2).refusals() == [:opposite_directions]
   expect network.merge(2, 8).refusals() == []
   expect network.remove(2).refusals() == []
+}
+
+test "a merge lengthens a walk, and is refused one second past the gap" {
+  var network = street()
+  network.run(1, "1 08:00, 4 08:02")
+  network.run(2, "5 08:06, 9 08:10")
+  network.connect((1, 1), (2, 0), extra: 40)
+  expect network.merge(4, 3).walks() == [(3, 5, 0)] and network.merge(4, 3).refusals() == []
+  expect network.merge(5, 4).walks() == [(4, 4, 200)]
+
+  network.connect((1, 1), (2, 0), extra: 41)
+  expect network.merge(5, 6).walks() == [(4, 6, 0), (4, 6, -1)]
+  expect network.merge(5, 6).refusals() == [:too_tight]
+}
+
+test "a collapsed call can make a connection too tight, though the walk is no longer" {
+  var network = street()
+  network.run(1, "1 08:00, 2 08:02, 3 08:04")
+  network.run(2, "2 08:03, 9 08:10")
+  network.connect((1, 1), (2, 0))
+  expect network.merge(2, 3).walks() == [(3, 3, -60)]
+  expect network.merge(3, 2).walks() == [(2, 2, 60)]
+}
+
+test "a connection at a removed stop moves to the neighbors that leave the most time" {
+  var network = street()
+  network.run(1, "1 08:00, 2 08:01, 5 08:02, 6 08:03")
+  network.run(2, "9 08:04, 7 08:05, 5 08:06, 3 08:07, 1 08:08")
+  network.connect((1, 2), (2, 2))
+  expect network.remove(5).walks() == [(2, 3, 260)]
+}
+
+test "a connection doesn't move to where there's no ride, while there's another choice" {
+  var network = street()
+  network.run(1, "4 08:00, 5 08:01, 6 08:02")
+  network.run(2, "6 08:09, 5 08:10, 4 08:11")
+  network.connect((1, 1), (2, 1))
+  expect network.remove(5).walks() == [(6, 6, 420)]
+}
+
+test "a connection elsewhere on a trip keeps its call, whose position may change" {
+  var network = street()
+  network.run(1, "1 08:00, 2 08:01, 3 08:02")
+  network.run(2, "3 08:05, 9 08:10")
+  network.connect((1, 2), (2, 0))
+  ConnectionChange { before, after } = network.remove(2).connections[0]
+  expect after == Connection { ..before, from: End { ..before.from, position: 1 } }
 }
