@@ -12,6 +12,7 @@ import server/http
 import ./access { Role }
 import ./accounts
 import ./connections
+import ./consolidation
 import ./database
 import ./patterns
 import ./refusal
@@ -26,6 +27,7 @@ fn add_routes(edit router: http.Router<Text>) {
   patterns.add_routes(edit router)
   trips.add_routes(edit router)
   connections.add_routes(edit router)
+  consolidation.add_routes(edit router)
   router.health("/healthz", () => true)
 }
 
