@@ -122,10 +122,11 @@ pub fn of_trips(planner: Planner, edit tx: Tx, trip_ids: [Int]) -> List<Connecti
 pub fn refuse_if_too_tight(planner: Planner, edit tx: Tx, trip_ids: [Int]) {
   too_tight = of_trips(planner, edit tx, trip_ids).filter(it => it.is_too_tight())
   if too_tight.is_empty() { return }
-  fail refusal.with_details(
-    error.conflict("a connection would be shorter than its walking time", code: "too_tight"),
-    TooTight { too_tight: too_tight.map(view) },
-  )
+  fail refusal.with_details(too_tight_error(), TooTight { too_tight: too_tight.map(view) })
+}
+
+pub fn too_tight_error() -> error.Error {
+  error.conflict("a connection would be shorter than its walking time", code: "too_tight")
 }
 
 data TooTight is Json { too_tight: List<View> }

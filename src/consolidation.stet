@@ -1,14 +1,17 @@
 // The requests that merge and remove stops. plan.stet decides what each does.
 import error
+import json { Json }
 import sql { Row }
 import server/db { Tx }
 import server/http
+import server/row
 import server/verbs { Verbs }
 import ./access { Planner }
 import ./connections
 import ./geometry { Bearing, Point }
 import ./patterns
-import ./plan { Network, Plan }
+import ./plan { Network, Plan, Refusal }
+import ./refusal
 import ./report { Report }
 import ./rewrite { Change }
 import ./stops
@@ -19,6 +22,8 @@ pub fn add_routes(edit router: http.Router<Text>) {
   router.with(stops.whole_stop, group => {
     group.query("GET /stops/:id/merge-preview", preview_merge)
     group.query("GET /stops/:id/removal-preview", preview_removal)
+    group.change("POST /stops/:id/merge", merge)
+    group.change("POST /stops/:id/removal", remove)
   })
 }
 
@@ -30,6 +35,37 @@ fn preview_merge(planner: Planner, edit tx: Tx, id: Int, query: MergeQuery) -> R
 
 fn preview_removal(planner: Planner, edit tx: Tx, id: Int) -> Report {
   Report(make_plan(planner, edit tx, Change { stop_id: id }))
+}
+
+data MergeRequest is Json { into: Int }
+
+fn merge(planner: Planner, edit tx: Tx, id: Int, request: MergeRequest) -> Report {
+  carry_out(planner, edit tx, merging(id, request.into))
+}
+
+fn remove(planner: Planner, edit tx: Tx, id: Int) -> Report {
+  carry_out(planner, edit tx, Change { stop_id: id })
+}
+
+// The plan is made afresh in this transaction, since the network may have changed since a preview.
+fn carry_out(planner: Planner, edit tx: Tx, change: Change) -> Report {
+  planned = make_plan(planner, edit tx, change)
+  if planned.refusals().first() is some(reason) {
+    fail refusal.with_details(explain(reason), Report(planned))
+  }
+
+  save(planner, edit tx, planned)
+  Report(planned)
+}
+
+fn explain(reason: Refusal) -> error.Error {
+  match reason {
+    :opposite_directions =>
+      error.conflict("the stops serve opposite directions", code: "opposite_directions")
+    :too_few_calls =>
+      error.conflict("a pattern would have fewer than two calls", code: "too_few_calls")
+    :too_tight => connections.too_tight_error()
+  }
 }
 
 fn merging(stop_id: Int, into: Int) -> Change {
@@ -50,7 +86,9 @@ fn make_plan(planner: Planner, edit tx: Tx, change: Change) -> Plan {
   Plan(network, change)
 }
 
-data StopRow is Row { id: Int, point: Point, bearing: Bearing }
+data StopRow is Row { id: Int, point: Point, bearing: Bearing, merged_bearings: List<Bearing> }
+
+fn StopRow.bearings(self) -> List<Bearing> { @merged_bearings + [@bearing] }
 
 fn load_network(planner: Planner, edit tx: Tx, change: Change) -> Network {
   calling = tx.all<Int>(
@@ -73,7 +111,7 @@ fn load_network(planner: Planner, edit tx: Tx, change: Change) -> Network {
   Network {
     stops: Map.of(
       stop_rows,
-      row => (row.id, plan.Stop { point: row.point, bearings: [row.bearing] }),
+      row => (row.id, plan.Stop { point: row.point, bearings: row.bearings() }),
     ),
     patterns: siblings,
     trips: trip_rows.map(row => plan.Trip {
@@ -84,4 +122,56 @@ fn load_network(planner: Planner, edit tx: Tx, change: Change) -> Network {
     }),
     connections: connections.of_trips(planner, edit tx, trip_rows.map(row => row.id.value)),
   }
+}
+
+fn save(planner: Planner, edit tx: Tx, planned: Plan) {
+  for trip in planned.trips {
+    schedule = trip.schedule else panic("a plan that shortens a trip too much is refused")
+    tx.must_change("""
+      update {access.trips(planner)}
+      set pattern_id = {trip.pattern_id},
+        arrivals = {schedule.arrivals()}::int8[], departures = {schedule.departures()}::int8[]
+      where id = {trip.before.id}
+      """)
+  }
+
+  for pattern in planned.patterns {
+    id = pattern.before.id
+    if pattern.united_into is none {
+      tx.must_change("delete from {access.calls(planner)} where pattern_id = {id}")
+      patterns.insert_calls(planner, edit tx, id, pattern.stop_ids)
+    } else {
+      tx.must_change("delete from {access.patterns(planner)} where id = {id}")
+    }
+  }
+
+  for connection in planned.connections {
+    (before, after) = (connection.before, connection.after)
+    if after.from.position == before.from.position and after.to.position == before.to.position {
+      continue
+    }
+
+    tx.must_change("""
+      update {access.connections(planner)}
+      set from_position = {after.from.position}, to_position = {after.to.position}
+      where id = {before.id}
+      """)
+  }
+
+  delete_stop(planner, edit tx, planned.change)
+}
+
+// A foreign key refuses this if any call is still at the stop.
+fn delete_stop(planner: Planner, edit tx: Tx, change: Change) {
+  gone = row.required(
+    tx.execute_one<StopRow>(
+      "delete from {access.stops(planner)} where id = {change.stop_id} returning *"
+    )
+  )
+  into = change.into else return
+  tx.must_change("""
+    update {access.stops(planner)}
+    set merged_bearings = array(select distinct unnest(stop.merged_bearings || {gone.bearings()}::int8[]))
+    where id = {into}
+    """)
 }

@@ -2,8 +2,8 @@ import json
 import keys { KeyChecks }
 import server/scenarios { Reply }
 import ./helpers {
-  add_interchange, add_pattern, add_stop, add_trip, calls_of, connect, planner, show_calls,
-  with_server,
+  add_interchange, merge_stop, remove_stop, all_rows, add_pattern, add_stop, add_trip, calls_of,
+  connect, planner, show_calls, with_server,
 }
 import ./timetable { Call }
 
@@ -62,5 +62,75 @@ test "a preview is for a planner, and needs stops that exist and differ" {
     expect net.ann.client.get("/stops/{net.b}/merge-preview?into={net.c}").status() == 403
     expect merge_preview(999, net.b).status() == 404
     for into in [999, net.b] { expect merge_preview(net.b, into).text_at("field") == "into" }
+  })
+}
+
+test "a merge does what its preview showed" {
+  with_server(() => {
+    net = add_interchange()
+    twin = add_pattern(net.route, [net.a, net.c, net.d])
+    id = connect((net.feeder, net.b), (net.onward, net.x), extra: 10)
+
+    preview = merge_preview(net.b, net.c)
+    done = merge_stop(net.b, net.c)
+    expect done.status() == 200 and done.body == preview.body
+
+    expect planner().get("/stops/{net.b}").status() == 404
+    expect planner().get("/patterns/{net.pattern}").status() == 404
+    expect planner().get("/trips/{net.feeder}").int_at("pattern_id") == twin
+    expect calls_of(net.feeder) == "{net.a} 08:00, {net.c} 08:02:30, {net.d} 08:04"
+    expect planner().get("/connections/{id}").body == preview.json_at("moved_connections.0.after")
+    expect merge_stop(net.b, net.c).status() == 404
+  })
+}
+
+test "a removal moves a connection to a neighboring call" {
+  with_server(() => {
+    net = add_interchange()
+    id = connect((net.feeder, net.b), (net.onward, net.x))
+    expect net.ann.client.post("/stops/{net.b}/removal", "").status() == 403
+    expect remove_stop(net.b).status() == 200
+    expect planner().get("/patterns/{net.pattern}").json_at("stop_ids")
+      == "[{net.a},{net.c},{net.d}]"
+    expect planner().get("/connections/{id}").int_at("from.stop_id") == net.c
+
+    // An earlier call's removal only changes the position.
+    expect remove_stop(net.a).int_at("moved_connections.size") == 0
+    expect planner().get("/connections/{id}").int_at("from.stop_id") == net.c
+    expect remove_stop(add_stop("unused", 0)).int_at("trips.size") == 0
+  })
+}
+
+test "a refused change says why, and changes nothing" {
+  with_server(() => {
+    net = add_interchange()
+    id = connect((net.feeder, net.b), (net.onward, net.x), extra: 11)
+    across = add_stop("across", 500, bearing: 270)
+    _ = add_pattern(net.route, [net.y, net.x], "inbound")
+    before = all_rows()
+
+    tight = merge_stop(net.b, net.c)
+    expect tight.status() == 409 and tight.text_at("code") == "too_tight"
+    expect tight.int_at("details.too_tight.0.id") == id
+    expect remove_stop(net.b).text_at("code") == "too_tight"
+    expect remove_stop(net.y).text_at("code") == "too_few_calls"
+    for other in [across, net.x] {
+      expect merge_stop(net.b, other).text_at("code") == "opposite_directions"
+      expect merge_stop(other, net.b).text_at("code") == "opposite_directions"
+    }
+
+    expect all_rows() == before
+  })
+}
+
+test "opposite stops aren't merged by way of others" {
+  with_server(() => {
+    [north, also_north, east, south] = [0, 1, 90, 179].map(
+      bearing => add_stop("S{bearing}", 0, bearing)
+    ) else panic("there are four")
+    expect merge_stop(north, also_north).status() == 200
+    expect merge_stop(also_north, east).status() == 200
+    expect merge_stop(east, south).text_at("code") == "opposite_directions"
+    expect merge_stop(south, east).text_at("code") == "opposite_directions"
   })
 }

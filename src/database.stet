@@ -132,5 +132,10 @@ pub Migrations is db.Schema {
                 (off_stop.easting - on_stop.easting) ^ 2 + (off_stop.northing - on_stop.northing) ^ 2))
         """,
     ),
+    // Without these, opposite stops could be merged by way of one that faces between them.
+    db.step(
+      "remember_merged_bearings",
+      "alter table stop add column merged_bearings bigint[] not null default array[]::bigint[]",
+    ),
   ]
 }

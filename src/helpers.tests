@@ -171,3 +171,21 @@ pub fn add_interchange() -> Interchange {
   onward = add_trip(add_pattern(add_route("2", bo), [x, y]), "{x} 08:05, {y} 08:15", code: "onward")
   Interchange { ann, bo, a, b, c, d, x, y, route, pattern, feeder, onward }
 }
+
+pub fn merge_stop(id: Int, into: Int) -> Reply {
+  planner().post("/stops/{id}/merge", json.object().put("into", into).finish())
+}
+
+pub fn remove_stop(id: Int) -> Reply { planner().post("/stops/{id}/removal", "") }
+
+// The whole network, as it's stored.
+pub fn all_rows() -> List<List<Text?>> {
+  test_db.rows("""
+    select 'stop ' || stop::text from stop
+    union all select 'pattern ' || pattern::text from pattern
+    union all select 'call ' || pattern_call::text from pattern_call
+    union all select 'trip ' || trip::text from trip
+    union all select 'connection ' || connection::text from connection
+    order by 1
+    """)
+}
