@@ -1,6 +1,16 @@
 // Tests of the server as a whole.
+import sql
+import tasks
+import server/access_test { Customer }
+import server/db
+import server/request_search
 import server/scenarios { anonymous }
-import ./helpers { add_operator, add_stop, planner, stop_json, with_server }
+import server/test_db
+import ./helpers {
+  add_interchange, add_operator, add_pattern, add_route, add_stop, add_trip, all_rows, calls_of,
+  connect, connection_json, merge_stop, pattern_json, planner, remove_stop, retime, stop_json,
+  with_server,
+}
 
 with scenarios
 with Keys, KeyChecks = helpers.test_keys()
@@ -13,5 +23,163 @@ test "only planners hand out tokens, and a new token ends the last one" {
     expect operator.client.post(path, "").status() == 403
     expect planner().post(path, "").status() == 201
     expect operator.client.post(path, "").status() == 401
+  })
+}
+
+// ## Several planners at once
+// In each of these, either change is allowed alone, and the two together would break a rule.
+
+fn expect_one_refused(first: fn() -> Int, second: fn() -> Int) {
+  statuses =
+    simulate(only: [], () => tasks.map_index(2, i => if i == 0 { first() } else { second() }))
+  expect statuses.count(status => status < 300) == 1
+  expect statuses.count(status => status == 409) == 1
+}
+
+test "two removals at once don't leave a trip with one call" {
+  with_server(() => {
+    net = add_interchange()
+    expect remove_stop(net.a).status() == 200
+    expect_one_refused(() => remove_stop(net.b).status(), () => remove_stop(net.d).status())
+    expect planner().get("/trips/{net.feeder}").int_at("calls.size") == 2
+  })
+}
+
+test "a merge and a new promise at once don't leave it too tight" {
+  with_server(() => {
+    net = add_interchange()
+    body = connection_json((net.feeder, net.b), (net.onward, net.x), extra: 80)
+    farther = add_stop("Z", 300)
+    statuses = simulate(only: [], () => tasks.map_index(2, i => {
+      if i == 0 {
+        merge_stop(net.x, farther).status()
+      } else {
+        planner().post("/connections", body).status()
+      }
+    }))
+
+    // If the merge comes first, the promise names a stop that's gone.
+    expect statuses == [200, 400] or statuses == [409, 201]
+  })
+}
+
+test "a merge and a retiming at once don't leave a connection too tight" {
+  with_server(() => {
+    net = add_interchange()
+    _ = connect((net.feeder, net.b), (net.onward, net.x))
+    expect_one_refused(
+      () => merge_stop(net.b, net.c).status(),
+      () => retime(net.onward, "{net.x} 08:04, {net.y} 08:15").status(),
+    )
+  })
+}
+
+// ## Failures
+
+test "a merge is saved whole or not at all, whatever fails" {
+  set_time_limit(5m)
+  with_server(() => {
+    net = add_interchange()
+    _ = add_pattern(net.route, [net.a, net.c, net.d])
+    id = connect((net.feeder, net.b), (net.onward, net.x))
+    before = all_rows()
+
+    _ = simulate(() => merge_stop(net.b, net.c))
+    if all_rows() == before { return }
+    expect planner().get("/stops/{net.b}").status() == 404
+    expect planner().get("/patterns/{net.pattern}").status() == 404
+    expect calls_of(net.feeder) == "{net.a} 08:00, {net.c} 08:02:30, {net.d} 08:04"
+    expect planner().get("/connections/{id}").int_at("from.stop_id") == net.c
+  })
+}
+
+// ## The database's own rules
+
+// Sends a statement that no handler would, which the named rule has to refuse.
+fn expect_broken(rule: Str, statement: sql.Statement) {
+  with db.Pool = db.new_pool(), Db = test_db.of_scene() {
+    complaint = db.transaction(tx => {
+      tx.execute(statement)
+      copy "it was saved"
+    }) catch e {
+      if e.cause is :constraint(name) { copy name } else { "{e}" }
+    }
+
+    expect complaint.contains(rule)
+  }
+}
+
+test "the database itself refuses a write that breaks a rule" {
+  with_server(() => {
+    net = add_interchange()
+    _ = connect((net.feeder, net.b), (net.onward, net.x), extra: 80)
+    unused = add_pattern(net.route, [net.a, net.d])
+    before = all_rows()
+
+    expect_broken("times_run_forward", "update trip set arrivals[2] = 0")
+    expect_broken("times_run_forward", "update trip set departures[1] = 0")
+    expect_broken(
+      "pattern_has_two_calls",
+      "delete from pattern_call where pattern_id = {unused} and position = 1",
+    )
+    expect_broken("trip_times_each_call", "delete from pattern_call where position = 3")
+
+    walk = "connection_can_be_walked"
+    expect_broken(walk, "update trip set pattern_id = {unused} where id = {net.onward}")
+    expect_broken(walk, "update stop set northing = northing + 1 where id = {net.x}")
+    expect_broken(
+      walk,
+      "update trip set arrivals[2] = arrivals[2] + 1, departures[2] = departures[2] + 1",
+    )
+    expect all_rows() == before
+  })
+}
+
+// ## Every request, from every caller
+
+// An operator with two routes of its own that connect, and stops that can be merged and removed.
+fn set_up_operator(name: Str) -> Customer {
+  operator = add_operator(name)
+  ids = List.filled_by(6, i => add_stop("{name} {i}", i * 10))
+  [a, b, c, d, e, spare] = ids else panic("there are six")
+  route = add_route("{name} 1", operator)
+  feeder = add_trip(
+    add_pattern(route, [a, b, c, d, e]),
+    "{a} 08:00, {b} 08:01, {c} 08:02, {d} 08:03, {e} 08:04",
+    name,
+  )
+  onward = add_trip(
+    add_pattern(add_route("{name} 2", operator), [c, a], "inbound"),
+    "{c} 08:09, {a} 08:10",
+    name,
+  )
+  for stop in [b, c] { _ = connect((feeder, stop), (onward, c)) }
+  expect planner().get("/stops/{spare}/merge-preview?into={a}").status() == 200
+  expect merge_stop(spare, a).status() == 200
+  expect retime(onward, "{c} 08:08, {a} 08:10").status() == 200
+  for list in ["/stops", "/routes", "/patterns", "/trips", "/connections"] {
+    _ = operator.client.get("{list}?after={operator.client.get("{list}?limit=1").text_at("next")}")
+  }
+
+  Customer {
+    people: [operator.client],
+    staff: [planner()],
+    staff_only: [
+      "POST PUT DELETE /*", "/accounts/*", "/stops/:id/merge-preview", "/stops/:id/removal-preview",
+    ],
+  }
+}
+
+// This finds each request by itself, including any that's added later.
+test "an operator reads only its own lines, and changes nothing" {
+  set_time_limit(10m)
+  access_test.run(with_server, set_up_operator)
+}
+
+test "no sequence of a planner's requests gets a 500" (seed: request_search.Seed) {
+  set_time_limit(10m)
+  request_search.run(with_server, seed, name => {
+    _ = set_up_operator(name)
+    Customer { people: [planner()] }
   })
 }
