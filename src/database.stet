@@ -108,8 +108,8 @@ pub Migrations is db.Schema {
           to_trip_id bigint not null references trip,
           to_position integer not null,
           extra_walk_seconds integer not null check (extra_walk_seconds >= 0));
-        create index connection_by_feeder on connection (from_trip_id);
-        create index connection_by_onward_trip on connection (to_trip_id)
+        create index connection_by_feeder on connection (from_trip_id, from_position);
+        create index connection_by_onward_trip on connection (to_trip_id, to_position)
         """,
     ),
     // The handlers refuse such a change first, and say why. This covers any that forgets to.

@@ -12,7 +12,7 @@ import ./fields { Code, Name, Paging }
 import ./geometry { Bearing, Easting, Northing }
 
 // For a request that goes through every trip at a stop, which may be many thousands.
-pub const whole_stop = http.Options { cpu: 10s }
+pub const whole_stop = http.Options { cpu: 10s, time_limit: 5m }
 
 pub fn add_routes(edit router: http.Router<Text>) {
   router.read("GET /stops", list_stops)

@@ -15,7 +15,8 @@ import ./service_time { Seconds, Time }
 import ./timetable { Call, Pattern, Schedule }
 
 pub fn add_routes(edit router: http.Router<Text>) {
-  router.read("GET /trips", list_trips)
+  // A page may have 100,000 calls.
+  router.with(http.Options { cpu: 2s }, group => group.read("GET /trips", list_trips))
   router.read("GET /trips/:id", show_trip)
   router.change("POST /trips", create_trip)
   router.change("PUT /trips/:id", replace_trip)

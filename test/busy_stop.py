@@ -1,0 +1,127 @@
+#!/usr/bin/env python3
+"""Runs the built server on a busy interchange, and on the longest pattern that it allows.
+
+ROUTES sets how many routes call at the interchange. Each has 100 trips of 40 calls, and every trip
+has a connection.
+"""
+import http.client
+import json
+import os
+import subprocess
+import time
+
+TOKEN = "the planner's token for this script"
+ROUTES = int(os.environ.get("ROUTES", 10))
+TRIPS = 100
+client = http.client.HTTPConnection("127.0.0.1", int(os.environ["PORT"]), timeout=120)
+
+
+def send(method, path, body=None, expect=200):
+    headers = {"authorization": f"Bearer {TOKEN}", "content-type": "application/json"}
+    client.request(method, path, None if body is None else json.dumps(body), headers)
+    reply = client.getresponse()
+    text = reply.read()
+    assert reply.status == expect, (method, path, reply.status, text[:500])
+    return json.loads(text) if text else None
+
+
+def timed(method, path, body=None, expect=200):
+    start = time.monotonic()
+    reply = send(method, path, body, expect)
+    print(f"{time.monotonic() - start:6.2f} s  {method} {path}", flush=True)
+    return reply
+
+
+def create(path, **body):
+    return send("POST", path, body, 201)["id"]
+
+
+def read_all(path):
+    page = send("GET", path)
+    items = page["items"]
+    while page.get("next"):
+        page = send("GET", f"{path}?after={page['next']}")
+        items += page["items"]
+    return items
+
+
+def stop(code, east):
+    return dict(code=code, name=code, easting=385_000 + east, northing=6_672_000, bearing=90)
+
+
+def calls(stop_ids, start):
+    """A call each minute."""
+    times = ["%02d:%02d:00" % divmod(start + i, 60) for i in range(len(stop_ids))]
+    return [dict(stop_id=id, arrival=at, departure=at) for id, at in zip(stop_ids, times)]
+
+
+def add_route(operator, stop_ids, starts):
+    route = create("/routes", code="R", name="Route", operator_id=operator)
+    pattern = create("/patterns", route_id=route, direction="outbound", stop_ids=stop_ids)
+    trips = [create("/trips", pattern_id=pattern, code="T", calls=calls(stop_ids, at)) for at in starts]
+    return pattern, trips
+
+
+def longest_pattern(operator, stops):
+    pattern, trips = add_route(operator, stops, range(200))
+    page = timed("GET", f"/trips?pattern_id={pattern}")
+    assert [len(trip["calls"]) for trip in page["items"]] == [500] * 200
+    timed("PUT", f"/trips/{trips[0]}", dict(code="T", calls=calls(stops, 5)))
+    timed("POST", f"/stops/{stops[-1]}/removal")
+    assert send("GET", f"/trips/{trips[0]}")["calls"] == calls(stops[:-1], 5)
+    too_long = stops[:-1] + stops[:2]
+    route = send("GET", f"/patterns/{pattern}")["route_id"]
+    send("POST", "/patterns", dict(route_id=route, direction="inbound", stop_ids=too_long), 400)
+
+
+def interchange(operator, stops):
+    before, hub, after, far = [create("/stops", **stop(f"H{east}", east)) for east in (0, 30, 60, 9000)]
+    line = stops[:18] + [before, hub, after] + stops[18:37]
+    routes = [add_route(operator, line, range(300, 300 + 5 * TRIPS, 5))[1] for _ in range(ROUTES)]
+    for feeders, onward in zip(routes, routes[1:] + routes[:1]):
+        for feeder, trip in zip(feeders, onward[1:] + onward[-1:]):
+            create("/connections", **{
+                "from": dict(trip_id=feeder, stop_id=hub), "to": dict(trip_id=trip, stop_id=after)})
+    total = ROUTES * TRIPS
+
+    timed("PUT", f"/stops/{hub}", stop("H30", 31))
+    refused = timed("POST", f"/stops/{hub}/merge", dict(into=far), 409)
+    assert len(refused["details"]["too_tight"]) == total
+
+    preview = timed("GET", f"/stops/{hub}/merge-preview?into={before}")
+    assert len(preview["trips"]) == total
+    assert timed("POST", f"/stops/{hub}/merge", dict(into=before)) == preview
+    assert read_all("/connections") == [moved["after"] for moved in preview["moved_connections"]]
+
+    preview = timed("GET", f"/stops/{before}/removal-preview")
+    assert timed("POST", f"/stops/{before}/removal") == preview
+    assert read_all("/connections") == [moved["after"] for moved in preview["moved_connections"]]
+    left = [call for call in calls(line, 300) if call["stop_id"] not in (before, hub)]
+    assert send("GET", f"/trips/{routes[-1][0]}")["calls"] == left
+
+
+def wait_until_up():
+    for _ in range(600):
+        try:
+            return send("GET", "/stops")
+        except OSError:
+            client.close()
+            time.sleep(0.1)
+    raise SystemExit("the server didn't start")
+
+
+with open("server.log", "w") as log:
+    environment = dict(os.environ, ADMIN_TOKEN=TOKEN)
+    server = subprocess.Popen([os.environ["PROGRAM"]], env=environment, stdout=log, stderr=log)
+try:
+    wait_until_up()
+    operator = create("/accounts", name="Operator", role="operator")
+    stops = [create("/stops", **stop(f"S{i}", 10_000 + 300 * i)) for i in range(500)]
+    longest_pattern(operator, stops)
+    interchange(operator, stops)
+except BaseException:
+    print("".join(open("server.log").readlines()[-10:]))
+    raise
+finally:
+    server.terminate()
+    server.wait()
