@@ -1,5 +1,5 @@
 // What merging or removing a stop does to one list of calls.
-import ./timetable { Call, Schedule }
+import ./timetable { Call, Schedule, runs_forward }
 
 // The stop is merged into another, or removed if there's none.
 pub data Change { stop_id: Int, into: Int? = none } where into != some(stop_id)
@@ -18,9 +18,35 @@ fn stop_after(stop_ids: [Int], position: Size, change: Change) -> Int? {
   if is_neighbor { none } else { into }
 }
 
+// Whether a call at `old_id` may become one at `new_id`.
+spec fn may_become(old_id: Int, new_id: Int, change: Change) -> Bool {
+  if old_id == change.stop_id { change.into == some(new_id) } else { new_id == old_id }
+}
+
+// Each kept call comes from old calls before `end`, in their order, and none repeats its neighbor.
+spec fn comes_from(kept: [Kept], stop_ids: [Int], end: Int, change: Change) -> Bool {
+  every i, call in kept {
+    call.first <= call.last < end <= stop_ids.size
+      and may_become(stop_ids[call.first], call.stop_id, change)
+      and may_become(stop_ids[call.last], call.stop_id, change)
+      and (i == 0 or kept[i - 1].stop_id != call.stop_id)
+      and every earlier in 0..i { kept[earlier].last < call.first }
+  }
+}
+
+spec fn covers(kept: [Kept], position: Int, stop_id: Int) -> Bool {
+  any call in kept { call.stop_id == stop_id and call.first <= position <= call.last }
+}
+
 pub fn kept_calls(stop_ids: [Int], change: Change) -> List<Kept> {
+  claim comes_from(result, stop_ids, stop_ids.size, change)
+  claim every at, stop_id in stop_ids { stop_id == change.stop_id or covers(result, at, stop_id) }
+
   var kept = List<Kept>()
   for position in 0..stop_ids.size {
+    invariant comes_from(kept, stop_ids, position, change)
+    invariant every at in 0..position { stop_ids[at] == change.stop_id or covers(kept, at, stop_ids[at]) }
+
     stop_id = stop_after(stop_ids, position, change) else continue
     if kept.last()?.stop_id == stop_id {
       kept[kept.size - 1].last = position
@@ -34,6 +60,27 @@ pub fn kept_calls(stop_ids: [Int], change: Change) -> List<Kept> {
 
 // Returns none if fewer than two calls would be left.
 pub fn new_schedule(schedule: Schedule, change: Change) -> Schedule? {
+  // So it's never none because the new times would run backward.
+  claim (result is none) == (kept_calls(schedule.stop_ids(), change).size < 2)
+
+  // No call is left at the stop that's gone, and none repeats the one before it.
+  claim if result is some(after) {
+    every i, call in after.calls {
+      call.stop_id != change.stop_id and (i == 0 or after.calls[i - 1].stop_id != call.stop_id)
+    }
+  }
+
+  // Nobody at another stop loses their bus: it's still there for all of the time that it was.
+  claim if result is some(after) {
+    every was in schedule.calls {
+      was.stop_id == change.stop_id or any call in after.calls {
+        call.stop_id == was.stop_id
+          and call.arrival.seconds <= was.arrival.seconds
+          and was.departure.seconds <= call.departure.seconds
+      }
+    }
+  }
+
   calls = schedule.calls
   Schedule.of(kept_calls(schedule.stop_ids(), change).map(kept => Call {
     stop_id: kept.stop_id,
