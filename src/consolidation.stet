@@ -125,6 +125,8 @@ fn load_network(planner: Planner, edit tx: Tx, change: Change) -> Network {
 }
 
 fn save(planner: Planner, edit tx: Tx, planned: Plan) {
+  proved require plan.keeps_the_rules(planned)
+
   for trip in planned.trips {
     schedule = trip.schedule else panic("a plan that shortens a trip too much is refused")
     tx.must_change("""

@@ -41,7 +41,49 @@ pub type Plan {
   pub readonly connections: List<ConnectionChange>,
 }
 
+spec fn serve_opposite_directions(network: Network, a: Int, b: Int) -> Bool {
+  (network.stops.get(a) is some(one)
+      and network.stops.get(b) is some(other)
+      and any x in one.bearings {
+        any y in other.bearings { geometry.face_apart(x, y) }
+      })
+    or any out in network.patterns {
+      any back in network.patterns {
+        out.route_id == back.route_id
+          and out.direction != back.direction
+          and out.stop_ids.has(a)
+          and back.stop_ids.has(b)
+      }
+    }
+}
+
+spec fn is_same_promise(a: Connection, b: Connection) -> Bool {
+  a.id == b.id
+    and a.from.trip_id == b.from.trip_id
+    and a.to.trip_id == b.to.trip_id
+    and a.extra_walk_seconds == b.extra_walk_seconds
+}
+
 pub fn Plan.new(network: Network, change: Change) -> Plan {
+  claim result.change == change
+  claim result.joins_opposites
+    == (change.into is some(into) and serve_opposite_directions(network, change.stop_id, into))
+
+  // No trip that calls at the stop is overlooked, and each gets its rewritten schedule.
+  claim every trip in network.trips {
+    if trip.schedule.stop_ids().has(change.stop_id) { result.trips.any(it => it.before == trip) }
+  }
+
+  claim every trip in result.trips {
+    trip.schedule == rewrite.new_schedule(trip.before.schedule, change)
+  }
+
+  // No promise is dropped, given to other trips or eased.
+  claim result.connections.size == network.connections.size
+  claim every i, it in result.connections {
+    it.before == network.connections[i] and is_same_promise(it.before, it.after)
+  }
+
   patterns = change_patterns(network.patterns, change)
   trips = change_trips(network.trips, patterns, change)
   Plan {
@@ -56,8 +98,19 @@ pub fn Plan.new(network: Network, change: Change) -> Plan {
 pub type Refusal = opposite_directions | too_few_calls | too_tight
 pub Refusal is Json
 
+pub spec fn keeps_the_rules(planned: Plan) -> Bool {
+  not planned.joins_opposites
+    and (every pattern in planned.patterns { pattern.stop_ids.size >= 2 })
+    and (every trip in planned.trips { trip.schedule is not none })
+    and (every connection in planned.connections { promise.can_be_walked(connection.after) })
+}
+
 // The change is allowed if there are none.
-pub fn Plan.refusals(self) -> List<Refusal> { Refusal.all.filter(refusal => @has(refusal)) }
+pub fn Plan.refusals(self) -> List<Refusal> {
+  claim result.is_empty() == keeps_the_rules(self)
+
+  Refusal.all.filter(refusal => @has(refusal))
+}
 
 fn Plan.has(self, refusal: Refusal) -> Bool {
   match refusal {

@@ -46,6 +46,11 @@ pub TripReport is row_ids.Searchable {
 pub data MovedConnection { before: connections.View, after: connections.View }
 
 pub fn Report.new(planned: Plan) -> Report {
+  claim result.is_allowed == plan.keeps_the_rules(planned)
+  claim every it in planned.connections {
+    promise.can_be_walked(it.after) or result.too_tight.any(shown => shown.id == it.after.id)
+  }
+
   refusals = planned.refusals()
   Report {
     stop_id: planned.change.stop_id,

@@ -35,7 +35,9 @@ spec fn comes_from(kept: [Kept], stop_ids: [Int], end: Int, change: Change) -> B
 }
 
 spec fn covers(kept: [Kept], position: Int, stop_id: Int) -> Bool {
-  any call in kept { call.stop_id == stop_id and call.first <= position <= call.last }
+  any call in kept {
+    call.stop_id == stop_id and call.first <= position <= call.last
+  }
 }
 
 pub fn kept_calls(stop_ids: [Int], change: Change) -> List<Kept> {
@@ -45,7 +47,9 @@ pub fn kept_calls(stop_ids: [Int], change: Change) -> List<Kept> {
   var kept = List<Kept>()
   for position in 0..stop_ids.size {
     invariant comes_from(kept, stop_ids, position, change)
-    invariant every at in 0..position { stop_ids[at] == change.stop_id or covers(kept, at, stop_ids[at]) }
+    invariant every at in 0..position {
+      stop_ids[at] == change.stop_id or covers(kept, at, stop_ids[at])
+    }
 
     stop_id = stop_after(stop_ids, position, change) else continue
     if kept.last()?.stop_id == stop_id {
