@@ -1,5 +1,5 @@
 // Who is calling, and which rows they may reach. A statement takes each table from one of these
-// functions, and the library adds the owner's condition, so a handler can't forget it.
+// functions, which narrow an operator's to its own lines, so a handler can't forget to.
 
 import json { Json }
 import keys

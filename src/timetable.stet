@@ -39,6 +39,7 @@ pub fn Schedule.of(calls: [Call]) -> Schedule? {
 
   if calls.size < min_calls { return none }
   for i, call in calls {
+    // The calls so far are in order, so it's enough to compare this one with the last of them.
     invariant runs_forward(calls[..i])
 
     if call.departure.seconds < call.arrival.seconds { return none }
