@@ -49,6 +49,11 @@ pub fn Schedule.of(calls: [Call]) -> Schedule? {
   Schedule { calls }
 }
 
-pub fn Schedule.stop_ids(self) -> List<Int> { @calls.map(call => call.stop_id) }
+pub fn Schedule.stop_ids(self) -> List<Int> {
+  claim result.size == @calls.size and every i, call in @calls { result[i] == call.stop_id }
+
+  @calls.map(call => call.stop_id)
+}
+
 pub fn Schedule.arrivals(self) -> List<Int> { @calls.map(call => call.arrival.seconds) }
 pub fn Schedule.departures(self) -> List<Int> { @calls.map(call => call.departure.seconds) }
