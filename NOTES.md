@@ -25,3 +25,26 @@
 5. A merge or a removal does all that its preview shows or nothing at all, and a bus still calls at
    every other stop that it did.
 6. An operator reads only its own lines, and changes nothing.
+
+## Other rules
+- A preview reserves nothing. The change is worked out again when it's made, and its reply says what
+  it did.
+- A merged or removed stop is deleted, and its code is free again. There's no undo. The stop that
+  stays keeps its name and place.
+- A stop remembers the bearings of those that were merged into it, and they count in later merges.
+  Otherwise opposite stops could be joined by way of a third.
+- Nothing limits how far apart two merged stops are.
+- Patterns are identical if they have the same route, direction and stops, and a route never has two
+  such. When they're united, one that didn't change stays, or else the oldest.
+- A change that would leave a pattern with fewer than two calls is refused even if the pattern has
+  no trips. The preview doesn't move or judge a connection's end on such a pattern's trip.
+- A pattern never has the same stop twice in a row. Only a merge or a removal changes its calls, so
+  to add a stop to a line, add a new pattern and its trips.
+- Two calls of a trip may have the same time. A connection whose gap equals its walk is allowed.
+- A connection joins trips of two different routes. Two that join the same calls are both kept.
+- Only a stop's code has to be unique. Two towns may each have a route 1.
+- Nothing is deleted along with something else: a route that has patterns, a pattern that has trips
+  and a trip that has connections all get 409.
+- An operator is one account. It sees the stops that its patterns call at. Of a connection with
+  another operator's line it sees only its own end, and neither the gap nor the walk.
+- Any planner can add an account and replace any account's token, which ends the last one.

@@ -1,3 +1,87 @@
 # Bus stop consolidation
 
-An HTTP service on Postgres, where transit planners merge and remove bus stops.
+An HTTP service on Postgres, where transit planners merge and remove bus stops. It repairs the route
+patterns, trip times and promised connections that depended on a stop, and refuses a change that
+would break them. Bus operators can read their own lines. NOTES.md has the rules in full.
+
+## Running it
+It needs Postgres 14 or later. `stet release` builds out/main.
+
+    export ADMIN_TOKEN=$(openssl rand -hex 16)    # the first planner's token
+    kit/bin/with-database out/main &
+
+That serves http://127.0.0.1:8080, on a development database. In production, set `DATABASE_URL` and
+run out/main itself. `HOST` and `PORT` say where it listens, and `HOSTS` lists its names.
+
+On a new database, this builds two lines that connect, and merges a stop into its neighbor:
+
+    api() { curl -s "127.0.0.1:8080$1" -H "Authorization: Bearer $ADMIN_TOKEN" ${2:+--json} ${2:+"$2"}; echo; }
+    api /accounts '{"name": "Liikenne Oy", "role": "operator"}'
+    for east in 385000 385500 385540 386000; do
+      api /stops '{"code": "H'$east'", "name": "Hämeentie", "easting": '$east', "northing": 6672000, "bearing": 90}'
+    done
+    api /routes '{"code": "55", "name": "Koskela", "operator_id": 2}'
+    api /routes '{"code": "71", "name": "Malmi", "operator_id": 2}'
+    api /patterns '{"route_id": 1, "direction": "outbound", "stop_ids": [1, 2, 3]}'
+    api /patterns '{"route_id": 2, "direction": "outbound", "stop_ids": [2, 4]}'
+    api /trips '{"pattern_id": 1, "code": "55-0800", "calls": [
+      {"stop_id": 1, "arrival": "08:00", "departure": "08:00"},
+      {"stop_id": 2, "arrival": "08:02", "departure": "08:02"},
+      {"stop_id": 3, "arrival": "08:03", "departure": "08:03"}]}'
+    api /trips '{"pattern_id": 2, "code": "71-0803", "calls": [
+      {"stop_id": 2, "arrival": "08:03", "departure": "08:03"},
+      {"stop_id": 4, "arrival": "08:05", "departure": "08:05"}]}'
+    api /connections '{"from": {"trip_id": 1, "stop_id": 2}, "to": {"trip_id": 2, "stop_id": 2}, "extra_walk_seconds": 30}'
+    api '/stops/2/merge-preview?into=3'    # too tight: the 55 would arrive as the 71 leaves
+    api /stops/3/merge '{"into": 2}'       # the other way round is allowed
+
+## Requests
+Each needs a bearer token. Operators may list and read stops, routes, patterns, trips and
+connections, and the rest is for planners.
+
+| Path | Methods | Body |
+|-|-|-|
+| /accounts | GET, POST | `name`, and `role`, which is planner or operator |
+| /accounts/:id/token | POST | None. The reply has the new token |
+| /stops, /stops/:id | GET, POST, PUT | `code`, `name`, `easting` and `northing` in ETRS-TM35FIN meters, and `bearing`, the way that buses travel, in degrees from north |
+| /routes, /routes/:id | GET, POST, PUT, DELETE | `code`, `name`, `operator_id` |
+| /patterns?route_id=, /patterns/:id | GET, POST, DELETE | `route_id`, `direction`, which is outbound or inbound, and 2 to 500 `stop_ids` |
+| /trips?pattern_id=, /trips/:id | GET, POST, PUT, DELETE | `pattern_id` (not in a PUT), `code`, `calls`. Times run up to 47:59:59, for night buses |
+| /connections?trip_id=, /connections/:id | GET, POST, DELETE | `from`, `to` and optionally `extra_walk_seconds`. If a trip calls at the stop twice, add the call's `position`, from 0 |
+| /stops/:id/merge-preview?into= | GET | |
+| /stops/:id/removal-preview | GET | |
+| /stops/:id/merge | POST | `into` |
+| /stops/:id/removal | POST | None |
+
+A list has up to 200 `items`. If it has a `next`, pass that as `?after=`. A write that's sent again
+with the same `idempotency-key` header isn't done twice, except that a token is always a new one.
+
+A preview, a merge and a removal reply with the same report: `is_allowed`, the `refusals`, the
+`patterns` and `trips` that change, the `moved_connections`, and those that are `too_tight`. A
+refused change gets 409 with the report in `details`, and its `code` is `opposite_directions`,
+`too_few_calls` or `too_tight`. Moving a stop or retiming a trip can also be refused as `too_tight`.
+
+## What's proved, and what isn't
+These are proved, of the part of the network that was read from the database:
+- A trip's schedule has at least two calls, and its times never run backward. Rewriting one only
+  fails if fewer than two calls would be left.
+- A rewritten trip has no call at the stop that's gone, and no stop twice in a row. At each of its
+  other stops, the bus is still there for all of the time that it was.
+- A plan rewrites every trip that calls at the stop, and keeps every connection, between the same
+  trips and with the same extra seconds.
+- A plan is refused exactly when it joins opposite stops, leaves a pattern or a trip with fewer than
+  two calls, or leaves a connection that can't be walked in time. The function that saves a plan is
+  never given a refused one, and the report lists every connection that can't be walked.
+
+These are only tested:
+- Which call a connection moves to, and so the time and place that it's judged by, which times a
+  collapsed call keeps, and how patterns are rewritten and united. They're compared with a slow
+  model, on generated networks.
+- The SQL that reads the network and saves a plan, including under races, crashes and lost replies.
+- That an operator reads only its own lines, and changes nothing.
+
+Postgres also checks on every commit that times run forward, that each pattern has two calls and
+each trip a time for them all, and that every connection can be walked.
+
+test/busy_stop.py runs the built server on a busy interchange. With 10,000 trips and as many
+connections at one stop, a preview took about a second, and a merge about nine.
