@@ -172,6 +172,11 @@ fn change_connections(
   trips: [TripChange],
   change: Change,
 ) -> List<ConnectionChange> {
+  claim result.size == network.connections.size
+  claim every i, it in result {
+    it.before == network.connections[i] and is_same_promise(it.before, it.after)
+  }
+
   trip_at = Map.of_pairs(List.filled_by(trips.size, i => (trips[i].before.id, i)))
   network.connections.map(before => {
     var arrivals: List<End> = [before.from], departures: List<End> = [before.to]
@@ -191,6 +196,8 @@ type Side = getting_off | getting_on
 
 // Returns where passengers could get off or on after the change, in place of `end`.
 fn new_ends(network: Network, trip: TripChange, end: End, side: Side, change: Change) -> List<End> {
+  claim every choice in result { choice.trip_id == end.trip_id }
+
   // The plan is refused anyway, and there's no trip left to move the end along.
   schedule = trip.schedule else return [end]
 
@@ -224,6 +231,9 @@ fn new_ends(network: Network, trip: TripChange, end: End, side: Side, change: Ch
 
 // Chooses the ends that leave the most time to spare, and in a tie the earliest.
 fn roomiest(connection: Connection, arrivals: [End], departures: [End]) -> Connection {
+  claim arrivals.has(result.from) and departures.has(result.to)
+  claim result.id == connection.id and result.extra_walk_seconds == connection.extra_walk_seconds
+
   choices = arrivals.flat_map(from => departures.map(to => Connection { ..connection, from, to }))
   choices.min_by(choice => -choice.spare_seconds()) else panic("every call has a stand-in")
 }
