@@ -178,8 +178,10 @@ test "an operator reads only its own lines, and changes nothing" {
 
 test "no sequence of a planner's requests gets a 500" (seed: request_search.Seed) {
   set_time_limit(10m)
-  request_search.run(with_server, seed, name => {
-    _ = set_up_operator(name)
-    Customer { people: [planner()] }
-  })
+  request_search.run(with_server, seed, set_up_planner, requests: 200)
+}
+
+fn set_up_planner(name: Str) -> Customer {
+  _ = set_up_operator(name)
+  Customer { people: [planner()] }
 }
