@@ -46,6 +46,7 @@ pub fn kept_calls(stop_ids: [Int], change: Change) -> List<Kept> {
 
   var kept = List<Kept>()
   for position in 0..stop_ids.size {
+    // Both claims already hold of the calls before this one.
     invariant comes_from(kept, stop_ids, position, change)
     invariant every at in 0..position {
       stop_ids[at] == change.stop_id or covers(kept, at, stop_ids[at])
