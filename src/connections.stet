@@ -146,7 +146,21 @@ pub View is row_ids.Searchable {
   skip to
 }
 
+// The gap is shown as shorter than the walk just when it is.
+pub spec fn shows(shown: View, connection: Connection) -> Bool {
+  shown.id == connection.id
+    and shown.from == some(connection.from)
+    and shown.to == some(connection.to)
+    and shown.extra_walk_seconds == connection.extra_walk_seconds
+    and shown.gap_seconds is some(gap)
+    and shown.walk_seconds is some(walk)
+    and gap == connection.to.time.seconds - connection.from.time.seconds
+    and (walk <= gap) == promise.can_be_walked(connection)
+}
+
 pub fn view(connection: Connection) -> View {
+  claim shows(result, connection)
+
   View {
     id: connection.id,
     from: connection.from,

@@ -69,10 +69,9 @@ pub fn Plan.new(network: Network, change: Change) -> Plan {
   claim result.joins_opposites
     == (change.into is some(into) and serve_opposite_directions(network, change.stop_id, into))
 
-  // No trip that calls at the stop is overlooked, and each gets its rewritten schedule.
-  claim every trip in network.trips {
-    if trip.schedule.stop_ids().has(change.stop_id) { result.trips.any(it => it.before == trip) }
-  }
+  // The plan has just the trips that call at the stop, and each gets its rewritten schedule.
+  claim result.trips.map(it => it.before)
+    == network.trips.filter(trip => trip.schedule.stop_ids().has(change.stop_id))
 
   claim every trip in result.trips {
     trip.schedule == rewrite.new_schedule(trip.before.schedule, change)
@@ -98,16 +97,27 @@ pub fn Plan.new(network: Network, change: Change) -> Plan {
 pub type Refusal = opposite_directions | too_few_calls | too_tight
 pub Refusal is Json
 
-pub spec fn keeps_the_rules(planned: Plan) -> Bool {
-  not planned.joins_opposites
-    and (every pattern in planned.patterns { pattern.stop_ids.size >= 2 })
+spec fn leaves_two_calls(planned: Plan) -> Bool {
+  (every pattern in planned.patterns { pattern.stop_ids.size >= 2 })
     and (every trip in planned.trips { trip.schedule is not none })
-    and (every connection in planned.connections { promise.can_be_walked(connection.after) })
+}
+
+spec fn leaves_time_to_walk(planned: Plan) -> Bool {
+  every connection in planned.connections { promise.can_be_walked(connection.after) }
+}
+
+pub spec fn keeps_the_rules(planned: Plan) -> Bool {
+  not planned.joins_opposites and leaves_two_calls(planned) and leaves_time_to_walk(planned)
 }
 
 // The change is allowed if there are none.
 pub fn Plan.refusals(self) -> List<Refusal> {
   claim result.is_empty() == keeps_the_rules(self)
+
+  // A planner is told of each rule that would be broken, and of no other.
+  claim result.has(:opposite_directions) == @joins_opposites
+  claim result.has(:too_few_calls) == not leaves_two_calls(self)
+  claim result.has(:too_tight) == not leaves_time_to_walk(self)
 
   Refusal.all.filter(refusal => @has(refusal))
 }

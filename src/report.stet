@@ -45,10 +45,81 @@ pub TripReport is row_ids.Searchable {
 
 pub data MovedConnection { before: connections.View, after: connections.View }
 
+spec fn shows_pattern(shown: PatternReport, change: PatternChange) -> Bool {
+  shown.id == change.before.id
+    and shown.route_id == change.before.route_id
+    and shown.direction == change.before.direction
+    and shown.before == change.before.stop_ids
+    and shown.after == change.stop_ids
+    and shown.united_into == change.united_into
+}
+
+// Replacing the stretch `removed` of `was` with `added` gives `now`.
+spec fn is_whole_difference(was: [Call], now: [Call], removed: [Call], added: [Call]) -> Bool {
+  any start in 0..=was.size - removed.size {
+    was[start..start + removed.size] == removed
+      and now == was[..start] + added + was[start + removed.size..]
+  }
+}
+
+spec fn shows_trip(shown: TripReport, change: TripChange) -> Bool {
+  was = change.before
+  shown.id.value == was.id
+    and shown.code == was.code
+    and shown.pattern_id == was.pattern_id
+    and shown.new_pattern_id == change.pattern_id
+    and match change.schedule {
+      some(now) => shown.after is some(added)
+        and is_whole_difference(was.schedule.calls, now.calls, shown.before, added)
+      none => shown.after is none and shown.before == was.schedule.calls
+    }
+}
+
+// Passengers would get off or on at another stop, or at another time.
+spec fn is_noticed(change: ConnectionChange) -> Bool {
+  (was, now) = (change.before, change.after)
+  was.from.stop_id != now.from.stop_id
+    or was.from.time != now.from.time
+    or was.to.stop_id != now.to.stop_id
+    or was.to.time != now.to.time
+}
+
+spec fn shows_move(shown: MovedConnection, change: ConnectionChange) -> Bool {
+  connections.shows(shown.before, change.before) and connections.shows(shown.after, change.after)
+}
+
 pub fn Report.new(planned: Plan) -> Report {
+  claim result.stop_id == planned.change.stop_id and result.into == planned.change.into
   claim result.is_allowed == plan.keeps_the_rules(planned)
+  claim result.refusals == planned.refusals()
+
+  // It has each of the plan's patterns and trips, and no others.
+  claim result.patterns.size == planned.patterns.size
+  claim every i, it in planned.patterns { shows_pattern(result.patterns[i], it) }
+  claim result.trips.size == planned.trips.size
+  claim every i, it in planned.trips { shows_trip(result.trips[i], it) }
+
+  // It has every connection that moves, and no others.
   claim every it in planned.connections {
-    promise.can_be_walked(it.after) or result.too_tight.any(shown => shown.id == it.after.id)
+    if is_noticed(it) {
+      any shown in result.moved_connections { shows_move(shown, it) }
+    }
+  }
+
+  claim every shown in result.moved_connections {
+    any it in planned.connections { is_noticed(it) and shows_move(shown, it) }
+  }
+
+  // It has every connection that can't be walked, and no others.
+  claim every it in planned.connections {
+    promise.can_be_walked(it.after)
+      or any shown in result.too_tight { connections.shows(shown, it.after) }
+  }
+
+  claim every shown in result.too_tight {
+    any it in planned.connections {
+      not promise.can_be_walked(it.after) and connections.shows(shown, it.after)
+    }
   }
 
   refusals = planned.refusals()
@@ -81,6 +152,8 @@ fn report_pattern(change: PatternChange) -> PatternReport {
 }
 
 fn report_trip(change: TripChange) -> TripReport {
+  claim shows_trip(result, change)
+
   trip = change.before
   var before = copy trip.schedule.calls, after = copy change.schedule?.calls
   if edit after is some(calls) { drop_common_ends(edit before, edit calls) }
@@ -95,6 +168,8 @@ fn report_trip(change: TripChange) -> TripReport {
 }
 
 fn drop_common_ends(edit a: List<Call>, edit b: List<Call>) {
+  claim is_whole_difference(old a, old b, a, b)
+
   while not a.is_empty() and a.last() == b.last() {
     _ = a.pop()
     _ = b.pop()
