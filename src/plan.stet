@@ -156,7 +156,7 @@ fn change_patterns(patterns: [Pattern], change: Change) -> List<PatternChange> {
   var changes = List<PatternChange>()
   for pattern in patterns {
     if not pattern.stop_ids.has(change.stop_id) { continue }
-    stop_ids = rewrite.kept_calls(pattern.stop_ids, change).map(call => call.stop_id)
+    stop_ids = rewrite.new_stop_ids(pattern.stop_ids, change)
     stays = staying.get_or_insert((pattern.route_id, pattern.direction, copy stop_ids), pattern.id)
     united_into: Int? = if stays == pattern.id { none } else { stays }
     changes.push(PatternChange { before: pattern, stop_ids, united_into })

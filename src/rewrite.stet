@@ -18,17 +18,36 @@ fn stop_after(stop_ids: [Int], position: Size, change: Change) -> Int? {
   if is_neighbor { none } else { into }
 }
 
-// Whether a call at `old_id` may become one at `new_id`.
-spec fn may_become(old_id: Int, new_id: Int, change: Change) -> Bool {
-  if old_id == change.stop_id { change.into == some(new_id) } else { new_id == old_id }
+// What a change is meant to do: each call at the stop moves to the other or is dropped, and
+// neighboring repeats become one.
+pub spec fn rewritten(stop_ids: [Int], change: Change) -> [Int] {
+  last = stop_ids.last() else return []
+  earlier = rewritten(stop_ids[..stop_ids.size - 1], change)
+  moved = if last == change.stop_id { change.into } else { some(last) }
+  stop_id = moved else return earlier
+  if earlier.last() == some(stop_id) { earlier } else { earlier + [stop_id] }
+}
+
+spec fn is_beside(stop_ids: [Int], position: Int, stop_id: Int) -> Bool {
+  stop_ids.get(position - 1) == some(stop_id) or stop_ids.get(position + 1) == some(stop_id)
+}
+
+// Whether the old call at `position` may give its times to a new one at `new_id`. A merged call
+// doesn't, if the bus was already at the stop that stays just before or after it.
+spec fn may_give_times(stop_ids: [Int], position: Int, new_id: Int, change: Change) -> Bool {
+  if stop_ids.get(position) == some(change.stop_id) {
+    change.into == some(new_id) and not is_beside(stop_ids, position, new_id)
+  } else {
+    stop_ids.get(position) == some(new_id)
+  }
 }
 
 // Each kept call comes from old calls before `end`, in their order, and none repeats its neighbor.
 spec fn comes_from(kept: [Kept], stop_ids: [Int], end: Int, change: Change) -> Bool {
   every i, call in kept {
     call.first <= call.last < end <= stop_ids.size
-      and may_become(stop_ids[call.first], call.stop_id, change)
-      and may_become(stop_ids[call.last], call.stop_id, change)
+      and may_give_times(stop_ids, call.first, call.stop_id, change)
+      and may_give_times(stop_ids, call.last, call.stop_id, change)
       and (i == 0 or kept[i - 1].stop_id != call.stop_id)
       and every earlier in 0..i { kept[earlier].last < call.first }
   }
@@ -43,14 +62,24 @@ spec fn covers(kept: [Kept], position: Int, stop_id: Int) -> Bool {
 pub fn kept_calls(stop_ids: [Int], change: Change) -> List<Kept> {
   claim comes_from(result, stop_ids, stop_ids.size, change)
   claim every at, stop_id in stop_ids { stop_id == change.stop_id or covers(result, at, stop_id) }
+  claim result.map(call => call.stop_id) == rewritten(stop_ids, change)
 
   var kept = List<Kept>()
   for position in 0..stop_ids.size {
-    // Both claims already hold of the calls before this one.
+    // The first two claims already hold of the calls before this one.
     invariant comes_from(kept, stop_ids, position, change)
     invariant every at in 0..position {
       stop_ids[at] == change.stop_id or covers(kept, at, stop_ids[at])
     }
+
+    // So does the third, unless the last call was dropped in favor of this one.
+    spec so_far = kept.map(call => call.stop_id)
+
+    invariant rewritten(stop_ids[..position], change) == so_far
+      or (0 < position < stop_ids.size
+        and change.into == some(stop_ids[position])
+        and so_far.last() != change.into
+        and rewritten(stop_ids[..position], change) == so_far + [stop_ids[position]])
 
     stop_id = stop_after(stop_ids, position, change) else continue
     if kept.last()?.stop_id == stop_id {
@@ -63,10 +92,18 @@ pub fn kept_calls(stop_ids: [Int], change: Change) -> List<Kept> {
   kept
 }
 
+pub fn new_stop_ids(stop_ids: [Int], change: Change) -> List<Int> {
+  claim result == rewritten(stop_ids, change)
+  claim not result.has(change.stop_id) and not timetable.has_neighboring_repeat(result)
+
+  kept_calls(stop_ids, change).map(call => call.stop_id)
+}
+
 // Returns none if fewer than two calls would be left.
 pub fn new_schedule(schedule: Schedule, change: Change) -> Schedule? {
   // So it's never none because the new times would run backward.
-  claim (result is none) == (kept_calls(schedule.stop_ids(), change).size < 2)
+  claim (result is none) == (rewritten(schedule.stop_ids(), change).size < 2)
+  claim if result is some(after) { after.stop_ids() == rewritten(schedule.stop_ids(), change) }
 
   // No call is left at the stop that's gone, and none repeats the one before it.
   claim if result is some(after) {
@@ -83,6 +120,20 @@ pub fn new_schedule(schedule: Schedule, change: Change) -> Schedule? {
           and call.arrival.seconds <= was.arrival.seconds
           and was.departure.seconds <= call.departure.seconds
       }
+    }
+  }
+
+  // No time is made up, or taken from a call that's dropped.
+  claim if result is some(after) {
+    every call in after.calls {
+      (any at, was in schedule.calls {
+        was.arrival == call.arrival
+          and may_give_times(schedule.stop_ids(), at, call.stop_id, change)
+      })
+        and any at, was in schedule.calls {
+          was.departure == call.departure
+            and may_give_times(schedule.stop_ids(), at, call.stop_id, change)
+        }
     }
   }
 
