@@ -20,6 +20,19 @@ pub data Network {
   connections: List<Connection>,
 }
 
+// Patterns and trips are listed oldest first, and no two have the same id.
+fn Network.is_in_order(self) -> Bool {
+  claim if result { has_rising_ids(@patterns) }
+
+  every i in 1..@patterns.size { @patterns[i - 1].id < @patterns[i].id }
+}
+
+spec fn has_rising_ids(patterns: [Pattern]) -> Bool {
+  every j, later in patterns {
+    every i in 0..j { patterns[i].id < later.id }
+  }
+}
+
 fn Network.stop(self, id: Int) -> read Stop {
   @stops.get(id) else panic("a network has each stop that it names")
 }
@@ -64,10 +77,73 @@ spec fn is_same_promise(a: Connection, b: Connection) -> Bool {
     and a.extra_walk_seconds == b.extra_walk_seconds
 }
 
+// Patterns are identical if they have the same route, direction and stops.
+type Shape = (Int, Direction, List<Int>)
+
+spec fn has_shape(pattern: Pattern, stop_ids: [Int], shape: Shape) -> Bool {
+  pattern.route_id == shape.0 and pattern.direction == shape.1 and stop_ids == shape.2
+}
+
+spec fn new_shape(it: PatternChange) -> Shape {
+  (it.before.route_id, it.before.direction, it.stop_ids)
+}
+
+spec fn is_left_alone(patterns: [Pattern], change: Change, id: Int, shape: Shape) -> Bool {
+  any it in patterns {
+    it.id == id and not it.stop_ids.has(change.stop_id) and has_shape(it, it.stop_ids, shape)
+  }
+}
+
+spec fn is_rewritten_to(changes: [PatternChange], id: Int, shape: Shape) -> Bool {
+  any it in changes {
+    it.before.id == id and it.united_into is none and new_shape(it) == shape
+  }
+}
+
+// A pattern is only united into an identical one that stays. That didn't change, or else is older.
+spec fn unites_only_twins(patterns: [Pattern], changes: [PatternChange], change: Change) -> Bool {
+  every it in changes {
+    if it.united_into is some(id) {
+      is_left_alone(patterns, change, id, new_shape(it))
+        or (is_rewritten_to(changes, id, new_shape(it)) and id < it.before.id)
+    }
+  }
+}
+
+// A rewritten pattern that stays isn't identical to one that's left alone, or to an older one.
+spec fn leaves_no_twins(patterns: [Pattern], changes: [PatternChange], change: Change) -> Bool {
+  every j, it in changes {
+    if it.united_into is none {
+      (every other in patterns {
+        other.stop_ids.has(change.stop_id) or not has_shape(other, other.stop_ids, new_shape(it))
+      }) and every i in 0..j { new_shape(changes[i]) != new_shape(it) }
+    }
+  }
+}
+
+// The trip stays on its pattern, or goes where that is united into, and has that pattern's stops.
+spec fn follows_its_pattern(trip: TripChange, changes: [PatternChange]) -> Bool {
+  any pattern in changes {
+    pattern.before.id == trip.before.pattern_id
+      and trip.pattern_id == (pattern.united_into else pattern.before.id)
+      and if trip.schedule is some(schedule) { schedule.stop_ids() == pattern.stop_ids }
+  }
+}
+
 pub fn Plan.new(network: Network, change: Change) -> Plan {
+  require network.is_in_order()
+
   claim result.change == change
   claim result.joins_opposites
     == (change.into is some(into) and serve_opposite_directions(network, change.stop_id, into))
+
+  // The plan has just the patterns that call at the stop, and each gets its rewritten stops.
+  claim result.patterns.map(it => it.before)
+    == network.patterns.filter(pattern => pattern.stop_ids.has(change.stop_id))
+
+  claim every it in result.patterns { it.stop_ids == rewrite.rewritten(it.before.stop_ids, change) }
+  claim unites_only_twins(network.patterns, result.patterns, change)
+  claim leaves_no_twins(network.patterns, result.patterns, change)
 
   // The plan has just the trips that call at the stop, and each gets its rewritten schedule.
   claim result.trips.map(it => it.before)
@@ -76,6 +152,8 @@ pub fn Plan.new(network: Network, change: Change) -> Plan {
   claim every trip in result.trips {
     trip.schedule == rewrite.new_schedule(trip.before.schedule, change)
   }
+
+  claim every trip in result.trips { follows_its_pattern(trip, result.patterns) }
 
   // No promise is dropped, given to other trips or eased.
   claim result.connections.size == network.connections.size
@@ -147,14 +225,39 @@ fn are_opposite(network: Network, a: Int, b: Int) -> Bool {
 
 // Of several identical patterns, one that didn't change stays, or else the one that's listed first.
 fn change_patterns(patterns: [Pattern], change: Change) -> List<PatternChange> {
-  var staying = Map<(Int, Direction, List<Int>), Int>()
-  for pattern in patterns {
+  proved require has_rising_ids(patterns)
+
+  claim result.map(it => it.before) == patterns.filter(it => it.stop_ids.has(change.stop_id))
+  claim every it in result { it.stop_ids == rewrite.rewritten(it.before.stop_ids, change) }
+  claim unites_only_twins(patterns, result, change)
+  claim leaves_no_twins(patterns, result, change)
+
+  var staying = Map<Shape, Int>()
+  for at, pattern in patterns {
+    invariant every shape, id in staying { is_left_alone(patterns, change, id, shape) }
+    invariant every it in patterns[..at] {
+      it.stop_ids.has(change.stop_id) or staying.has((it.route_id, it.direction, it.stop_ids))
+    }
+
     if pattern.stop_ids.has(change.stop_id) { continue }
     staying[(pattern.route_id, pattern.direction, copy pattern.stop_ids)] = pattern.id
   }
 
+  spec left_alone = staying
   var changes = List<PatternChange>()
-  for pattern in patterns {
+  for at, pattern in patterns {
+    invariant changes.map(it => it.before)
+      == patterns[..at].filter(it => it.stop_ids.has(change.stop_id))
+    invariant every it in changes { at == patterns.size or it.before.id < patterns[at].id }
+    invariant every shape, id in left_alone { staying.get(shape) == some(id) }
+    invariant every it in changes { staying.has(new_shape(it)) }
+    invariant every shape, id in staying {
+      is_left_alone(patterns, change, id, shape) or is_rewritten_to(changes, id, shape)
+    }
+
+    invariant unites_only_twins(patterns, changes, change)
+    invariant leaves_no_twins(patterns, changes, change)
+
     if not pattern.stop_ids.has(change.stop_id) { continue }
     stop_ids = rewrite.new_stop_ids(pattern.stop_ids, change)
     stays = staying.get_or_insert((pattern.route_id, pattern.direction, copy stop_ids), pattern.id)
@@ -166,12 +269,28 @@ fn change_patterns(patterns: [Pattern], change: Change) -> List<PatternChange> {
 }
 
 fn change_trips(trips: [Trip], patterns: [PatternChange], change: Change) -> List<TripChange> {
-  united_into = Map.of(patterns, pattern => (pattern.before.id, pattern.united_into))
+  proved require every it in patterns {
+    it.stop_ids == rewrite.rewritten(it.before.stop_ids, change)
+  }
+
+  claim result.map(it => it.before)
+    == trips.filter(trip => trip.schedule.stop_ids().has(change.stop_id))
+  claim every it in result {
+    it.schedule == rewrite.new_schedule(it.before.schedule, change)
+  }
+
+  claim every it in result { follows_its_pattern(it, patterns) }
+
+  by_id = Map.of(patterns, pattern => (pattern.before.id, copy pattern))
   trips.filter(trip => trip.schedule.stop_ids().has(change.stop_id)).map(trip => {
-    united = united_into.get(trip.pattern_id) else panic("a trip's stops are its pattern's")
+    pattern = by_id.get(trip.pattern_id) else panic("a network has each trip's pattern")
+    if pattern.before.stop_ids != trip.schedule.stop_ids() {
+      panic("a trip's stops are its pattern's")
+    }
+
     TripChange {
       before: trip,
-      pattern_id: united else trip.pattern_id,
+      pattern_id: pattern.united_into else trip.pattern_id,
       schedule: rewrite.new_schedule(trip.schedule, change),
     }
   })
