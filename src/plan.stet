@@ -4,7 +4,7 @@ import json { Json }
 import ./geometry { Bearing, Point }
 import ./promise { Connection, End }
 import ./rewrite { Change }
-import ./timetable { Direction, Pattern, Schedule, min_calls }
+import ./timetable { Call, Direction, Pattern, Schedule, min_calls }
 
 // `bearings` has the stop's own, and those of the stops that were merged into it.
 pub data Stop { point: Point, bearings: List<Bearing> }
@@ -22,9 +22,16 @@ pub data Network {
 
 // Patterns and trips are listed oldest first, and no two have the same id.
 fn Network.is_in_order(self) -> Bool {
-  claim if result { has_rising_ids(@patterns) }
+  claim if result { has_rising_ids(@patterns) and has_distinct_ids(@trips) }
 
-  every i in 1..@patterns.size { @patterns[i - 1].id < @patterns[i].id }
+  (every i in 1..@patterns.size { @patterns[i - 1].id < @patterns[i].id })
+    and every i in 1..@trips.size { @trips[i - 1].id < @trips[i].id }
+}
+
+spec fn has_distinct_ids(trips: [Trip]) -> Bool {
+  every j, later in trips {
+    every i in 0..j { trips[i].id < later.id }
+  }
 }
 
 spec fn has_rising_ids(patterns: [Pattern]) -> Bool {
@@ -130,6 +137,70 @@ spec fn follows_its_pattern(trip: TripChange, changes: [PatternChange]) -> Bool 
   }
 }
 
+// The end has the stop and the time of its call in the schedule, and is where that stop stands.
+spec fn is_at_call(end: End, side: Side, schedule: Schedule, network: Network) -> Bool {
+  schedule.calls.get(end.position) is some(call)
+    and end.stop_id == call.stop_id
+    and end.time == (if side == :getting_off { call.arrival } else { call.departure })
+    and network.stops.get(call.stop_id) is some(stop)
+    and end.point == stop.point
+}
+
+// The new call at `position` takes the place of the old call `was`. It's the same visit to the same
+// stop, unless that stop is gone. Then it's at the stop that stays, if any, and no call is skipped.
+spec fn takes_over(calls: [Call], position: Int, was: Call, change: Change) -> Bool {
+  calls.get(position) is some(call)
+    and (if calls.get(position - 1) is some(last) { last.departure.seconds <= was.arrival.seconds })
+    and (if calls.get(position + 1) is some(next) { was.departure.seconds <= next.arrival.seconds })
+    and if was.stop_id == change.stop_id {
+      change.into is none or change.into == some(call.stop_id)
+    } else {
+      call.stop_id == was.stop_id
+        and call.arrival.seconds <= was.arrival.seconds
+        and was.departure.seconds <= call.departure.seconds
+    }
+}
+
+spec fn moves_along(
+  trip: TripChange,
+  was: End,
+  now: End,
+  side: Side,
+  network: Network,
+  change: Change,
+) -> Bool {
+  if trip.schedule is some(schedule) {
+    is_at_call(now, side, schedule, network)
+      and if trip.before.schedule.calls.get(was.position) is some(call) {
+        takes_over(schedule.calls, now.position, call, change)
+      }
+  }
+}
+
+// An end moves along with its trip if that's rewritten, and otherwise stays as it was.
+spec fn follows_its_trip(
+  trips: [TripChange],
+  was: End,
+  now: End,
+  side: Side,
+  network: Network,
+  change: Change,
+) -> Bool {
+  (now == was or any trip in trips { trip.before.id == was.trip_id }) and every trip in trips {
+    if trip.before.id == was.trip_id { moves_along(trip, was, now, side, network, change) }
+  }
+}
+
+spec fn is_repaired(
+  it: ConnectionChange,
+  trips: [TripChange],
+  network: Network,
+  change: Change,
+) -> Bool {
+  follows_its_trip(trips, it.before.from, it.after.from, :getting_off, network, change)
+    and follows_its_trip(trips, it.before.to, it.after.to, :getting_on, network, change)
+}
+
 pub fn Plan.new(network: Network, change: Change) -> Plan {
   require network.is_in_order()
 
@@ -160,6 +231,9 @@ pub fn Plan.new(network: Network, change: Change) -> Plan {
   claim every i, it in result.connections {
     it.before == network.connections[i] and is_same_promise(it.before, it.after)
   }
+
+  // So the time and the place that a connection is judged by are where its buses will really be.
+  claim every it in result.connections { is_repaired(it, result.trips, network, change) }
 
   patterns = change_patterns(network.patterns, change)
   trips = change_trips(network.trips, patterns, change)
@@ -301,6 +375,12 @@ fn change_connections(
   trips: [TripChange],
   change: Change,
 ) -> List<ConnectionChange> {
+  proved require has_distinct_ids(trips.map(it => it.before))
+  proved require every it in trips {
+    it.schedule == rewrite.new_schedule(it.before.schedule, change)
+  }
+
+  claim every it in result { is_repaired(it, trips, network, change) }
   claim result.size == network.connections.size
   claim every i, it in result {
     it.before == network.connections[i] and is_same_promise(it.before, it.after)
@@ -325,13 +405,15 @@ type Side = getting_off | getting_on
 
 // Returns where passengers could get off or on after the change, in place of `end`.
 fn new_ends(network: Network, trip: TripChange, end: End, side: Side, change: Change) -> List<End> {
+  proved require trip.schedule == rewrite.new_schedule(trip.before.schedule, change)
+
   claim every choice in result { choice.trip_id == end.trip_id }
+  claim every choice in result { moves_along(trip, end, choice, side, network, change) }
 
   // The plan is refused anyway, and there's no trip left to move the end along.
   schedule = trip.schedule else return [end]
 
-  kept = rewrite.kept_calls(trip.before.schedule.stop_ids(), change)
-  var positions = rewrite.stand_ins(kept, end.position, change)
+  var positions = rewrite.stand_ins(trip.before.schedule.stop_ids(), end.position, change)
 
   // Nobody rides to a trip's first call, or from its last.
   no_ride = match side {

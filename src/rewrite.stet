@@ -6,7 +6,7 @@ pub data Change { stop_id: Int, into: Int? = none } where into != some(stop_id)
 
 // A call that's left after a change. It has the arrival of the old call at position `first`, and
 // the departure of the one at `last`. Those differ if neighboring repeats were collapsed.
-pub data Kept { stop_id: Int, first: Size, last: Size }
+data Kept { stop_id: Int, first: Size, last: Size }
 
 // Returns the stop that the call at `position` is at after the change, or none if it's dropped.
 fn stop_after(stop_ids: [Int], position: Size, change: Change) -> Int? {
@@ -59,18 +59,29 @@ spec fn covers(kept: [Kept], position: Int, stop_id: Int) -> Bool {
   }
 }
 
-pub fn kept_calls(stop_ids: [Int], change: Change) -> List<Kept> {
+// The old call at `position` isn't lost, unless it's removed or its neighbor takes its place.
+spec fn is_kept(kept: [Kept], stop_ids: [Int], position: Int, change: Change) -> Bool {
+  if stop_ids.get(position) is some(stop_id) {
+    if stop_id != change.stop_id {
+      covers(kept, position, stop_id)
+    } else {
+      if change.into is some(into) {
+        covers(kept, position, into) or is_beside(stop_ids, position, into)
+      }
+    }
+  }
+}
+
+fn kept_calls(stop_ids: [Int], change: Change) -> List<Kept> {
   claim comes_from(result, stop_ids, stop_ids.size, change)
-  claim every at, stop_id in stop_ids { stop_id == change.stop_id or covers(result, at, stop_id) }
+  claim every at in 0..stop_ids.size { is_kept(result, stop_ids, at, change) }
   claim result.map(call => call.stop_id) == rewritten(stop_ids, change)
 
   var kept = List<Kept>()
   for position in 0..stop_ids.size {
     // The first two claims already hold of the calls before this one.
     invariant comes_from(kept, stop_ids, position, change)
-    invariant every at in 0..position {
-      stop_ids[at] == change.stop_id or covers(kept, at, stop_ids[at])
-    }
+    invariant every at in 0..position { is_kept(kept, stop_ids, at, change) }
 
     // So does the third, unless the last call was dropped in favor of this one.
     spec so_far = kept.map(call => call.stop_id)
@@ -145,14 +156,49 @@ pub fn new_schedule(schedule: Schedule, change: Change) -> Schedule? {
   }))
 }
 
+// No other kept call lies between the one at `at` and the old call at `position`. It includes that
+// call, unless that was at the stop that's gone. Then it's at the stop that stays, if there is one.
+spec fn stands_in(kept: [Kept], at: Int, stop_ids: [Int], position: Int, change: Change) -> Bool {
+  0 <= at < kept.size
+    and (at == 0 or kept[at - 1].last < position)
+    and (at + 1 == kept.size or position < kept[at + 1].first)
+    and if stop_ids.get(position) is some(stop_id) {
+      if stop_id == change.stop_id {
+        change.into is none or change.into == some(kept[at].stop_id)
+      } else {
+        kept[at].stop_id == stop_id and kept[at].first <= position <= kept[at].last
+      }
+    }
+}
+
 // Returns the new positions that could stand in for the old call at `position`, earliest first.
 // There are only two if that call was at a removed stop.
-pub fn stand_ins(kept: [Kept], position: Size, change: Change) -> List<Size> {
-  next = kept.count(call => call.last < position)
+pub fn stand_ins(stop_ids: [Int], position: Size, change: Change) -> List<Size> {
+  claim every at in result {
+    stands_in(kept_calls(stop_ids, change), at, stop_ids, position, change)
+  }
+
+  kept = kept_calls(stop_ids, change)
+  next = kept.find_where(call => call.last >= position) else kept.size
+  prove next == 0 or kept[next - 1].last < position
+  prove next + 1 >= kept.size or position < kept[next + 1].first
+  prove position >= stop_ids.size or is_kept(kept, stop_ids, position, change)
+  prove if kept.get(next) is some(call) and call.first <= position {
+    every at in call.first..=call.last {
+      if covers(kept, at, stop_ids[at]) { stop_ids[at] == call.stop_id }
+    }
+  }
+
+  prove if kept.get(next) is some(call) and call.first <= position {
+    stands_in(kept, next, stop_ids, position, change)
+  }
+
   if kept.get(next) is some(call) and call.first <= position { return [next] }
 
   var neighbors = List<Size>()
   for at in max(next - 1, 0)..min(next + 1, kept.size) {
+    invariant every it in neighbors { stands_in(kept, it, stop_ids, position, change) }
+
     if change.into is none or change.into == kept[at].stop_id { neighbors.push(at) }
   }
 

@@ -31,14 +31,10 @@ test "a trip isn't left with one call" {
   expect after("1 08:00, 2 08:01, 1 08:02", remove_2) == "too short"
 }
 
-fn stand_ins_for(position: Size, stop_ids: [Int], change: Change) -> List<Size> {
-  stand_ins(kept_calls(stop_ids, change), position, change)
-}
-
-expect stand_ins_for(3, [1, 2, 3, 4], each(merge_2_into_3, remove_2)) == [2]
-expect stand_ins_for(1, [1, 2, 3, 4], merge_2_into_3) == [1]
-expect stand_ins_for(2, [1, 3, 2, 4], merge_2_into_3) == [1]
-expect stand_ins_for(1, [1, 2, 3, 4], remove_2) == [0, 1]
-expect stand_ins_for(0, [2, 3, 4], remove_2) == [0]
-expect stand_ins_for(2, [1, 3, 2], remove_2) == [1]
-expect stand_ins_for(2, [1, 3, 2, 3], remove_2) == [1]
+expect stand_ins([1, 2, 3, 4], 3, each(merge_2_into_3, remove_2)) == [2]
+expect stand_ins([1, 2, 3, 4], 1, merge_2_into_3) == [1]
+expect stand_ins([1, 3, 2, 4], 2, merge_2_into_3) == [1]
+expect stand_ins([1, 2, 3, 4], 1, remove_2) == [0, 1]
+expect stand_ins([2, 3, 4], 0, remove_2) == [0]
+expect stand_ins([1, 3, 2], 2, remove_2) == [1]
+expect stand_ins([1, 3, 2, 3], 2, remove_2) == [1]
