@@ -49,6 +49,20 @@ fn remove(planner: Planner, edit tx: Tx, id: Int) -> Report {
 
 // The plan is made afresh in this transaction, since the network may have changed since a preview.
 fn carry_out(planner: Planner, edit tx: Tx, change: Change) -> Report {
+  // The reply is the report of the one plan that was made and saved.
+  claim before save(_, _, saved) {
+    saved.change == change and last make_plan returned made and made == saved
+  }
+
+  claim if succeeds {
+    any save(_, _, saved) returned _ { result == Report(saved) }
+  }
+
+  claim save.calls.size <= 1
+
+  // A plan that keeps the rules isn't turned down.
+  claim after make_plan returned made { not plan.keeps_the_rules(made) or save called }
+
   planned = make_plan(planner, edit tx, change)
   if planned.refusals().first() is some(reason) {
     fail refusal.with_details(explain(reason), Report(planned))
