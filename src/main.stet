@@ -21,6 +21,9 @@ import ./stops
 import ./trips
 
 fn add_routes(edit router: http.Router<Text>) {
+  // Only a planner gets into a route that can save.
+  claim before http.Router.adds(_, route, _) { route.entry is :staff or not route.writes }
+
   accounts.add_routes(edit router)
   stops.add_routes(edit router)
   routes.add_routes(edit router)

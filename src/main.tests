@@ -6,10 +6,11 @@ import server/db
 import server/request_search
 import server/scenarios { anonymous }
 import server/test_db
+import server/two_worlds
 import ./helpers {
   add_interchange, add_operator, add_pattern, add_route, add_stop, add_trip, all_rows, calls_of,
-  connect, connection_json, merge_stop, pattern_json, planner, remove_stop, retime, stop_json,
-  with_server,
+  connect, connection_json, merge_stop, pattern_json, planner, remove_stop, retime, route_json,
+  stop_json, trip_json, with_server,
 }
 
 with scenarios
@@ -174,6 +175,38 @@ fn set_up_operator(name: Str) -> Customer {
 test "an operator reads only its own lines, and changes nothing" {
   set_time_limit(10m)
   access_test.run(with_server, set_up_operator)
+}
+
+// Something that a planner does to Bo's lines alone.
+type Secret = new_route | new_pattern | new_trip | new_connection | retiming | moved_stop | merge
+
+// Ann's feeder connects with Bo's trip, and Bo's second line calls at one of her stops. No reply to
+// her may differ by a byte, so this also covers counts, pages and refusals.
+test "an operator can't tell what happens to another's lines, even one that it connects with" {
+  secret = each(Secret.all)
+  two_worlds.run(with_server, worlds => {
+    net = add_interchange()
+    _ = connect((net.feeder, net.b), (net.onward, net.x))
+    (route, near) = (add_route("3", net.bo), add_stop("Z", 390))
+    pattern = add_pattern(route, [net.d, net.y])
+    trip = add_trip(pattern, "{net.d} 07:00, {net.y} 07:10")
+
+    _ = worlds.secretly(owner: net.bo.client, outsiders: [net.ann.client, anonymous()], () => {
+      reply = match secret {
+        :new_route => planner().post("/routes", route_json("4", net.bo.id))
+        :new_pattern => planner().post("/patterns", pattern_json(route, [net.a, near]))
+        :new_trip => planner().post("/trips", trip_json(pattern, "{net.d} 09:00, {net.y} 09:10"))
+        :new_connection =>
+          planner().post("/connections", connection_json((trip, net.d), (net.onward, net.x)))
+        :retiming => retime(net.onward, "{net.x} 08:06, {net.y} 08:15")
+        :moved_stop => planner().put("/stops/{net.x}", stop_json("X", 410))
+        :merge => merge_stop(net.x, near)
+      }
+
+      expect reply.status() < 300
+      reply
+    })
+  })
 }
 
 test "no sequence of a planner's requests gets a 500" (seed: request_search.Seed) {
