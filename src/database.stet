@@ -137,5 +137,25 @@ pub Migrations is db.Schema {
       "remember_merged_bearings",
       "alter table stop add column merged_bearings bigint[] not null default array[]::bigint[]",
     ),
+    db_rules.always(
+      "pattern_has_no_repeat",
+      "pattern",
+      """
+        not exists (
+          select 1 from pattern_call here, pattern_call next
+          where here.pattern_id = pattern.id and next.pattern_id = pattern.id
+            and next.position = here.position + 1 and next.stop_id = here.stop_id)
+        """,
+    ),
+    // This is a rule of the route, so that a write lists each of its patterns' stops only once.
+    db_rules.always(
+      "route_has_no_identical_patterns",
+      "route",
+      """
+        (select count(*) = count(distinct (p.direction, array(
+            select c.stop_id from pattern_call c where c.pattern_id = p.id order by c.position)))
+          from pattern p where p.route_id = route.id)
+        """,
+    ),
   ]
 }

@@ -115,6 +115,11 @@ test "the database itself refuses a write that breaks a rule" {
     net = add_interchange()
     _ = connect((net.feeder, net.b), (net.onward, net.x), extra: 80)
     unused = add_pattern(net.route, [net.a, net.d])
+    other_end = add_pattern(net.route, [net.a, net.c])
+    longer = add_pattern(net.route, [net.a, net.d, net.a])
+    inbound = add_pattern(net.route, [net.a, net.d], "inbound")
+    other_route = add_pattern(add_route("3", net.ann), [net.a, net.d])
+    _ = add_pattern(net.route, [net.d, net.a])
     before = all_rows()
 
     expect_broken("times_run_forward", "update trip set arrivals[2] = 0")
@@ -124,6 +129,21 @@ test "the database itself refuses a write that breaks a rule" {
       "delete from pattern_call where pattern_id = {unused} and position = 1",
     )
     expect_broken("trip_times_each_call", "delete from pattern_call where position = 3")
+
+    expect_broken(
+      "pattern_has_no_repeat",
+      "update pattern_call set stop_id = {net.a} where pattern_id = {unused}",
+    )
+
+    // Each of these would make a pattern identical to `unused`.
+    twins = "route_has_no_identical_patterns"
+    expect_broken(
+      twins,
+      "update pattern_call set stop_id = {net.d} where pattern_id = {other_end} and position = 1",
+    )
+    expect_broken(twins, "delete from pattern_call where pattern_id = {longer} and position = 2")
+    expect_broken(twins, "update pattern set direction = 'outbound' where id = {inbound}")
+    expect_broken(twins, "update pattern set route_id = {net.route} where id = {other_route}")
 
     walk = "connection_can_be_walked"
     expect_broken(walk, "update trip set pattern_id = {unused} where id = {net.onward}")
