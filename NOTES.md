@@ -37,7 +37,8 @@
 - Patterns are identical if they have the same route, direction and stops, and a route never has two
   such. When they're united, one that didn't change stays, or else the oldest.
 - A change that would leave a pattern with fewer than two calls is refused even if the pattern has
-  no trips. The preview doesn't move or judge a connection's end on such a pattern's trip.
+  no trips. The preview leaves a connection's end on such a pattern's trip where it is today, and
+  measures the walk from there to the other end, which may move.
 - A pattern never has the same stop twice in a row. Only a merge or a removal changes its calls, so
   to add a stop to a line, add a new pattern and its trips.
 - Two calls of a trip may have the same time. A connection whose gap equals its walk is allowed.

@@ -1,6 +1,9 @@
-import ./helpers { parse_calls, show_calls }
-import ./service_time { Seconds, Time }
-import ./timetable { Call }
+import random
+import ./drawn
+import ./helpers { parse_calls }
+import ./model { World }
+import ./report { Report }
+import ./service_time { Seconds }
 
 // Stops 1 to 9 stand 100 m apart along a street, and face east.
 fn street() -> Network {
@@ -147,181 +150,63 @@ test "a connection elsewhere on a trip keeps its call, whose position may change
   expect after == Connection { ..before, from: End { ..before.from, position: 1 } }
 }
 
-// ## A slow model
-// It follows NOTES.md, and calls none of the code that it checks.
+// ## Against the slow model
 
-// The old positions that make up each new call.
-fn model_groups(calls: [Call], change: Change) -> List<(Int, List<Int>)> {
-  var groups = List<(Int, List<Int>)>()
-  for position, call in calls {
-    stop_id = if call.stop_id != change.stop_id { call.stop_id } else { change.into else continue }
-    if groups.is_empty() or groups[groups.size - 1].0 != stop_id { groups.push((stop_id, [])) }
-    groups[groups.size - 1].1.push(position)
-  }
-
-  groups
-}
-
-fn model_calls(calls: [Call], change: Change) -> List<Call> {
-  model_groups(calls, change).map(((stop_id, positions)) => {
-    own = positions.filter(position => calls[position].stop_id == stop_id)
-    timed = if own.is_empty() { positions } else { own }
-    Call {
-      stop_id,
-      arrival: calls[timed[0]].arrival,
-      departure: calls[timed[timed.size - 1]].departure,
-    }
-  })
-}
-
-// The new calls that the old one at `position` may become.
-fn model_choices(
-  calls: [Call],
-  position: Int,
-  change: Change,
-  is_feeder: Bool,
-) -> List<(Int, Call)> {
-  (groups, new_calls) = (model_groups(calls, change), model_calls(calls, change))
-  var earlier = List<(Int, Call)>(), later = List<(Int, Call)>()
-  for at, (_, positions) in groups {
-    if positions.any(it => it <= position) { earlier = [(at, new_calls[at])] }
-    if positions.any(it => it >= position) and later.is_empty() { later = [(at, new_calls[at])] }
-  }
-
-  both = earlier + later
-  rides = both.filter(((at, _)) => if is_feeder { at > 0 } else { at < groups.size - 1 })
-  if rides.is_empty() { both } else { rides }
-}
-
-// On the street, the stops' ids give the distance.
-fn model_spare(off: Call, on: Call, extra: Int) -> Int {
-  on.departure.seconds - off.arrival.seconds - (on.stop_id - off.stop_id).abs() * 100 - extra
-}
-
-// There are few stops and routes, so that trips often loop, meet and become identical.
-type FewStops = Int where 1 <= it <= 5
-type FewSeconds = Int where 0 <= it <= 90
-type FewRoutes = Int where 1 <= it <= 2
-data DrawnCall { stop_id: FewStops, ride: FewSeconds, dwell: FewSeconds }
-
-data DrawnTrip {
-  route_id: FewRoutes,
-  direction: Direction,
-  start: u8,
-  calls: [DrawnCall; 6],
-  size: FewStops,
-}
-
-fn Network.run_drawn(edit self, drawn: DrawnTrip) {
-  var calls = List<Call>(), now = Int(drawn.start) * 3
-  for call in drawn.calls.first_items(drawn.size + 2) {
-    if calls.last()?.stop_id == call.stop_id { continue }
-    arrival = now + call.ride
-    now = arrival + call.dwell
-    calls.push(Call {
-      stop_id: call.stop_id,
-      arrival: Time { seconds: arrival },
-      departure: Time { seconds: now },
-    })
-  }
-
-  stop_ids = calls.map(call => call.stop_id)
-  is_known = @patterns.any(
-    it => it.route_id == drawn.route_id
-      and it.direction == drawn.direction
-      and it.stop_ids == stop_ids
-  )
-  if calls.size >= 2 and not is_known { @run(drawn.route_id, show_calls(calls), drawn.direction) }
-}
-
-// Promises every connection that can be walked.
-fn Network.connect_all(edit self, extra: Seconds) {
-  trips = copy @trips
-  for feeder in trips {
-    for onward in trips {
-      if @patterns[feeder.id - 1].route_id == @patterns[onward.id - 1].route_id { continue }
-      for from, off in feeder.schedule.calls {
-        for to, on in onward.schedule.calls {
-          if model_spare(off, on, extra) >= 0 {
-            @connect((feeder.id, from), (onward.id, to), extra)
-          }
-        }
-      }
-    }
+fn network_of(world: World) -> Network {
+  Network {
+    stops: Map.of(
+      world.stops,
+      it => (
+        it.id,
+        Stop {
+          point: Point { easting: it.easting, northing: it.northing },
+          bearings: it.bearings(),
+        },
+      ),
+    ),
+    patterns: world.patterns,
+    trips: world.trips.map(it => Trip {
+      id: it.id,
+      pattern_id: it.pattern_id,
+      code: it.code,
+      schedule: Schedule.of(it.calls) else panic("a drawn trip runs forward"),
+    }),
+    connections: world.links.map(link => {
+      (from, to) = world.ends(link)
+      Connection { id: link.id, from, to, extra_walk_seconds: link.extra_walk_seconds }
+    }),
   }
 }
 
-fn expect_as_modeled(network: Network, change: Change) {
-  planned = Plan(network, change)
-  calls_after = network.trips.map(trip => model_calls(trip.schedule.calls, change))
-  affected =
-    network.trips.filter(trip => trip.schedule.calls.any(call => call.stop_id == change.stop_id))
-  expect planned.trips.map(it => it.before) == affected
+// With a few connections many changes are allowed, and with hundreds each way of moving one is met.
+test "every change to a small network agrees with the model" (seed: u64, is_crowded: Bool) {
+  var rng = random.new(seed)
+  world = drawn.world(edit rng, max_links: if is_crowded { 200 } else { 5 })
+  network = network_of(world)
+  for change in world.changes() {
+    planned = Plan(network, change)
+    expect Report(planned) == world.report(change)
 
-  is_too_short = calls_after.any(calls => calls.size < 2)
-  expect planned.refusals().has(:too_few_calls) == is_too_short
-  if is_too_short { return }
-
-  var pattern_of = network.trips.map(trip => trip.pattern_id)
-  for trip in planned.trips {
-    expect trip.schedule?.calls == calls_after[trip.before.id - 1]
-    pattern_of[trip.before.id - 1] = trip.pattern_id
+    // A report leaves out a connection that only gets other positions.
+    expect planned.connections.map(it => (it.after.from.position, it.after.to.position))
+      == world.after(change).links.map(it => (it.from.position, it.to.position))
   }
-
-  // Two trips share a pattern just when they've become the same, and that pattern isn't deleted.
-  shapes = network.patterns.map(
-    it => (it.route_id, it.direction, calls_after[it.id - 1].map(call => call.stop_id))
-  )
-  for i, shape in shapes {
-    for j, other in shapes { expect (pattern_of[i] == pattern_of[j]) == (shape == other) }
-    expect shapes[pattern_of[i] - 1] == shape
-  }
-
-  for pattern in planned.patterns {
-    expect pattern.stop_ids == shapes[pattern.before.id - 1].2
-    expect (pattern.united_into is none) == pattern_of.has(pattern.before.id)
-  }
-
-  var is_too_tight = false
-  expect planned.connections.size == network.connections.size
-  for i, before in network.connections {
-    offs = model_choices(
-      network.trips[before.from.trip_id - 1].schedule.calls,
-      before.from.position,
-      change,
-      true,
-    )
-    ons = model_choices(
-      network.trips[before.to.trip_id - 1].schedule.calls,
-      before.to.position,
-      change,
-      false,
-    )
-    choices = offs.flat_map(
-      ((from, off)) => ons.map(
-        ((to, on)) => (-model_spare(off, on, before.extra_walk_seconds), from, to)
-      )
-    )
-    best = choices.sorted()[0]
-    after = planned.connections[i].after
-    expect (-after.spare_seconds(), Int(after.from.position), Int(after.to.position)) == best
-    if best.0 > 0 { is_too_tight = true }
-  }
-
-  expect planned.refusals().has(:too_tight) == is_too_tight
 }
 
-test "every change to a small network agrees with the model" (
-  trips: [DrawnTrip; 4],
-  extra: FewSeconds,
-) {
-  var network = street()
-  for trip in trips { network.run_drawn(trip) }
-  network.connect_all(extra)
-  for stop_id in 1..=5 {
-    expect_as_modeled(network, Change { stop_id })
-    for into in 1..=6 {
-      if into != stop_id { expect_as_modeled(network, Change { stop_id, into }) }
-    }
+test "the drawn networks often have each kind of outcome" {
+  var reports = List<Report>()
+  for seed in 0..20 {
+    var rng = random.new(u64(seed))
+    world = drawn.world(edit rng, max_links: 5)
+    reports.extend(world.changes().map(change => world.report(change)))
   }
+
+  allowed = reports.filter(it => it.is_allowed)
+  for is_merge in [true, false] {
+    these = allowed.filter(it => (it.into is not none) == is_merge)
+    expect these.count(it => it.patterns.any(pattern => pattern.united_into is not none)) >= 10
+    expect these.count(it => not it.moved_connections.is_empty()) >= 10
+  }
+
+  for refusal in Refusal.all { expect reports.count(it => it.refusals == [refusal]) >= 10 }
 }

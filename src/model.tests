@@ -1,0 +1,281 @@
+// A slow model of a whole network. It follows NOTES.md, and calls none of the code that it checks.
+import json { Json }
+import server/row_ids { Id }
+import ./access { Trips }
+import ./connections { View }
+import ./geometry { Bearing, Easting, Northing, Point }
+import ./plan { Refusal }
+import ./promise { End }
+import ./report { MovedConnection, PatternReport, Report, TripReport }
+import ./rewrite { Change }
+import ./service_time { Seconds }
+import ./timetable { Call, Pattern }
+
+pub data Stop is Json {
+  id: Int,
+  easting: Easting,
+  northing: Northing,
+  bearing: Bearing,
+  merged_bearings: List<Bearing> = [],
+}
+
+pub data Trip is Json { id: Int, pattern_id: Int, code: Text, calls: List<Call> }
+pub data Spot { trip_id: Int, position: Size }
+pub data Link is Json { id: Int, from: Spot, to: Spot, extra_walk_seconds: Seconds }
+
+// Each list is in order of id.
+pub data World {
+  stops: List<Stop> = [],
+  patterns: List<Pattern> = [],
+  trips: List<Trip> = [],
+  links: List<Link> = [],
+}
+
+pub fn World.stop(self, id: Int) -> read Stop {
+  @stops.first_where(it => it.id == id) else panic("there's no such stop")
+}
+
+pub fn World.trip(self, id: Int) -> read Trip {
+  @trips.first_where(it => it.id == id) else panic("there's no such trip")
+}
+
+pub fn World.route_of(self, trip_id: Int) -> Int {
+  pattern_id = @trip(trip_id).pattern_id
+  (@patterns.first_where(it => it.id == pattern_id) else panic("there's no such pattern")).route_id
+}
+
+pub fn Stop.bearings(self) -> List<Bearing> { @merged_bearings + [@bearing] }
+
+// ## Connections
+
+fn World.end(self, spot: Spot, calls: [Call], is_feeder: Bool) -> End {
+  call = calls[spot.position]
+  stop = @stop(call.stop_id)
+  End {
+    trip_id: spot.trip_id,
+    position: spot.position,
+    stop_id: stop.id,
+    point: Point { easting: stop.easting, northing: stop.northing },
+    time: if is_feeder { call.arrival } else { call.departure },
+  }
+}
+
+pub fn World.ends(self, link: Link) -> (End, End) {
+  (
+    @end(link.from, @trip(link.from.trip_id).calls, true),
+    @end(link.to, @trip(link.to.trip_id).calls, false),
+  )
+}
+
+fn view_between(link: Link, from: End, to: End) -> View {
+  east = F64(from.point.easting - to.point.easting)
+  north = F64(from.point.northing - to.point.northing)
+  meters = (east * east + north * north).sqrt().ceil().to_int() else panic("it's a distance")
+  View {
+    id: link.id,
+    from,
+    to,
+    extra_walk_seconds: link.extra_walk_seconds,
+    walk_seconds: meters + link.extra_walk_seconds,
+    gap_seconds: to.time.seconds - from.time.seconds,
+  }
+}
+
+pub fn World.view(self, link: Link) -> View {
+  (from, to) = @ends(link)
+  view_between(link, from, to)
+}
+
+pub fn spare(view: View) -> Int {
+  (view.gap_seconds else panic("it has both ends")) - (view.walk_seconds else panic("so it does"))
+}
+
+// ## A merge or a removal
+
+// Each new call's stop, and the old positions that make it up.
+fn groups(stop_ids: [Int], change: Change) -> List<(Int, List<Int>)> {
+  var found = List<(Int, List<Int>)>()
+  for position, old_id in stop_ids {
+    stop_id = if old_id != change.stop_id { old_id } else { change.into else continue }
+    if found.is_empty() or found[found.size - 1].0 != stop_id { found.push((stop_id, [])) }
+    found[found.size - 1].1.push(position)
+  }
+
+  found
+}
+
+fn new_calls(calls: [Call], change: Change) -> List<Call> {
+  groups(calls.map(call => call.stop_id), change).map(((stop_id, positions)) => {
+    own = positions.filter(position => calls[position].stop_id == stop_id)
+    timed = if own.is_empty() { positions } else { own }
+    Call {
+      stop_id,
+      arrival: calls[timed[0]].arrival,
+      departure: calls[timed[timed.size - 1]].departure,
+    }
+  })
+}
+
+// The ends that this one may become.
+fn World.choices(self, spot: Spot, is_feeder: Bool, change: Change) -> List<End> {
+  was = @trip(spot.trip_id).calls
+  now = new_calls(was, change)
+  if now.size < 2 { return [@end(spot, was, is_feeder)] }
+
+  var earlier = List<Size>(), later = List<Size>()
+  for at, (_, positions) in groups(was.map(call => call.stop_id), change) {
+    if positions.any(it => it <= spot.position) { earlier = [at] }
+    if positions.any(it => it >= spot.position) and later.is_empty() { later = [at] }
+  }
+
+  both = earlier + later
+  rides = both.filter(at => if is_feeder { at > 0 } else { at < now.size - 1 })
+  positions = if rides.is_empty() { both } else { rides }
+  positions.map(position => @end(Spot { ..spot, position }, now, is_feeder))
+}
+
+fn World.new_ends(self, link: Link, change: Change) -> (End, End) {
+  ons = @choices(link.to, false, change)
+  pairs = @choices(link.from, true, change).flat_map(from => ons.map(to => (from, to)))
+  pairs.sorted_by(
+    ((from, to)) => (-spare(view_between(link, from, to)), from.position, to.position)
+  )[0]
+}
+
+fn new_stop_ids(pattern: Pattern, change: Change) -> List<Int> {
+  groups(pattern.stop_ids, change).map(((stop_id, _)) => stop_id)
+}
+
+// Returns the id of the pattern that stays, of those that end up identical to this one.
+fn World.staying(self, pattern_id: Int, change: Change) -> Int {
+  pattern = @patterns.first_where(it => it.id == pattern_id) else panic("there's no such pattern")
+  twins = @patterns.filter(
+    it => it.route_id == pattern.route_id
+      and it.direction == pattern.direction
+      and new_stop_ids(it, change) == new_stop_ids(pattern, change)
+  )
+  twins.sorted_by(it => (it.stop_ids.has(change.stop_id), it.id))[0].id
+}
+
+fn World.are_opposite(self, a: Int, b: Int) -> Bool {
+  for one in @stop(a).bearings() {
+    for other in @stop(b).bearings() {
+      if not any turn in -90..=90 { (one + turn + 360) % 360 == other } { return true }
+    }
+  }
+
+  routes = @patterns.map(it => it.route_id)
+  serves = [(a, b), (b, a)]
+  routes.any(route_id => serves.any(((out, back)) => {
+    own = @patterns.filter(it => it.route_id == route_id)
+    own.any(it => it.direction == :outbound and it.stop_ids.has(out))
+      and own.any(it => it.direction == :inbound and it.stop_ids.has(back))
+  }))
+}
+
+fn World.trip_report(self, trip: Trip, change: Change) -> TripReport {
+  var before = copy trip.calls, after = new_calls(trip.calls, change)
+  is_too_short = after.size < 2
+  for _ in 0..2 {
+    before.reverse()
+    after.reverse()
+    while not is_too_short and before.first() is some(call) and after.first() == call {
+      _ = before.remove(0)
+      _ = after.remove(0)
+    }
+  }
+
+  TripReport {
+    id: Id<Trips>(trip.id),
+    code: trip.code,
+    pattern_id: trip.pattern_id,
+    new_pattern_id: @staying(trip.pattern_id, change),
+    before,
+    after: if is_too_short { none } else { after },
+  }
+}
+
+fn World.pattern_report(self, pattern: Pattern, change: Change) -> PatternReport {
+  stays = @staying(pattern.id, change)
+  PatternReport {
+    id: pattern.id,
+    route_id: pattern.route_id,
+    direction: pattern.direction,
+    before: pattern.stop_ids,
+    after: new_stop_ids(pattern, change),
+    united_into: if stays == pattern.id { none } else { stays },
+  }
+}
+
+pub fn World.report(self, change: Change) -> Report {
+  var moved_connections = List<MovedConnection>(), too_tight = List<View>()
+  for link in @links {
+    ((off, on), (from, to)) = (@ends(link), @new_ends(link, change))
+    after = view_between(link, from, to)
+    if [off, on].map(it => (it.stop_id, it.time)) != [from, to].map(it => (it.stop_id, it.time)) {
+      moved_connections.push(MovedConnection { before: @view(link), after })
+    }
+
+    if spare(after) < 0 { too_tight.push(after) }
+  }
+
+  var refusals = List<Refusal>()
+  if change.into is some(into) and @are_opposite(change.stop_id, into) {
+    refusals.push(:opposite_directions)
+  }
+
+  if @patterns.any(it => new_stop_ids(it, change).size < 2) { refusals.push(:too_few_calls) }
+  if not too_tight.is_empty() { refusals.push(:too_tight) }
+  Report {
+    stop_id: change.stop_id,
+    into: change.into,
+    is_allowed: refusals.is_empty(),
+    refusals,
+    patterns: @patterns
+      .filter(it => new_stop_ids(it, change) != it.stop_ids)
+      .map(it => @pattern_report(it, change)),
+    trips: @trips
+      .filter(it => new_calls(it.calls, change) != it.calls)
+      .map(it => @trip_report(it, change)),
+    moved_connections,
+    too_tight,
+  }
+}
+
+// The network once the change is made, whether or not it's allowed.
+pub fn World.after(self, change: Change) -> World {
+  var stops = @stops.filter(it => it.id != change.stop_id)
+  for edit stop in stops {
+    if stop.id != change.into { continue }
+    stop.merged_bearings =
+      Set.of(stop.merged_bearings + @stop(change.stop_id).bearings()).keys().sorted()
+  }
+
+  World {
+    stops,
+    patterns: @patterns
+      .filter(it => @staying(it.id, change) == it.id)
+      .map(it => Pattern { ..copy it, stop_ids: new_stop_ids(it, change) }),
+    trips: @trips.map(it => Trip {
+      ..copy it,
+      pattern_id: @staying(it.pattern_id, change),
+      calls: new_calls(it.calls, change),
+    }),
+    links: @links.map(link => {
+      (from, to) = @new_ends(link, change)
+      Link {
+        ..link,
+        from: Spot { ..link.from, position: from.position },
+        to: Spot { ..link.to, position: to.position },
+      }
+    }),
+  }
+}
+
+// Every removal and every merge that could be asked for.
+pub fn World.changes(self) -> List<Change> {
+  @stops.flat_map(gone => {
+    others = @stops.filter(it => it.id != gone.id)
+    others.map(it => Change { stop_id: gone.id, into: it.id }) + [Change { stop_id: gone.id }]
+  })
+}
