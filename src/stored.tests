@@ -1,0 +1,194 @@
+// Runs drawn networks through the server and its SQL, and compares each step with the model.
+import json { Json }
+import keys { KeyChecks }
+import random { Rng }
+import sql
+import server/db { Schema }
+import server/scenarios { Reply, TestClient }
+import server/test_db
+import ./connections
+import ./database
+import ./drawn { first_route_id, pick }
+import ./geometry { Bearing }
+import ./helpers { Operator, add_operator, add_route, create, merge_stop, planner, remove_stop }
+import ./main
+import ./model { Link, Spot, Stop, Trip, World }
+import ./rewrite { Change }
+import ./timetable { Pattern }
+
+with scenarios
+with Keys, KeyChecks = helpers.test_keys()
+
+// The database hands out the ids that a drawn network has.
+fn with_drawn_ids(scene: fn()) {
+  sequences: Sql = """
+    select setval('stop_id_seq', 100), setval('route_id_seq', 200), setval('pattern_id_seq', 300),
+      setval('trip_id_seq', 400), setval('connection_id_seq', 500)
+    """
+  test_db.run(main.main, database.Migrations.steps, inserts: [sequences], scene)
+}
+
+fn stop_json(stop: Stop) -> Text {
+  json.object()
+    .put("code", "S{stop.id}")
+    .put("name", "Street")
+    .put("easting", stop.easting)
+    .put("northing", stop.northing)
+    .put("bearing", stop.bearing)
+    .finish()
+}
+
+data NewEnd is Json { trip_id: Int, position: Size, stop_id: Int }
+
+fn new_end(world: World, spot: Spot) -> NewEnd {
+  stop_id = world.trip(spot.trip_id).calls[spot.position].stop_id
+  NewEnd { trip_id: spot.trip_id, position: spot.position, stop_id }
+}
+
+// Returns the operator of each route.
+fn add_world(world: World) -> List<Operator> {
+  operators = List.filled_by(drawn.route_count, i => add_operator("operator {i}"))
+  for i, operator in operators { expect add_route("{i}", operator) == first_route_id + i }
+  for stop in world.stops { expect create("/stops", stop_json(stop)) == stop.id }
+  for it in world.patterns {
+    expect helpers.add_pattern(it.route_id, it.stop_ids, it.direction.name) == it.id
+  }
+
+  for it in world.trips {
+    expect helpers.add_trip(it.pattern_id, helpers.show_calls(it.calls), it.code) == it.id
+  }
+
+  for link in world.links {
+    body = json.object()
+      .put("from", new_end(world, link.from))
+      .put("to", new_end(world, link.to))
+      .put("extra_walk_seconds", link.extra_walk_seconds)
+    expect create("/connections", body.finish()) == link.id
+  }
+
+  operators
+}
+
+fn items<T: Json + Owned>(client: TestClient, path: Str) -> List<T> {
+  json.decode<List<T>>(client.get(path).json_at("items"))
+}
+
+fn stored_world() -> World {
+  var stops = items<Stop>(planner(), "/stops")
+
+  // No reply shows these.
+  for i, row in test_db.rows("select array_to_json(merged_bearings) from stop order by id") {
+    stops[i].merged_bearings = json.decode<List<Bearing>>(row[0] else "null").sorted()
+  }
+
+  World {
+    stops,
+    patterns: items<Pattern>(planner(), "/patterns"),
+    trips: items<Trip>(planner(), "/trips"),
+    links: items<Link>(planner(), "/connections"),
+  }
+}
+
+// ## Steps
+// Each sends a request, and returns the network that has to be stored afterward.
+
+fn consolidate(world: World, change: Change) -> World {
+  report = world.report(change)
+  preview = match change.into {
+    some(into) => planner().get("/stops/{change.stop_id}/merge-preview?into={into}")
+    none => planner().get("/stops/{change.stop_id}/removal-preview")
+  }
+
+  expect preview.body == json.encode(report)
+
+  reply = match change.into {
+    some(into) => merge_stop(change.stop_id, into)
+    none => remove_stop(change.stop_id)
+  }
+
+  if report.refusals.first() is some(reason) {
+    expect reply.status() == 409 and reply.text_at("code") == reason.name
+    expect reply.json_at("details") == preview.body
+    return world
+  }
+
+  expect reply.status() == 200 and reply.body == preview.body
+  world.after(change)
+}
+
+// An edit is refused just when it would leave a connection too tight.
+fn edited(before: World, after: World, reply: Reply) -> World {
+  too_tight = after.links.map(link => after.view(link)).filter(view => model.spare(view) < 0)
+  if too_tight.is_empty() {
+    expect reply.status() == 200
+    return after
+  }
+
+  expect reply.status() == 409 and reply.json_at("details.too_tight") == json.encode(too_tight)
+  before
+}
+
+fn move_stop(edit rng: Rng, world: World) -> World {
+  var after = copy world
+  edit stop = after.stops[rng.below(world.stops.size)]
+  stop = Stop { ..drawn.stop(edit rng, stop.id), merged_bearings: stop.merged_bearings }
+  reply = planner().put("/stops/{stop.id}", stop_json(stop))
+  edited(world, after, reply)
+}
+
+fn retime_trip(edit rng: Rng, world: World) -> World {
+  var after = copy world
+  edit trip = after.trips[rng.below(world.trips.size)]
+  trip.calls = drawn.calls(edit rng, trip.calls.map(call => call.stop_id))
+  trip.code = "T"
+  reply = helpers.retime(trip.id, helpers.show_calls(trip.calls))
+  edited(world, after, reply)
+}
+
+// An operator is sent all of its route, and no more.
+fn expect_own_lines(world: World, route_id: Int, client: TestClient) {
+  patterns = world.patterns.filter(it => it.route_id == route_id)
+  expect items<Pattern>(client, "/patterns") == patterns
+  expect items<Trip>(client, "/trips")
+    == world.trips.filter(it => world.route_of(it.id) == route_id)
+  expect items<Stop>(client, "/stops").map(it => it.id)
+    == world.stops.map(it => it.id).filter(id => patterns.any(it => it.stop_ids.has(id)))
+
+  own_ends = world.links.filter_map(link => {
+    (from, to) = world.ends(link)
+    bare = connections.View {
+      id: link.id,
+      from: none,
+      to: none,
+      extra_walk_seconds: link.extra_walk_seconds,
+    }
+
+    if world.route_of(from.trip_id) == route_id { return some(connections.View { ..bare, from }) }
+    if world.route_of(to.trip_id) == route_id { return some(connections.View { ..bare, to }) }
+    none
+  })
+
+  expect client.get("/connections").json_at("items") == json.encode(own_ends)
+}
+
+test "each change to a drawn network stores just what the model and its preview say" (seed: u64) {
+  set_time_limit(5m)
+  var rng = random.new(seed)
+  var world = drawn.world(edit rng, max_links: 8)
+  with_drawn_ids(() => {
+    operators = add_world(world)
+    expect stored_world() == world
+    for _ in 0..8 {
+      world = match rng.below(8) {
+        0 => move_stop(edit rng, world)
+        1 => retime_trip(edit rng, world)
+        2 | 3 => consolidate(world, Change { stop_id: pick(edit rng, world.stops).id })
+        else => consolidate(world, pick(edit rng, world.changes()))
+      }
+
+      expect stored_world() == world
+    }
+
+    for i, operator in operators { expect_own_lines(world, first_route_id + i, operator.client) }
+  })
+}
