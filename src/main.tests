@@ -75,25 +75,6 @@ test "a merge and a retiming at once don't leave a connection too tight" {
   })
 }
 
-// ## Failures
-
-test "a merge is saved whole or not at all, whatever fails" {
-  set_time_limit(5m)
-  with_server(() => {
-    net = add_interchange()
-    _ = add_pattern(net.route, [net.a, net.c, net.d])
-    id = connect((net.feeder, net.b), (net.onward, net.x))
-    before = all_rows()
-
-    _ = simulate(() => merge_stop(net.b, net.c))
-    if all_rows() == before { return }
-    expect planner().get("/stops/{net.b}").status() == 404
-    expect planner().get("/patterns/{net.pattern}").status() == 404
-    expect calls_of(net.feeder) == "{net.a} 08:00, {net.c} 08:02:30, {net.d} 08:04"
-    expect planner().get("/connections/{id}").int_at("from.stop_id") == net.c
-  })
-}
-
 // ## The database's own rules
 
 // Sends a statement that no handler would, which the named rule has to refuse.

@@ -2,6 +2,7 @@
 import json { Json }
 import keys { KeyChecks }
 import random { Rng }
+import sim { FaultKind }
 import sql
 import server/db { Schema }
 import server/scenarios { Reply, TestClient }
@@ -10,7 +11,7 @@ import ./connections
 import ./database
 import ./drawn { first_route_id, pick }
 import ./geometry { Bearing }
-import ./helpers { Operator, add_operator, add_route, create, merge_stop, planner, remove_stop }
+import ./helpers { Operator, add_operator, add_route, create, planner }
 import ./main
 import ./model { Link, Spot, Stop, Trip, World }
 import ./rewrite { Change }
@@ -89,6 +90,11 @@ fn stored_world() -> World {
   }
 }
 
+fn send(client: TestClient, change: Change) -> Reply {
+  into = change.into else return client.post("/stops/{change.stop_id}/removal", "")
+  client.post("/stops/{change.stop_id}/merge", json.object().put("into", into).finish())
+}
+
 // ## Steps
 // Each sends a request, and returns the network that has to be stored afterward.
 
@@ -101,11 +107,7 @@ fn consolidate(world: World, change: Change) -> World {
 
   expect preview.body == json.encode(report)
 
-  reply = match change.into {
-    some(into) => merge_stop(change.stop_id, into)
-    none => remove_stop(change.stop_id)
-  }
-
+  reply = send(planner(), change)
   if report.refusals.first() is some(reason) {
     expect reply.status() == 409 and reply.text_at("code") == reason.name
     expect reply.json_at("details") == preview.body
@@ -191,4 +193,54 @@ test "each change to a drawn network stores just what the model and its preview 
 
     for i, operator in operators { expect_own_lines(world, first_route_id + i, operator.client) }
   })
+}
+
+// ## Failures
+
+// Either change unites one pattern, rewrites another, and moves a trip and a connection.
+fn expect_whole_or_nothing(
+  is_merge: Bool,
+  only: [FaultKind] = FaultKind.all,
+  except: [FaultKind] = [],
+) {
+  helpers.with_server(() => {
+    net = helpers.add_interchange()
+    _ = helpers.add_pattern(net.route, [net.a, net.c, net.d])
+    _ = helpers.add_pattern(net.route, [net.d, net.b, net.a])
+    _ = helpers.connect((net.feeder, net.b), (net.onward, net.x))
+    change = Change { stop_id: net.b, into: if is_merge { net.c } else { none } }
+    before = stored_world()
+    client = planner().with_header("idempotency-key", "k")
+
+    reply = simulate(only, except, work: () => send(client, change))
+    stored = stored_world()
+    expect stored == before.after(change) or (stored == before and reply.end is not :status(200))
+
+    // Whether or not it was saved, a retry is told what the change did.
+    expect send(client, change).body == json.encode(before.report(change))
+    expect stored_world() == before.after(change)
+  })
+}
+
+// One test can't try all of a change's faults, so they're shared between two.
+const lost_messages: List<FaultKind> = [:lost_request, :lost_reply, :silence]
+
+test "a merge is saved whole or not at all, whichever message is lost" {
+  set_time_limit(5m)
+  expect_whole_or_nothing(is_merge: true, only: lost_messages)
+}
+
+test "a merge is saved whole or not at all, whatever else fails" {
+  set_time_limit(5m)
+  expect_whole_or_nothing(is_merge: true, except: lost_messages)
+}
+
+test "a removal is saved whole or not at all, whichever message is lost" {
+  set_time_limit(5m)
+  expect_whole_or_nothing(is_merge: false, only: lost_messages)
+}
+
+test "a removal is saved whole or not at all, whatever else fails" {
+  set_time_limit(5m)
+  expect_whole_or_nothing(is_merge: false, except: lost_messages)
 }
