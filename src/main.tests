@@ -75,6 +75,35 @@ test "a merge and a retiming at once don't leave a connection too tight" {
   })
 }
 
+test "two merges at once don't join opposite stops by way of a third" {
+  with_server(() => {
+    (north, east, south) = (add_stop("N", 0, 0), add_stop("E", 0, 90), add_stop("S", 0, 180))
+    expect_one_refused(
+      () => merge_stop(north, east).status(),
+      () => merge_stop(south, east).status(),
+    )
+  })
+}
+
+test "a removal and a new pattern at once don't leave two that are identical" {
+  with_server(() => {
+    (a, b, c) = (add_stop("A", 0), add_stop("B", 100), add_stop("C", 200))
+    route = add_route("1", add_operator("ann"))
+    _ = add_pattern(route, [a, b, c])
+    statuses = simulate(only: [], () => tasks.map_index(2, i => {
+      if i == 0 {
+        remove_stop(b).status()
+      } else {
+        planner().post("/patterns", pattern_json(route, [a, c])).status()
+      }
+    }))
+
+    // If the pattern comes first, the removal unites the two.
+    expect statuses == [200, 409] or statuses == [200, 201]
+    expect planner().get("/patterns").int_at("items.size") == 1
+  })
+}
+
 // ## The database's own rules
 
 // Sends a statement that no handler would, which the named rule has to refuse.
