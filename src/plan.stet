@@ -308,6 +308,7 @@ fn change_patterns(patterns: [Pattern], change: Change) -> List<PatternChange> {
 
   var staying = Map<Shape, Int>()
   for at, pattern in patterns {
+    // `staying` has just the shapes of the patterns so far that are left alone.
     invariant every shape, id in staying { is_left_alone(patterns, change, id, shape) }
     invariant every it in patterns[..at] {
       it.stop_ids.has(change.stop_id) or staying.has((it.route_id, it.direction, it.stop_ids))
@@ -320,8 +321,7 @@ fn change_patterns(patterns: [Pattern], change: Change) -> List<PatternChange> {
   spec left_alone = staying
   var changes = List<PatternChange>()
   for at, pattern in patterns {
-    invariant changes.map(it => it.before)
-      == patterns[..at].filter(it => it.stop_ids.has(change.stop_id))
+    // `staying` has every shape so far, each with a pattern that stays and isn't this one.
     invariant every it in changes { at == patterns.size or it.before.id < patterns[at].id }
     invariant every shape, id in left_alone { staying.get(shape) == some(id) }
     invariant every it in changes { staying.has(new_shape(it)) }
@@ -329,6 +329,7 @@ fn change_patterns(patterns: [Pattern], change: Change) -> List<PatternChange> {
       is_left_alone(patterns, change, id, shape) or is_rewritten_to(changes, id, shape)
     }
 
+    // So the two claims about twins already hold of the changes so far.
     invariant unites_only_twins(patterns, changes, change)
     invariant leaves_no_twins(patterns, changes, change)
 

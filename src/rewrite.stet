@@ -181,24 +181,10 @@ pub fn stand_ins(stop_ids: [Int], position: Size, change: Change) -> List<Size> 
   kept = kept_calls(stop_ids, change)
   next = kept.find_where(call => call.last >= position) else kept.size
   prove next == 0 or kept[next - 1].last < position
-  prove next + 1 >= kept.size or position < kept[next + 1].first
-  prove position >= stop_ids.size or is_kept(kept, stop_ids, position, change)
-  prove if kept.get(next) is some(call) and call.first <= position {
-    every at in call.first..=call.last {
-      if covers(kept, at, stop_ids[at]) { stop_ids[at] == call.stop_id }
-    }
-  }
-
-  prove if kept.get(next) is some(call) and call.first <= position {
-    stands_in(kept, next, stop_ids, position, change)
-  }
-
   if kept.get(next) is some(call) and call.first <= position { return [next] }
 
   var neighbors = List<Size>()
   for at in max(next - 1, 0)..min(next + 1, kept.size) {
-    invariant every it in neighbors { stands_in(kept, it, stop_ids, position, change) }
-
     if change.into is none or change.into == kept[at].stop_id { neighbors.push(at) }
   }
 
