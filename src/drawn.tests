@@ -7,11 +7,11 @@ import ./service_time { Time }
 import ./timetable { Call, Direction, Pattern }
 
 // Each kind of row has ids of its own, so that one can't pass for another.
-pub const first_stop_id = 101
+const first_stop_id = 101
 pub const first_route_id = 201
-pub const first_pattern_id = 301
-pub const first_trip_id = 401
-pub const first_link_id = 501
+const first_pattern_id = 301
+const first_trip_id = 401
+const first_link_id = 501
 
 const stop_count = 6
 pub const route_count = 3

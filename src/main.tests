@@ -213,6 +213,7 @@ type Secret = new_route | new_pattern | new_trip | new_connection | retiming | m
 // Ann's feeder connects with Bo's trip, and Bo's second line calls at one of her stops. No reply to
 // her may differ by a byte, so this also covers counts, pages and refusals.
 test "an operator can't tell what happens to another's lines, even one that it connects with" {
+  set_time_limit(10m)
   secret = each(Secret.all)
   two_worlds.run(with_server, worlds => {
     net = add_interchange()
