@@ -32,7 +32,8 @@
 - A merged or removed stop is deleted, and its code is free again. There's no undo. The stop that
   stays keeps its name and place.
 - A stop remembers the bearings of those that were merged into it, and they count in later merges.
-  Otherwise opposite stops could be joined by way of a third.
+  Otherwise opposite stops could be joined by way of a third. Editing a stop replaces only its own
+  bearing, and that isn't compared with the remembered ones.
 - Nothing limits how far apart two merged stops are.
 - Patterns are identical if they have the same route, direction and stops, and a route never has two
   such. When they're united, one that didn't change stays, or else the oldest.

@@ -62,26 +62,55 @@ refused change gets 409 with the report in `details`, and its `code` is `opposit
 `too_few_calls` or `too_tight`. Moving a stop or retiming a trip can also be refused as `too_tight`.
 
 ## What's proved, and what isn't
-These are proved, of the part of the network that was read from the database:
-- A trip's schedule has at least two calls, and its times never run backward. Rewriting one only
-  fails if fewer than two calls would be left.
-- A rewritten trip has no call at the stop that's gone, and no stop twice in a row. At each of its
-  other stops, the bus is still there for all of the time that it was.
-- A plan rewrites every trip that calls at the stop, and keeps every connection, between the same
-  trips and with the same extra seconds.
-- A plan is refused exactly when it joins opposite stops, leaves a pattern or a trip with fewer than
-  two calls, or leaves a connection that can't be walked in time. The function that saves a plan is
-  never given a refused one, and the report lists every connection that can't be walked.
+A change reads part of the network, works out a *plan*, reports it and saves it. The proofs begin
+with the network as it was read, and end at the report's fields and the call that saves. They can't
+see what SQL does.
 
-These are only tested:
-- Which call a connection moves to, and so the time and place that it's judged by, which times a
-  collapsed call keeps, and how patterns are rewritten and united. They're compared with a slow
-  model, on generated networks.
-- The SQL that reads the network and saves a plan, including under races, crashes and lost replies.
-- That an operator reads only its own lines, and changes nothing.
+### Proved
+- **Times.** A trip's schedule has at least two calls, and its times never run backward. Rewriting
+  one only fails if fewer than two calls would be left.
+- **Calls.** A plan rewrites just the patterns and trips that call at the stop. Each call there
+  moves to the other stop or is dropped, neighboring repeats become one, and no other stop is lost,
+  added or reordered. At each other stop the bus is still there for all of the time that it was.
+  Every time is one that the trip had at that stop, or at the merged one if those weren't neighbors.
+- **Patterns.** A pattern is only united into an identical one that stays, which didn't change or
+  else is older. No rewritten pattern is left identical to another. A trip goes where its pattern
+  does, and has the same stops.
+- **Connections.** A plan keeps every one, between the same trips and with the same extra seconds.
+  An end on a rewritten trip has the stop and time of one of its new calls, and that stop's place.
+  That's the same visit as before, unless its stop is gone. Then it's at the stop that stays, or for
+  a removal at a call that's next to the old one in time. An end on any other trip is unchanged.
+- **Refusals.** A plan is refused exactly when it joins opposite stops, leaves a pattern or a trip
+  with fewer than two calls, or leaves a connection that can't be walked in time. A refused plan is
+  never passed to the function that saves, and a merge or a removal passes it any other.
+- **The report** lists just the plan's patterns and trips, with all that differs in each, just the
+  connections that move to another stop or time, just those that can't be walked, and just the rules
+  that would be broken. A change that succeeds replies with the report of the plan that it saved.
+- **Access.** Every route that can save requires a planner.
 
-Postgres also checks on every commit that times run forward, that each pattern has two calls and
-each trip a time for them all, and that every connection can be walked.
+### Checked at run time
+Each plan first checks two things that its proofs rely on: that patterns and trips were read in
+order of id, and that each trip has its pattern's stops.
+
+Postgres checks on every commit that times run forward, that each pattern has two calls and no stop
+twice in a row, that no route has two identical patterns, that each trip has a time for every call,
+and that every connection can be walked. It doesn't check for opposite stops.
+
+### Only tested
+- Which of a removed stop's two neighbors a connection moves to, and that a report shows no more of
+  a trip than differs. Whole reports are compared with the slow model in src/model.tests, for every
+  change to many random networks.
+- The SQL that reads the network and saves a plan, and so that a change does all that its preview
+  shows, and that a stop remembers merged bearings. src/stored.tests runs random networks through
+  the server, and compares each preview, each reply and what's stored with the model.
+- That moving a stop, retiming a trip or promising a connection is refused just when a connection
+  would be too tight.
+- That a change is saved whole or not at all. One merge and one removal each get every single fault
+  that the simulator has, such as a crash or a lost reply, and are then retried.
+- Planners who act at once. There are five simulated races, each run in only 11 to 16 orders.
+- That a token signs in as its own account and role, and that an operator reads only its own lines.
+  Seven kinds of change to one operator's lines make no difference to any reply to another. That
+  leaves out timing, and gaps in ids, which show how many rows others have.
 
 test/busy_stop.py runs the built server on a busy interchange. With 10,000 trips and as many
-connections at one stop, a preview took about a second, and a merge about nine.
+connections at one stop, a preview takes about a second, and a merge has taken 9 to 17 seconds.
