@@ -79,7 +79,8 @@ see what SQL does.
 - **Connections.** A plan keeps every one, between the same trips and with the same extra seconds.
   An end on a rewritten trip has the stop and time of one of its new calls, and that stop's place.
   That's the same visit as before, unless its stop is gone. Then it's at the stop that stays, or for
-  a removal at a call that's next to the old one in time. An end on any other trip is unchanged.
+  a removal at a call that's next to the old one in time. An end on any other trip is unchanged,
+  and so is one on a trip that would be left with too few calls.
 - **Refusals.** A plan is refused exactly when it joins opposite stops, leaves a pattern or a trip
   with fewer than two calls, or leaves a connection that can't be walked in time. A refused plan is
   never passed to the function that saves, and a merge or a removal passes it any other.

@@ -116,6 +116,7 @@ spec fn takes_over(calls: [Call], position: Int, was: Call, change: Change) -> B
     }
 }
 
+// The end goes to the call that takes over its own, or stays if the trip is left with too few.
 spec fn moves_along(
   trip: TripChange,
   was: End,
@@ -124,12 +125,11 @@ spec fn moves_along(
   network: Network,
   change: Change,
 ) -> Bool {
-  if trip.schedule is some(schedule) {
-    is_at_call(now, side, schedule, network)
-      and if trip.before.schedule.calls.get(was.position) is some(call) {
-        takes_over(schedule.calls, now.position, call, change)
-      }
-  }
+  schedule = trip.schedule else return now == was
+  is_at_call(now, side, schedule, network)
+    and if trip.before.schedule.calls.get(was.position) is some(call) {
+      takes_over(schedule.calls, now.position, call, change)
+    }
 }
 
 // An end moves along with its trip if that's rewritten, and otherwise stays as it was.
