@@ -104,6 +104,8 @@ and that every connection can be walked. It doesn't check for opposite stops.
 - The SQL that reads the network and saves a plan, and so that a change does all that its preview
   shows, and that a stop remembers merged bearings. src/stored.tests runs random networks through
   the server, and compares each preview, each reply and what's stored with the model.
+- That a request's plan is for the stops that it names, and that a preview replies with that plan's
+  report.
 - That moving a stop, retiming a trip or promising a connection is refused just when a connection
   would be too tight.
 - That a change is saved whole or not at all. One merge and one removal each get every single fault
@@ -114,4 +116,5 @@ and that every connection can be walked. It doesn't check for opposite stops.
   leaves out timing, and gaps in ids, which show how many rows others have.
 
 test/busy_stop.py runs the built server on a busy interchange. With 10,000 trips and as many
-connections at one stop, a preview takes about a second, and a merge has taken 9 to 17 seconds.
+connections at one stop, a preview takes a second or two. A merge or a removal has taken from 9 to 53
+seconds, depending on the machine.
