@@ -1,6 +1,8 @@
+import json
 import keys { KeyChecks }
-import server/scenarios
-import ./helpers { planner, with_server }
+import server/scenarios { TestClient }
+import ./access { Role }
+import ./helpers { create, planner, with_server, with_token }
 
 with scenarios
 with Keys, KeyChecks = helpers.test_keys()
@@ -10,5 +12,31 @@ test "the admin's token is a setting, so a request can't replace it" {
     refused = planner().post("/accounts/1/token", "")
     expect refused.status() == 409 and refused.text_at("code") == "admin_token"
     expect planner().get("/accounts").status() == 200
+  })
+}
+
+// The admin, another planner and an operator.
+type AccountId = Int where 1 <= it <= 3
+
+test "only an account's latest token signs in" (replaced: [AccountId; 4]) {
+  with_server(() => {
+    for role in Role.all {
+      _ = create("/accounts", json.object().put("name", "N").put("role", role).finish())
+    }
+
+    var latest = Map<Int, TestClient>(), ended = List<TestClient>()
+    latest[1] = planner()
+    for id in replaced {
+      reply = planner().post("/accounts/{id}/token", "")
+      if reply.status() == 201 {
+        if latest.get(id) is some(last) { ended.push(last) }
+        latest[id] = with_token("account {id}", reply.text_at("token"))
+      } else {
+        expect id == 1
+      }
+
+      for _, client in latest { expect client.get("/routes").status() == 200 }
+      for client in ended { expect client.get("/routes").status() == 401 }
+    }
   })
 }
