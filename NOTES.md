@@ -49,4 +49,5 @@
   and a trip that has connections all get 409.
 - An operator is one account. It sees the stops that its patterns call at. Of a connection with
   another operator's line it sees only its own end, and neither the gap nor the walk.
-- Any planner can add an account and replace any account's token, which ends the last one.
+- Any planner can add an account and replace an account's token, which ends the last one. The
+  admin's is only replaced by changing `ADMIN_TOKEN`, and a request to replace it gets 409.

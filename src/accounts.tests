@@ -1,7 +1,11 @@
 import json
 import keys { KeyChecks }
+import server/db { Schema }
 import server/scenarios { TestClient }
+import server/test_db
 import ./access { Role }
+import ./database
+import ./main
 import ./helpers { create, planner, with_server, with_token }
 
 with scenarios
@@ -12,6 +16,13 @@ test "the admin's token is a setting, so a request can't replace it" {
     refused = planner().post("/accounts/1/token", "")
     expect refused.status() == 409 and refused.text_at("code") == "admin_token"
     expect planner().get("/accounts").status() == 200
+  })
+}
+
+test "a token that an older build stored for the admin is ended" {
+  stored: Sql = "update account set token_hash = sha256('stored')"
+  test_db.run(main.main, database.Migrations.steps[..3], inserts: [stored], () => {
+    expect with_token("admin", "stored").get("/routes").status() == 401
   })
 }
 

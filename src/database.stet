@@ -157,5 +157,14 @@ pub Migrations is db.Schema {
           from pattern p where p.route_id = route.id)
         """,
     ),
+    // A stored token would outlast a change of ADMIN_TOKEN.
+    db.step(
+      "admin_has_no_stored_token",
+      """
+        update account set token_hash = null where id = 1;
+        alter table account
+          add constraint admin_has_no_stored_token check (id <> 1 or token_hash is null)
+        """,
+    ),
   ]
 }
