@@ -4,7 +4,7 @@ import tasks
 import server/access_test { Customer }
 import server/db
 import server/request_search
-import server/scenarios { anonymous }
+import server/scenarios { anonymous, set_peer }
 import server/test_db
 import server/two_worlds
 import ./helpers {
@@ -101,6 +101,24 @@ test "a removal and a new pattern at once don't leave two that are identical" {
     // If the pattern comes first, the removal unites the two.
     expect statuses == [200, 409] or statuses == [200, 201]
     expect planner().get("/patterns").int_at("items.size") == 1
+  })
+}
+
+test "a slow merge is made while another planner keeps retiming one of its trips" {
+  with_server(() => {
+    net = add_interchange()
+    set_peer("sql", :slow(200ms))
+    (merged, _) = tasks.all(
+      () => merge_stop(net.b, net.c),
+      () => {
+        for i in 0..60 {
+          calls = "{net.a} 07:{i.zero_pad(2)}, {net.b} 08:02, {net.c} 08:03, {net.d} 08:04"
+          if retime(net.feeder, calls).status() != 200 { break }
+        }
+      },
+    )
+
+    expect merged.status() == 200
   })
 }
 
