@@ -104,6 +104,9 @@ test "a removal and a new pattern at once don't leave two that are identical" {
   })
 }
 
+// ## A long change among short ones
+// A slow database makes a change take seconds, as one at a busy stop does.
+
 test "a slow merge is made while another planner keeps retiming one of its trips" {
   with_server(() => {
     net = add_interchange()
@@ -119,6 +122,42 @@ test "a slow merge is made while another planner keeps retiming one of its trips
     )
 
     expect merged.status() == 200
+  })
+}
+
+type LongChange = merge | removal | moved_stop
+type QuickEdit = new_stop | new_trip | new_connection | renamed_stop
+
+test "no change fails because another planner keeps working" {
+  set_time_limit(5m)
+  (change, other) = (each(LongChange.all), each(QuickEdit.all))
+  with_server(() => {
+    net = add_interchange()
+    pattern = add_pattern(net.route, [net.a, net.c, net.d])
+    trip = trip_json(pattern, "{net.a} 09:00, {net.c} 09:02, {net.d} 09:04")
+    set_peer("sql", :slow(200ms))
+    (changed, _) = tasks.all(
+      () => match change {
+        :merge => merge_stop(net.b, net.c)
+        :removal => remove_stop(net.b)
+        :moved_stop => planner().put("/stops/{net.c}", stop_json("C", 530))
+      },
+      () => {
+        for i in 0..25 {
+          reply = match other {
+            :new_stop => planner().post("/stops", stop_json("N{i}", 0))
+            :new_trip => planner().post("/trips", trip)
+            :new_connection => planner()
+              .post("/connections", connection_json((net.feeder, net.c), (net.onward, net.x)))
+            :renamed_stop => planner().put("/stops/{net.c}", stop_json("C{i}", 540))
+          }
+
+          expect reply.status() < 300
+        }
+      },
+    )
+
+    expect changed.status() == 200
   })
 }
 
