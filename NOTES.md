@@ -29,6 +29,8 @@
 ## Other rules
 - A preview reserves nothing. The change is worked out again when it's made, and its reply says what
   it did.
+- Changes are made one at a time, so they wait behind a long merge or removal. Most give up with 503
+  after 30 seconds, but a merge, a removal or a stop's edit has 5 minutes. Reads take no turn.
 - A merged or removed stop is deleted, and its code is free again. There's no undo. The stop that
   stays keeps its name and place.
 - A stop remembers the bearings of those that were merged into it, and they count in later merges.

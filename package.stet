@@ -8,3 +8,6 @@ limits src/main.stet
   // One file says which rows a statement can reach. Plain SQL can reach any (stet doc POSTGRES).
   only src/access may use server/tables
   nobody may use db.unchecked
+
+  // Only a `change` route has its turn while it writes (see access.Planner).
+  nobody may use db.transaction, db.execute, db.execute_one, db.execute_all

@@ -5,14 +5,31 @@ import json { Json }
 import keys
 import sql { Row }
 import server/auth
+import server/db { Tx }
 import server/http { MaybeStaff, SignedIn, Staff }
+import server/owned
 import server/row_ids { Id }
 import server/tables
+import server/verbs
 
 // ## Callers
 
-// To the server library, planners are the staff.
-pub type Planner = Staff<Text>
+// To the server library, planners are the staff. In a change, a Planner also has its turn: nobody
+// else can write until it commits, so what its handler has checked stays true.
+pub check Planner { staff: Staff<Text> }
+
+pub Planner is verbs.Caller<Text> {
+  checks = ["planner"]
+
+  fn admit(take by: Staff<Text>, _given: (), edit tx: Tx) -> Planner {
+    tx.lock(owned.any_tenant<Authority>("all"))  // A read doesn't take this, or wait for it.
+    Planner { staff: by }
+  }
+}
+
+// The library names its locks by tenant, and the transit authority is the only one.
+type Authority {}
+Authority is auth.TenantKind { name = "authority" }
 
 // A planner or an operator.
 pub type Reader = MaybeStaff<Text>
@@ -54,7 +71,7 @@ Accounts is tables.OfMember {
 }
 
 pub fn accounts(planner: Planner) -> sql.Writable<Accounts, sql.Everyone> {
-  Accounts.whole().for_staff(planner)
+  Accounts.whole().for_staff(planner.staff)
 }
 
 pub type Stops {}

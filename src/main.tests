@@ -4,7 +4,7 @@ import tasks
 import server/access_test { Customer }
 import server/db
 import server/request_search
-import server/scenarios { anonymous, set_peer }
+import server/scenarios { anonymous, set_peer, wait }
 import server/test_db
 import server/two_worlds
 import ./helpers {
@@ -158,6 +158,33 @@ test "no change fails because another planner keeps working" {
     )
 
     expect changed.status() == 200
+  })
+}
+
+test "reads and previews don't wait for a change" {
+  with_server(() => {
+    net = add_interchange()
+    set_peer("sql", :slow(200ms))
+    (_, statuses) = tasks.all(
+      () => {
+        // The removal is last in the queue, so a read that waited its turn would find no stop.
+        _ = tasks.all(
+          () => tasks.map_index(6, i => add_stop("N{i}", 0)),
+          () => {
+            wait(1s)
+            expect remove_stop(net.b).status() == 200
+          },
+        )
+      },
+      () => {
+        wait(2s)
+        [net.ann.client.get("/stops/{net.b}"), planner().get("/stops/{net.b}/removal-preview")].map(
+          it => it.status()
+        )
+      },
+    )
+
+    expect statuses == [200, 200]
   })
 }
 
