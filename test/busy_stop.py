@@ -9,6 +9,7 @@ import json
 import os
 import subprocess
 import time
+import timeit
 
 TOKEN = "the planner's token for this script"
 ROUTES = int(os.environ.get("ROUTES", 10))
@@ -16,8 +17,8 @@ TRIPS = 100
 client = http.client.HTTPConnection("127.0.0.1", int(os.environ["PORT"]), timeout=120)
 
 
-def send(method, path, body=None, expect=200):
-    headers = {"authorization": f"Bearer {TOKEN}", "content-type": "application/json"}
+def send(method, path, body=None, expect=200, token=TOKEN):
+    headers = {"authorization": f"Bearer {token}", "content-type": "application/json"}
     client.request(method, path, None if body is None else json.dumps(body), headers)
     reply = client.getresponse()
     text = reply.read()
@@ -100,6 +101,18 @@ def interchange(operator, stops):
     assert send("GET", f"/trips/{routes[-1][0]}")["calls"] == left
 
 
+def quickest(path, token):
+    """The best of three, since the machine may be busy."""
+    return min(timeit.repeat(lambda: send("GET", path, token=token), number=1, repeat=3))
+
+
+def operators_reads(operator):
+    token = send("POST", f"/accounts/{operator}/token", expect=201)["token"]
+    for path in ["/connections"]:
+        own, planners = quickest(path, token), quickest(path, TOKEN)
+        assert own < 0.2 + 10 * planners, f"{path}: {own:.2f} s, but {planners:.2f} s for a planner"
+
+
 def wait_until_up():
     for _ in range(600):
         try:
@@ -119,6 +132,7 @@ try:
     stops = [create("/stops", **stop(f"S{i}", 10_000 + 300 * i)) for i in range(500)]
     longest_pattern(operator, stops)
     interchange(operator, stops)
+    operators_reads(operator)
 except BaseException:
     print("".join(open("server.log").readlines()[-10:]))
     raise
