@@ -37,11 +37,11 @@ def create(path, **body):
     return send("POST", path, body, 201)["id"]
 
 
-def read_all(path):
-    page = send("GET", path)
+def read_all(path, token=TOKEN):
+    page = send("GET", path, token=token)
     items = page["items"]
     while page.get("next"):
-        page = send("GET", f"{path}?after={page['next']}")
+        page = send("GET", f"{path}?after={page['next']}", token=token)
         items += page["items"]
     return items
 
@@ -106,9 +106,22 @@ def quickest(path, token):
     return min(timeit.repeat(lambda: send("GET", path, token=token), number=1, repeat=3))
 
 
+FILTERS = dict(routes="/patterns?route_id=%d", patterns="/trips?pattern_id=%d", trips="/connections?trip_id=%d")
+
+
 def operators_reads(operator):
+    """The operator runs every line, so it sees all but unused stops, about as fast as a planner."""
     token = send("POST", f"/accounts/{operator}/token", expect=201)["token"]
-    for path in ["/connections"]:
+    served = {id for pattern in read_all("/patterns") for id in pattern["stop_ids"]}
+    paths = []
+    for kind in ["stops", "routes", "patterns", "trips", "connections"]:
+        items = [item for item in read_all(f"/{kind}") if kind != "stops" or item["id"] in served]
+        assert read_all(f"/{kind}", token) == items
+        paths += [f"/{kind}", f"/{kind}/{items[-1]['id']}"]
+        if kind in FILTERS:
+            paths.append(FILTERS[kind] % items[-1]["id"])
+
+    for path in paths:
         own, planners = quickest(path, token), quickest(path, TOKEN)
         assert own < 0.2 + 10 * planners, f"{path}: {own:.2f} s, but {planners:.2f} s for a planner"
 
