@@ -11,6 +11,8 @@ import server/owned
 import server/row_ids { Id }
 import server/tables
 import server/verbs
+import ./geometry { Point }
+import ./service_time { Seconds }
 
 // ## Callers
 
@@ -150,6 +152,28 @@ pub fn visible_trips(reader: Reader) -> sql.Rows<Trips> {
   all = Trips.rows().read_only()
   if reader.staff is not none { return all }
   all.where("pattern_id in (select pattern.id from {visible_patterns(reader)})")
+}
+
+// One call of one trip.
+pub data TimedCall is Row {
+  trip_id: Int,
+  position: Size,
+  stop_id: Int,
+  point: Point,
+  arrival: Seconds,
+  departure: Seconds,
+}
+
+// Whoever may read a trip may read its calls and their stops. Narrowing those as well would hide
+// nothing more, and leads Postgres to a plan that's thousands of times slower.
+pub fn timed_calls(of_trips: sql.Rows<Trips>) -> sql.Rows<TimedCall> {
+  """
+    select t.id as trip_id, c.position, c.stop_id, s.easting, s.northing,
+      t.arrivals[c.position + 1] as arrival, t.departures[c.position + 1] as departure
+    from {of_trips} t
+    join {Calls.rows()} c on c.pattern_id = t.pattern_id
+    join {Stops.rows()} s on s.id = c.stop_id
+    """
 }
 
 pub type Connections {}

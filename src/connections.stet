@@ -7,9 +7,8 @@ import server/http { Created }
 import server/row
 import server/row_ids
 import server/verbs { Verbs }
-import ./access { Calls, Connections, Planner, Reader, Stops, Trips }
+import ./access { Planner, Reader, TimedCall }
 import ./fields { Paging }
-import ./geometry { Point }
 import ./promise { Connection, End }
 import ./refusal
 import ./service_time { Seconds, Time }
@@ -30,50 +29,20 @@ data ConnectionRow is Row {
   extra_walk_seconds: Seconds,
 }
 
-// One call of one trip.
-data TimedCall is Row {
-  trip_id: Int,
-  position: Size,
-  stop_id: Int,
-  point: Point,
-  arrival: Seconds,
-  departure: Seconds,
-}
-
-fn timed_calls(
-  trips: sql.Rows<Trips>,
-  calls: sql.Rows<Calls>,
-  stops: sql.Rows<Stops>,
-) -> sql.Rows<TimedCall> {
-  """
-    select t.id as trip_id, c.position, c.stop_id, s.easting, s.northing,
-      t.arrivals[c.position + 1] as arrival, t.departures[c.position + 1] as departure
-    from {trips} t join {calls} c on c.pattern_id = t.pattern_id join {stops} s on s.id = c.stop_id
-    """
-}
-
 fn visible_calls(reader: Reader) -> sql.Rows<TimedCall> {
-  timed_calls(
-    access.visible_trips(reader),
-    access.visible_calls(reader),
-    access.visible_stops(reader),
-  )
+  access.timed_calls(access.visible_trips(reader))
 }
 
 fn all_calls(planner: Planner) -> sql.Rows<TimedCall> {
-  timed_calls(
-    access.trips(planner).read_only(),
-    access.calls(planner).read_only(),
-    access.stops(planner).read_only(),
-  )
+  access.timed_calls(access.trips(planner).read_only())
 }
 
-fn TimedCall.end(self, seconds: Seconds) -> End {
+fn end_at(call: TimedCall, seconds: Seconds) -> End {
   End {
-    trip_id: @trip_id,
-    position: @position,
-    stop_id: @stop_id,
-    point: @point,
+    trip_id: call.trip_id,
+    position: call.position,
+    stop_id: call.stop_id,
+    point: call.point,
     time: Time { seconds },
   }
 }
@@ -84,19 +53,23 @@ type Ends { calls: Map<(Int, Int), TimedCall> }
 fn load_ends(edit tx: Tx, calls: sql.Rows<TimedCall>, rows: [ConnectionRow]) -> Ends {
   trip_ids = rows.map(it => it.from_trip_id) + rows.map(it => it.to_trip_id)
   positions: List<Int> = rows.map(it => Int(it.from_position)) + rows.map(it => Int(it.to_position))
+
+  // The limit has Postgres look each call up by its key, whatever it guesses of the tables' sizes.
   found = tx.all<TimedCall>("""
-    select * from {calls} c
-    where (c.trip_id, c.position) in (select * from unnest({trip_ids}::int8[], {positions}::int8[]))
+    select found.* from unnest({trip_ids}::int8[], {positions}::int8[]) wanted (trip_id, position),
+      lateral (
+        select * from {calls} c
+        where c.trip_id = wanted.trip_id and c.position = wanted.position limit 1) found
     """)
   Ends { calls: Map.of(found, call => ((call.trip_id, Int(call.position)), call)) }
 }
 
 fn Ends.arrival(self, row: ConnectionRow) -> End? {
-  @calls.get((row.from_trip_id, row.from_position)).map(call => call.end(call.arrival))
+  @calls.get((row.from_trip_id, row.from_position)).map(call => end_at(call, call.arrival))
 }
 
 fn Ends.departure(self, row: ConnectionRow) -> End? {
-  @calls.get((row.to_trip_id, row.to_position)).map(call => call.end(call.departure))
+  @calls.get((row.to_trip_id, row.to_position)).map(call => end_at(call, call.departure))
 }
 
 fn Ends.connection(self, row: ConnectionRow) -> Connection? {
@@ -225,8 +198,8 @@ fn create_connection(planner: Planner, edit tx: Tx, new: NewConnection) -> Creat
     """))
   connection = Connection {
     id,
-    from: from.end(from.arrival),
-    to: to.end(to.departure),
+    from: end_at(from, from.arrival),
+    to: end_at(to, to.departure),
     extra_walk_seconds: new.extra_walk_seconds,
   }
 
