@@ -1,7 +1,8 @@
 import json
 import keys { KeyChecks }
+import tasks
 import server/db { Schema }
-import server/scenarios { TestClient }
+import server/scenarios { Reply, TestClient, wait }
 import server/test_db
 import ./access { Role }
 import ./database
@@ -50,4 +51,25 @@ test "only an account's latest token signs in" (replaced: [AccountId; 4]) {
       for client in ended { expect client.get("/routes").status() == 401 }
     }
   })
+}
+
+// Sends a new planner's request slowly, and replaces its token before all of it has arrived.
+fn expect_cut_off(send: fn(TestClient, Int) -> Reply) {
+  id = create("/accounts", `{"name":"Eve","role":"planner"}`)
+  path = "/accounts/{id}/token"
+  thief = with_token("thief", planner().post(path, "").text_at("token"))
+  (late, replaced) = tasks.all(
+    () => send(thief.with_slow_body(600ms), id),
+    () => {
+      wait(300ms)
+      planner().post(path, "")
+    },
+  )
+
+  expect late.status() == 401
+  expect with_token("eve", replaced.text_at("token")).get("/routes").status() == 200
+}
+
+test "a token that's been replaced can't get itself another, even if it had already asked" {
+  with_server(() => expect_cut_off((thief, id) => thief.post("/accounts/{id}/token", `{}`)))
 }
