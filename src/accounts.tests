@@ -73,3 +73,28 @@ fn expect_cut_off(send: fn(TestClient, Int) -> Reply) {
 test "a token that's been replaced can't get itself another, even if it had already asked" {
   with_server(() => expect_cut_off((thief, id) => thief.post("/accounts/{id}/token", `{}`)))
 }
+
+test "nothing is saved with a token once it's been replaced" {
+  with_server(() => {
+    net = helpers.add_interchange()
+    calls = "{net.a} 09:00, {net.b} 09:01, {net.c} 09:02, {net.d} 09:03"
+    writes: List<(Text, Text, Text)> = [
+      ("POST", "/accounts", `{"name":"Mallory","role":"planner"}`),
+      ("PUT", "/stops/{net.a}", helpers.stop_json("A", 1)),
+      ("PUT", "/routes/{net.route}", helpers.route_json("1", net.bo.id)),
+      ("POST", "/patterns", helpers.pattern_json(net.route, [net.a, net.d])),
+      ("POST", "/trips", helpers.trip_json(net.pattern, calls)),
+      ("DELETE", "/trips/{net.feeder}", `{}`),
+      ("POST", "/connections", helpers.connection_json((net.feeder, net.b), (net.onward, net.x))),
+      ("POST", "/stops/{net.b}/merge", json.object().put("into", net.c).finish()),
+      ("POST", "/stops/{net.b}/removal", `{}`),
+    ]
+
+    before = helpers.all_rows()
+    for (method, path, body) in writes {
+      expect_cut_off((thief, _) => thief.call(method, path, body))
+    }
+
+    expect helpers.all_rows() == before
+  })
+}
