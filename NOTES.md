@@ -25,6 +25,7 @@
 5. A merge or a removal does all that its preview shows or nothing at all, and a bus still calls at
    every other stop that it did.
 6. An operator reads only its own lines, and changes nothing.
+7. Nothing is saved with a token once a request has replaced it.
 
 ## Other rules
 - A preview reserves nothing. The change is worked out again when it's made, and its reply says what

@@ -1,6 +1,7 @@
 // Who is calling, and which rows they may reach. A statement takes each table from one of these
 // functions, which narrow an operator's to its own lines, so a handler can't forget to.
 
+import error
 import json { Json }
 import keys
 import sql { Row }
@@ -16,15 +17,25 @@ import ./service_time { Seconds }
 
 // ## Callers
 
+// An account, and the stored token that it signed in with. The admin has none.
+pub type Caller { account_id: Int, token_hash: [u8; 32]? }
+
 // To the server library, planners are the staff. In a change, a Planner also has its turn: nobody
 // else can write until it commits, so what its handler has checked stays true.
-pub check Planner { staff: Staff<Text> }
+pub check Planner { staff: Staff<Caller> }
 
-pub Planner is verbs.Caller<Text> {
+pub Planner is verbs.Caller<Caller> {
   checks = ["planner"]
 
-  fn admit(take by: Staff<Text>, _given: (), edit tx: Tx) -> Planner {
+  fn admit(take by: Staff<Caller>, _given: (), edit tx: Tx) -> Planner {
     tx.lock(owned.any_tenant<Authority>("all"))  // A read doesn't take this, or wait for it.
+
+    // The token may have been replaced since it signed in, as while it waited.
+    if by.id.token_hash is some(hash) {
+      owner = tx.one<Int>("select id from {Accounts.whole().for_staff(by)} where token_hash = {hash}")
+      if owner is none { fail error.new(401, code: "token_replaced") }
+    }
+
     Planner { staff: by }
   }
 }
@@ -34,7 +45,7 @@ type Authority {}
 Authority is auth.TenantKind { name = "authority" }
 
 // A planner or an operator.
-pub type Reader = MaybeStaff<Text>
+pub type Reader = MaybeStaff<Caller>
 
 // In order of rank, since the library knows a role by its number.
 pub type Role = operator | planner
@@ -47,20 +58,23 @@ pub const admin_id = 1
 data TokenOwner is Row { id: Int, role: Role }
 
 // The admin's token is a setting. Every other is stored, as its hash.
-pub fn sign_in(request: http.SignInRequest, admin_token: keys.Key) -> auth.SignIn<Text> {
+pub fn sign_in(request: http.SignInRequest, admin_token: keys.Key) -> auth.SignIn<Caller> {
   proof = auth.verify_key("ADMIN_TOKEN", request.bearer(), admin_token) catch e {
     return auth.key_unavailable(e)
   }
 
   if proof is not none {
-    return auth.by_proof_lookup(proof, _ => :found("{admin_id}", Int(Role.planner)))
+    admin = Caller { account_id: admin_id, token_hash: none }
+    return auth.by_proof_lookup_with_id(proof, _ => :found(admin, Int(Role.planner)), id_of)
   }
 
-  auth.by_hash(request.bearer(), hash => {
+  auth.by_hash_with_id(request.bearer(), hash => {
     owner = Accounts.whole().find_by_token<TokenOwner>("token_hash", hash) else return :unknown
-    :found("{owner.id}", Int(owner.role))
-  })
+    :found(Caller { account_id: owner.id, token_hash: hash }, Int(owner.role))
+  }, id_of)
 }
+
+fn id_of(caller: Caller) -> Text { "{caller.account_id}" }
 
 // ## Tables
 // Only a Planner gets rows that can be written.
@@ -108,8 +122,7 @@ pub fn routes(_: Planner) -> sql.Writable<Routes, sql.Everyone> { Routes.rows() 
 pub fn visible_routes(reader: Reader) -> sql.Rows<Routes> {
   all = Routes.rows().read_only()
   if reader.staff is not none { return all }
-  operator_id = reader.caller.id.to_int() else panic("sign_in only gives numbers as ids")
-  all.where("operator_id = {operator_id}")
+  all.where("operator_id = {reader.caller.id.account_id}")
 }
 
 pub type Patterns {}

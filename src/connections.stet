@@ -13,7 +13,7 @@ import ./promise { Connection, End }
 import ./refusal
 import ./service_time { Seconds, Time }
 
-pub fn add_routes(edit router: http.Router<Text>) {
+pub fn add_routes(edit router: http.Router<access.Caller>) {
   router.query("GET /connections", list_connections)
   router.query("GET /connections/:id", show_connection)
   router.change("POST /connections", create_connection)

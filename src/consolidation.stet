@@ -18,7 +18,7 @@ import ./stops
 import ./timetable { Pattern, Schedule }
 import ./trips { TripRow }
 
-pub fn add_routes(edit router: http.Router<Text>) {
+pub fn add_routes(edit router: http.Router<access.Caller>) {
   router.with(stops.whole_stop, group => {
     group.query("GET /stops/:id/merge-preview", preview_merge)
     group.query("GET /stops/:id/removal-preview", preview_removal)

@@ -20,7 +20,7 @@ import ./routes
 import ./stops
 import ./trips
 
-fn add_routes(edit router: http.Router<Text>) {
+fn add_routes(edit router: http.Router<access.Caller>) {
   // Only a planner gets into a route that can save.
   claim before http.Router.adds(_, route, _) { route.entry is :staff or not route.writes }
 

@@ -10,7 +10,7 @@ import ./access { Calls, Patterns, Planner, Reader }
 import ./fields { Paging }
 import ./timetable { Direction, Pattern, max_calls, min_calls }
 
-pub fn add_routes(edit router: http.Router<Text>) {
+pub fn add_routes(edit router: http.Router<access.Caller>) {
   router.read("GET /patterns", list_patterns)
   router.read("GET /patterns/:id", show_pattern)
   router.change("POST /patterns", create_pattern)

@@ -10,7 +10,7 @@ import server/verbs { Verbs }
 import ./access { Planner, Reader, Routes }
 import ./fields { Code, Name, Paging }
 
-pub fn add_routes(edit router: http.Router<Text>) {
+pub fn add_routes(edit router: http.Router<access.Caller>) {
   router.read("GET /routes", list_routes)
   router.read("GET /routes/:id", show_route)
   router.change("POST /routes", create_route)

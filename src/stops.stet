@@ -14,7 +14,7 @@ import ./geometry { Bearing, Easting, Northing }
 // For a request that goes through every trip at a stop, which may be many thousands.
 pub const whole_stop = http.Options { cpu: 10s, time_limit: 5m }
 
-pub fn add_routes(edit router: http.Router<Text>) {
+pub fn add_routes(edit router: http.Router<access.Caller>) {
   router.read("GET /stops", list_stops)
   router.read("GET /stops/:id", show_stop)
   router.change("POST /stops", create_stop)

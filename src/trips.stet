@@ -14,7 +14,7 @@ import ./patterns
 import ./service_time { Seconds, Time }
 import ./timetable { Call, Pattern, Schedule }
 
-pub fn add_routes(edit router: http.Router<Text>) {
+pub fn add_routes(edit router: http.Router<access.Caller>) {
   // A page may have 100,000 calls.
   router.with(http.Options { cpu: 2s }, group => group.read("GET /trips", list_trips))
   router.read("GET /trips/:id", show_trip)
