@@ -52,5 +52,10 @@ test "the database's rules only check the rows that a write can affect" {
     expect_few_rows_checked(
       "update pattern_call set stop_id = 9 where pattern_id = 5 and position = 1"
     )
+    expect_few_rows_checked("update stop set easting = 1 where id = 5")
+    expect_few_rows_checked("insert into route (code, name, operator_id) values ('R', 'R', 2)")
+    expect_few_rows_checked("update pattern set direction = 'inbound' where id = 5")
+    expect_few_rows_checked("update trip set arrivals[2] = 59, departures[2] = 61 where id = 5")
+    expect_few_rows_checked("update connection set extra_walk_seconds = 1 where id = 5")
   })
 }
