@@ -166,5 +166,20 @@ pub Migrations is db.Schema {
           add constraint admin_has_no_stored_token check (id <> 1 or token_hash is null)
         """,
     ),
+    // This replaces a rule in which db_rules couldn't tie a call to its route, so that each write
+    // checked every route.
+    db_rules.always(
+      "route_has_distinct_patterns",
+      "route",
+      """
+        not exists (
+          select 1 from (
+              select p.direction, array_agg(c.stop_id order by c.position) as stop_ids
+              from pattern p join pattern_call c on c.pattern_id = p.id
+              where p.route_id = route.id group by p.id, p.direction) shape
+          group by shape.direction, shape.stop_ids having count(*) > 1)
+        """,
+    ),
+    db_rules.drop("route_has_no_identical_patterns"),
   ]
 }

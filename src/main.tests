@@ -230,7 +230,7 @@ test "the database itself refuses a write that breaks a rule" {
     )
 
     // Each of these would make a pattern identical to `unused`.
-    twins = "route_has_no_identical_patterns"
+    twins = "route_has_distinct_patterns"
     expect_broken(
       twins,
       "update pattern_call set stop_id = {net.d} where pattern_id = {other_end} and position = 1",
