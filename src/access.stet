@@ -32,7 +32,8 @@ pub Planner is verbs.Caller<Caller> {
 
     // The token may have been replaced since it signed in, as while it waited.
     if by.id.token_hash is some(hash) {
-      owner = tx.one<Int>("select id from {Accounts.whole().for_staff(by)} where token_hash = {hash}")
+      owner =
+        tx.one<Int>("select id from {Accounts.whole().for_staff(by)} where token_hash = {hash}")
       if owner is none { fail error.new(401, code: "token_replaced") }
     }
 

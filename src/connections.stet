@@ -9,6 +9,7 @@ import server/row_ids
 import server/verbs { Verbs }
 import ./access { Planner, Reader, TimedCall }
 import ./fields { Paging }
+import ./geometry
 import ./promise { Connection, End }
 import ./refusal
 import ./service_time { Seconds, Time }
@@ -119,7 +120,7 @@ pub View is row_ids.Searchable {
   skip to
 }
 
-// The gap is shown as shorter than the walk just when it is.
+// The gap and the walk are exact, so one is shown as shorter than the other just when it is.
 pub spec fn shows(shown: View, connection: Connection) -> Bool {
   shown.id == connection.id
     and shown.from == some(connection.from)
@@ -128,6 +129,11 @@ pub spec fn shows(shown: View, connection: Connection) -> Bool {
     and shown.gap_seconds is some(gap)
     and shown.walk_seconds is some(walk)
     and gap == connection.to.time.seconds - connection.from.time.seconds
+    and geometry.is_distance(
+      walk - shown.extra_walk_seconds,
+      connection.from.point,
+      connection.to.point,
+    )
     and (walk <= gap) == promise.can_be_walked(connection)
 }
 

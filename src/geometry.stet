@@ -15,9 +15,14 @@ pub spec fn squared_distance(a: Point, b: Point) -> Int {
 }
 
 // The straight line, rounded up.
+pub spec fn is_distance(meters: Int, a: Point, b: Point) -> Bool {
+  meters >= 0
+    and meters * meters >= squared_distance(a, b)
+    and (meters == 0 or (meters - 1) * (meters - 1) < squared_distance(a, b))
+}
+
 pub fn meters_between(a: Point, b: Point) -> Int {
-  claim result >= 0 and result * result >= squared_distance(a, b)
-  claim result == 0 or (result - 1) * (result - 1) < squared_distance(a, b)
+  claim is_distance(result, a, b)
 
   squared = (a.easting - b.easting).pow(2) + (a.northing - b.northing).pow(2)
   root = squared.isqrt()

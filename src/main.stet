@@ -36,6 +36,11 @@ fn add_routes(edit router: http.Router<access.Caller>) {
 
 // HOSTS lists the names that the server answers to, and DATABASE_URL names the database.
 pub fn main() {
+  // The staff are just the planners, which the claim in add_routes takes for granted.
+  claim before http.serve(config: served) {
+    every role: Role { (Int(role) >= served.staff_role) == (role == :planner) }
+  }
+
   system.private_file_modes()  // so that this machine's other users can't read what it saves
   host = settings.host("HOST") else "127.0.0.1"
   port = settings.port("PORT") else 8080

@@ -126,7 +126,10 @@ spec fn moves_along(
   change: Change,
 ) -> Bool {
   schedule = trip.schedule else return now == was
+
+  // Two visits may have the same times, so this goes by the order of the calls as well.
   is_at_call(now, side, schedule, network)
+    and rewrite.may_replace(trip.before.schedule.stop_ids(), now.position, was.position, change)
     and if trip.before.schedule.calls.get(was.position) is some(call) {
       takes_over(schedule.calls, now.position, call, change)
     }

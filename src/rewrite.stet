@@ -171,12 +171,15 @@ spec fn stands_in(kept: [Kept], at: Int, stop_ids: [Int], position: Int, change:
     }
 }
 
+// Whether the new call at `at` may take the place of the old one at `position`.
+pub spec fn may_replace(stop_ids: [Int], at: Int, position: Int, change: Change) -> Bool {
+  stands_in(kept_calls(stop_ids, change), at, stop_ids, position, change)
+}
+
 // Returns the new positions that could stand in for the old call at `position`, earliest first.
 // There are only two if that call was at a removed stop.
 pub fn stand_ins(stop_ids: [Int], position: Size, change: Change) -> List<Size> {
-  claim every at in result {
-    stands_in(kept_calls(stop_ids, change), at, stop_ids, position, change)
-  }
+  claim every at in result { may_replace(stop_ids, at, position, change) }
 
   kept = kept_calls(stop_ids, change)
   next = kept.find_where(call => call.last >= position) else kept.size
