@@ -14,6 +14,17 @@
 - **What becomes of a connection at a removed stop?** It moves to the trip's call before or after,
   whichever leaves more time to spare. It doesn't move to the feeder's first call or the onward
   trip's last, where there's no ride to connect, unless there's no other choice.
+- **Should a change be tied to its preview?** It isn't. It's worked out again when it's made, and
+  its reply says what it did. So after a colleague's edit it may do more than was previewed. It could
+  be refused unless it matches the preview.
+- **How close do merged stops have to be?** There's no limit, and a moved call keeps its times, so a
+  mistyped id can send a bus across the country in a minute. A largest distance would refuse that.
+- **Can an edit get round the rule on opposite stops?** Yes: a planner can turn a stop, merge it and
+  turn it back. And a wrong bearing that a stop remembers can't be seen or corrected. Edits could be
+  compared with the remembered bearings, or could replace them.
+- **Should a removal refuse a body?** It ignores one, so `{"into": 5}` sent to /removal by mistake
+  removes the stop.
+- **Are "H1", "h1" and "H1 " one code?** No. Codes are compared byte for byte.
 - **Are there calendars?** No. The service holds the timetable of one service day.
 
 ## Rules that must always hold
@@ -28,8 +39,6 @@
 7. Nothing is saved with a token once a request has replaced it.
 
 ## Other rules
-- A preview reserves nothing. The change is worked out again when it's made, and its reply says what
-  it did.
 - Changes are made one at a time, so they wait behind a long merge or removal. Most give up with 503
   after 30 seconds, but a merge, a removal or a stop's edit has 5 minutes. Reads take no turn.
 - A merged or removed stop is deleted, and its code is free again. There's no undo. The stop that
@@ -37,7 +46,6 @@
 - A stop remembers the bearings of those that were merged into it, and they count in later merges.
   Otherwise opposite stops could be joined by way of a third. Editing a stop replaces only its own
   bearing, and that isn't compared with the remembered ones.
-- Nothing limits how far apart two merged stops are.
 - Patterns are identical if they have the same route, direction and stops, and a route never has two
   such. When they're united, one that didn't change stays, or else the oldest.
 - A change that would leave a pattern with fewer than two calls is refused even if the pattern has

@@ -12,6 +12,7 @@ It needs Postgres 14 or later. `stet release` builds out/main.
 
 That serves http://127.0.0.1:8080, on a development database. In production, set `DATABASE_URL` and
 run out/main itself. `HOST` and `PORT` say where it listens, and `HOSTS` lists its names.
+Several copies can share a database, but stop the old ones before you start a new build.
 
 On a new database, this builds two lines that connect, and merges a stop into its neighbor:
 
@@ -36,8 +37,8 @@ On a new database, this builds two lines that connect, and merges a stop into it
     api /stops/3/merge '{"into": 2}'       # the other way round is allowed
 
 ## Requests
-Each needs a bearer token. Operators may list and read stops, routes, patterns, trips and
-connections, and the rest is for planners.
+Each needs a bearer token, except /healthz, which doesn't ask the database. Operators may list and
+read stops, routes, patterns, trips and connections, and the rest is for planners.
 
 | Path | Methods | Body |
 |-|-|-|
@@ -55,6 +56,7 @@ connections, and the rest is for planners.
 
 A list has up to 200 `items`. If it has a `next`, pass that as `?after=`. A write that's sent again
 with the same `idempotency-key` header isn't done twice, except that a token is always a new one.
+If the first reply was over 1 MiB, as a busy stop's report can be, the repeat gets 409 `already_done`.
 
 A preview, a merge and a removal reply with the same report: `is_allowed`, the `refusals`, the
 `patterns` and `trips` that change, the `moved_connections`, and those that are `too_tight`. A
@@ -86,7 +88,8 @@ see what SQL does.
   never passed to the function that saves, and a merge or a removal passes it any other.
 - **The report** lists just the plan's patterns and trips, with all that differs in each, just the
   connections that move to another stop or time, just those that can't be walked, and just the rules
-  that would be broken. A change that succeeds replies with the report of the plan that it saved.
+  that would be broken. Its gaps and walking times are exact. A change that succeeds replies with
+  the report of the plan that it saved.
 - **Access.** Every route that can save requires a planner.
 
 ### Checked at run time
@@ -110,11 +113,14 @@ and that every connection can be walked. It doesn't check for opposite stops.
   would be too tight.
 - That a change is saved whole or not at all. One merge and one removal each get every single fault
   that the simulator has, such as a crash or a lost reply, and are then retried.
-- Planners who act at once. There are five simulated races, each run in only 11 to 16 orders.
+- That planners who act at once take turns. There are five simulated races, each run in only a dozen
+  or so orders, and slow changes among quick ones.
+- That only an account's latest token works, even for a write that's already under way.
 - That a token signs in as its own account and role, and that an operator reads only its own lines.
   Seven kinds of change to one operator's lines make no difference to any reply to another. That
   leaves out timing, and gaps in ids, which show how many rows others have.
 
 test/busy_stop.py runs the built server on a busy interchange. With 10,000 trips and as many
 connections at one stop, a preview takes a second or two. A merge or a removal has taken from 9 to 53
-seconds, depending on the machine.
+seconds, depending on the machine. A request has 256 MiB, which was enough for 5,000 trips of 500 calls
+at one stop, but not for 7,000.
