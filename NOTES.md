@@ -1,31 +1,10 @@
 # Notes
 
 ## Open questions about the spec
-- **What makes two stops serve opposite directions?** Either of two things does. Their bearings are
-  more than 90° apart, or some route calls at one going outbound and at the other going inbound. The
-  second is strict: a terminus that a route uses both ways can't be merged with another of that
-  route's stops, though either can still be removed.
-- **Where does a walking time come from?** It's the straight line between the connection's two stops
-  at 1 m/s, rounded up, plus the extra seconds that the planner gave that connection for stairs or
-  detours. So it changes when a stop is merged or moved. The extra seconds stay as they were.
-- **Which times does a collapsed call keep?** Those of the stop that stays, since that's when the bus
-  is really there. If the trip called there more than once, it keeps the first arrival and the last
-  departure. A call that only moves to the other stop keeps its own times.
-- **What becomes of a connection at a removed stop?** It moves to the trip's call before or after,
-  whichever leaves more time to spare. It doesn't move to the feeder's first call or the onward
-  trip's last, where there's no ride to connect, unless there's no other choice.
-- **Should a change be tied to its preview?** It isn't. It's worked out again when it's made, and
-  its reply says what it did. So after a colleague's edit it may do more than was previewed. It could
-  be refused unless it matches the preview.
-- **How close do merged stops have to be?** There's no limit, and a moved call keeps its times, so a
-  mistyped id can send a bus across the country in a minute. A largest distance would refuse that.
-- **Can an edit get round the rule on opposite stops?** Yes: a planner can turn a stop, merge it and
-  turn it back. And a wrong bearing that a stop remembers can't be seen or corrected. Edits could be
-  compared with the remembered bearings, or could replace them.
-- **Should a removal refuse a body?** It ignores one, so `{"into": 5}` sent to /removal by mistake
-  removes the stop.
-- **Are "H1", "h1" and "H1 " one code?** No. Codes are compared byte for byte.
-- **Are there calendars?** No. The service holds the timetable of one service day.
+- **Should correcting a stop's bearing also clear those that it remembers?** Bearings "can always be
+  corrected", and that was settled as the program works. So an edit replaces the stop's own bearing,
+  but a wrong one that came from a stop merged into it still can't be seen or corrected. Clearing
+  those would let opposite stops be joined by way of a third, against rule 4.
 
 ## Rules that must always hold
 1. Times along a trip never run backward.
@@ -39,6 +18,24 @@
 7. Nothing is saved with a token once a request has replaced it.
 
 ## Other rules
+- Two stops serve opposite directions if their bearings are more than 90° apart, or if some route
+  calls at one going outbound and at the other going inbound. So a terminus that a route uses both
+  ways can't be merged with another of that route's stops, though either can still be removed.
+- A planner's bearings are taken as true, and a stop's own can always be corrected. So a planner can
+  turn a stop, merge it and turn it back.
+- A walking time is the straight line between the connection's two stops at 1 m/s, rounded up, plus
+  the extra seconds that the planner gave that connection for stairs or detours. So it changes when
+  a stop is merged or moved. The extra seconds stay as they were.
+- A collapsed call keeps the times of the stop that stays, since that's when the bus is really
+  there. If the trip called there more than once, it keeps the first arrival and the last departure.
+  A call that only moves to the other stop keeps its own times.
+- A connection at a removed stop moves to the trip's call before or after, whichever leaves more
+  time to spare. It doesn't move to the feeder's first call or the onward trip's last, where there's
+  no ride to connect, unless there's no other choice.
+- A change is worked out afresh when it's made, and isn't tied to a preview. Its reply says what it
+  did, which after a colleague's edit may be more than was previewed.
+- Codes are compared exactly, so "H1", "h1" and "H1 " are three codes.
+- There are no calendars. The service holds the timetable of one service day.
 - Changes are made one at a time, so they wait behind a long merge or removal. Most give up with 503
   after 30 seconds, but a merge, a removal or a stop's edit has 5 minutes. Reads take no turn.
 - A merged or removed stop is deleted, and its code is free again. There's no undo. The stop that

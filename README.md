@@ -63,6 +63,8 @@ A preview, a merge and a removal reply with the same report: `is_allowed`, the `
 refused change gets 409 with the report in `details`, and its `code` is `opposite_directions`,
 `too_few_calls` or `too_tight`. Moving a stop or retiming a trip can also be refused as `too_tight`.
 
+The rule on opposite stops relies on the bearings that planners give, which are taken as true.
+
 ## What's proved, and what isn't
 A change reads part of the network, works out a *plan*, reports it and saves it. The proofs begin
 with the network as it was read, and end at the report's fields and the call that saves. They can't
