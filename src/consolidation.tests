@@ -5,6 +5,7 @@ import ./helpers {
   add_interchange, merge_stop, remove_stop, all_rows, add_pattern, add_stop, add_trip, calls_of,
   connect, planner, show_calls, with_server,
 }
+import ./service_time { Time }
 import ./timetable { Call }
 
 with scenarios
@@ -132,5 +133,44 @@ test "opposite stops aren't merged by way of others" {
     expect merge_stop(also_north, east).status() == 200
     expect merge_stop(east, south).text_at("code") == "opposite_directions"
     expect merge_stop(south, east).text_at("code") == "opposite_directions"
+  })
+}
+
+// ## Slips that can't be undone
+
+// The stop stands so many meters east and north of one corner.
+fn stop_at(east: Int, north: Int, bearing: Int = 90) -> Int {
+  helpers.create("/stops", helpers.stop_json("{east} {north} {bearing}", east, bearing, north))
+}
+
+data Line { pattern: Int, trip: Int }
+
+// Adds a route with one pattern and one trip, whose calls are a minute apart.
+fn add_line(stop_ids: [Int], start: Str = "08:00") -> Line {
+  pattern = add_pattern(helpers.add_route("1", helpers.add_operator("ann")), stop_ids)
+  calls = List.filled_by(stop_ids.size, i => {
+    time = Time { seconds: helpers.parse_time(start).seconds + 60 * i }
+    Call { stop_id: stop_ids[i], arrival: time, departure: time }
+  })
+
+  Line { pattern, trip: add_trip(pattern, show_calls(calls)) }
+}
+
+fn Line.stop_ids(self) -> List<Int> { ids_at(planner().get("/patterns/{@pattern}"), "stop_ids") }
+
+fn ids_at(reply: Reply, path: Str) -> List<Int> { json.decode<List<Int>>(reply.json_at(path)) }
+
+test "a removal that names a stop to merge into is refused" {
+  with_server(() => {
+    (a, b, c) = (stop_at(0, 0), stop_at(100, 0), stop_at(200, 0))
+    line = add_line([a, b, c])
+    path = "/stops/{b}/removal"
+    expect planner().post(path, json.object().put("into", c).finish()).status() == 400
+    expect planner().post("{path}?into={c}", "").status() == 400
+    expect planner().get("{path}-preview?into={c}").status() == 400
+    expect line.stop_ids() == [a, b, c]
+
+    expect planner().post(path, `{}`).status() == 200
+    expect line.stop_ids() == [a, c]
   })
 }

@@ -40,13 +40,13 @@ pub fn add_operator(name: Str) -> Operator {
   Operator { id, client: with_token(name, token) }
 }
 
-// The stop stands `east` meters along one street.
-pub fn stop_json(code: Str, east: Int, bearing: Int = 90) -> Text {
+// The stop stands `east` meters along one street, and `north` meters off it.
+pub fn stop_json(code: Str, east: Int, bearing: Int = 90, north: Int = 0) -> Text {
   json.object()
     .put("code", code)
     .put("name", "{code} street")
     .put("easting", 385_000 + east)
-    .put("northing", 6_672_000)
+    .put("northing", 6_672_000 + north)
     .put("bearing", bearing)
     .finish()
 }
