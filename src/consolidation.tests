@@ -174,3 +174,68 @@ test "a removal that names a stop to merge into is refused" {
     expect line.stop_ids() == [a, c]
   })
 }
+
+// A removal is made just if it's plain, and any other gets 400 and changes nothing.
+fn expect_removal(is_plain: Bool, send: fn(Str) -> Reply) {
+  id = stop_at(0, 0)
+  before = all_rows()
+  expect send("/stops/{id}/removal").status() == if is_plain { 200 } else { 400 }
+  if not is_plain {
+    expect all_rows() == before and remove_stop(id).status() == 200
+  }
+}
+
+const empty_bodies: List<Text> = ["", `{}`, " \{ \}\n"]
+
+const other_bodies: List<Text> = [
+  `{"into":1}`,
+  `{"into":null}`,
+  `{"Into":1}`,
+  `{"into":1`,
+  `{}{"into":1}`,
+  `{"merge":{}}`,
+  "into=1",
+  "1",
+  "[]",
+  "null",
+  `""`,
+  " ",
+]
+
+test "a removal takes no body but an empty object, whatever type it's sent as" {
+  with_server(() => {
+    for body in empty_bodies + other_bodies {
+      is_plain = empty_bodies.has(body)
+      expect_removal(is_plain, path => planner().post(path, body))
+      expect_removal(is_plain, path => planner().post(path, body, :form))
+      expect_removal(is_plain, path => planner().post(path, body, :text))
+    }
+  })
+}
+
+test "a removal takes no JSON but an empty object" (sample: json.Sample) {
+  body = json.encode_deep(sample.tree())
+  with_server(() => expect_removal(body == `{}`, path => planner().post(path, body)))
+}
+
+const queries_without_into: List<Text> = ["", "?", "?note=into", "?intone=1"]
+
+const queries_with_into: List<Text> = [
+  "?into=1", "?into=999", "?into=H1", "?into=", "?into", "?into=1&into=2", "?into=1&into=",
+  "?note=x&into=1", "?%69nto=1", "?into=%FF",
+]
+
+test "a removal and its preview refuse `into` in the query, however it's written" {
+  with_server(() => {
+    kept = stop_at(100, 0)
+    for query in queries_without_into + queries_with_into {
+      is_plain = queries_without_into.has(query)
+      for body in empty_bodies {
+        expect_removal(is_plain, path => planner().post("{path}{query}", body))
+      }
+
+      expect planner().get("/stops/{kept}/removal-preview{query}").status()
+        == if is_plain { 200 } else { 400 }
+    }
+  })
+}
