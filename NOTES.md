@@ -16,6 +16,8 @@
    every other stop that it did.
 6. An operator reads only its own lines, and changes nothing.
 7. Nothing is saved with a token once a request has replaced it.
+8. A request that names a stop to merge into never makes a removal.
+9. A refused request changes nothing.
 
 ## Other rules
 - Two stops serve opposite directions if their bearings are more than 90° apart, or if some route

@@ -52,7 +52,10 @@ read stops, routes, patterns, trips and connections, and the rest is for planner
 | /stops/:id/merge-preview?into= | GET | |
 | /stops/:id/removal-preview | GET | |
 | /stops/:id/merge | POST | `into` |
-| /stops/:id/removal | POST | None |
+| /stops/:id/removal | POST | None, or `{}` |
+
+A removal with any other body gets 400, since it may have been meant as a merge. So does `into` in
+the query of a removal or of its preview, even with no value.
 
 A list has up to 200 `items`. If it has a `next`, pass that as `?after=`. A write that's sent again
 with the same `idempotency-key` header isn't done twice, except that a token is always a new one.
@@ -111,6 +114,7 @@ and that every connection can be walked. It doesn't check for opposite stops.
   the server, and compares each preview, each reply and what's stored with the model.
 - That a request's plan is for the stops that it names, and that a preview replies with that plan's
   report.
+- That a removal with a body other than `{}`, or with `into` in its query, is refused.
 - That moving a stop, retiming a trip or promising a connection is refused just when a connection
   would be too tight.
 - That a change is saved whole or not at all. One merge and one removal each get every single fault

@@ -33,8 +33,11 @@ fn preview_merge(planner: Planner, edit tx: Tx, id: Int, query: MergeQuery) -> R
   Report(make_plan(planner, edit tx, merging(id, query.into)))
 }
 
-fn preview_removal(planner: Planner, edit tx: Tx, id: Int) -> Report {
-  Report(make_plan(planner, edit tx, Change { stop_id: id }))
+// This is only read to be refused. As a list of texts, it has even a value that's empty.
+data RemovalQuery is http.Query { into: List<Text> = [] }
+
+fn preview_removal(planner: Planner, edit tx: Tx, id: Int, query: RemovalQuery) -> Report {
+  Report(make_plan(planner, edit tx, removing(id, query)))
 }
 
 data MergeRequest is Json { into: Int }
@@ -43,8 +46,16 @@ fn merge(planner: Planner, edit tx: Tx, id: Int, request: MergeRequest) -> Repor
   carry_out(planner, edit tx, merging(id, request.into))
 }
 
-fn remove(planner: Planner, edit tx: Tx, id: Int) -> Report {
-  carry_out(planner, edit tx, Change { stop_id: id })
+data EmptyObject is Json {}
+
+fn remove(planner: Planner, edit tx: Tx, id: Int, query: RemovalQuery, body: http.Body) -> Report {
+  if not body.bytes.is_empty() {
+    _ = json.decode_strict<EmptyObject>(body.bytes) catch _ {
+      fail error.bad_request("a removal takes no body, or an empty JSON object")
+    }
+  }
+
+  carry_out(planner, edit tx, removing(id, query))
 }
 
 // The plan is made afresh in this transaction, since the network may have changed since a preview.
@@ -88,6 +99,14 @@ fn merging(stop_id: Int, into: Int) -> Change {
   }
 
   Change { stop_id, into }
+}
+
+fn removing(stop_id: Int, query: RemovalQuery) -> Change {
+  if not query.into.is_empty() {
+    fail error.with_field(error.bad_request("is only for a merge"), "into")
+  }
+
+  Change { stop_id }
 }
 
 fn make_plan(planner: Planner, edit tx: Tx, change: Change) -> Plan {

@@ -271,6 +271,7 @@ fn set_up_operator(name: Str) -> Customer {
   for stop in [b, c] { _ = connect((feeder, stop), (onward, c)) }
   expect planner().get("/stops/{spare}/merge-preview?into={a}").status() == 200
   expect merge_stop(spare, a).status() == 200
+  expect remove_stop(add_stop("{name} unused", 0)).status() == 200
   expect retime(onward, "{c} 08:08, {a} 08:10").status() == 200
   for list in ["/stops", "/routes", "/patterns", "/trips", "/connections"] {
     _ = operator.client.get("{list}?after={operator.client.get("{list}?limit=1").text_at("next")}")
