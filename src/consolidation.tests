@@ -239,3 +239,35 @@ test "a removal and its preview refuse `into` in the query, however it's written
     }
   })
 }
+
+test "stops are merged at 400 m, and no farther" {
+  with_server(() => {
+    (a, b, c) = (stop_at(0, 0), stop_at(500, 0), stop_at(1000, 0))
+    (d, e) = (stop_at(740, 320), stop_at(900, 1))
+    line = add_line([a, b, c])
+    before = all_rows()
+
+    preview = merge_preview(b, e)
+    refused = merge_stop(b, e)
+    expect refused.status() == 409
+    expect refused.text_at("code") == "too_far" and refused.json_at("details") == preview.body
+    expect preview.status() == 200 and preview.json_at("is_allowed") == "false"
+    expect preview.json_at("refusals") == `["too_far"]`
+    expect ids_at(preview, "patterns.0.after") == [a, e, c]
+    expect all_rows() == before
+
+    expect merge_stop(b, d).status() == 200
+    expect calls_of(line.trip) == "{a} 08:00, {d} 08:01, {c} 08:02"
+  })
+}
+
+test "distant stops aren't merged, even if no pattern calls at them" {
+  with_server(() => {
+    (a, b, c) = (stop_at(0, 0), stop_at(0, 700_000), stop_at(0, 700_000, bearing: 270))
+    far = merge_stop(a, b)
+    expect far.status() == 409 and far.text_at("code") == "too_far"
+    both = merge_stop(a, c)
+    expect both.status() == 409 and both.text_at("code") == "opposite_directions"
+    expect both.json_at("details.refusals") == `["opposite_directions","too_far"]`
+  })
+}
