@@ -58,6 +58,11 @@ pub fn Plan.new(network: Network, change: Change) -> Plan {
   claim result.joins_opposites
     == (change.into is some(into) and serve_opposite_directions(network, change.stop_id, into))
 
+  // A merge that may be saved moves no call more than 400 m.
+  claim if keeps_the_rules(result) and change.into is some(into) {
+    within_400_meters(network, change.stop_id, into)
+  }
+
   // The plan has just the patterns that call at the stop, and each gets its rewritten stops.
   claim result.patterns.map(it => it.before)
     == network.patterns.filter(pattern => pattern.stop_ids.has(change.stop_id))

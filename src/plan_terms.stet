@@ -31,6 +31,12 @@ spec fn serve_opposite_directions(network: Network, a: Int, b: Int) -> Bool {
     }
 }
 
+spec fn within_400_meters(network: Network, a: Int, b: Int) -> Bool {
+  network.stops.get(a) is some(one)
+    and network.stops.get(b) is some(other)
+    and geometry.squared_distance(one.point, other.point) <= 400 * 400
+}
+
 // ## Patterns
 
 spec fn has_shape(pattern: Pattern, stop_ids: [Int], shape: Shape) -> Bool {
