@@ -63,10 +63,15 @@ If the first reply was over 1 MiB, as a busy stop's report can be, the repeat ge
 
 A preview, a merge and a removal reply with the same report: `is_allowed`, the `refusals`, the
 `patterns` and `trips` that change, the `moved_connections`, and those that are `too_tight`. A
-refused change gets 409 with the report in `details`, and its `code` is `opposite_directions`,
-`too_few_calls` or `too_tight`. Moving a stop or retiming a trip can also be refused as `too_tight`.
+refused change gets 409 with the report in `details`, and its `code` is the first of the
+`refusals`, which lists all that apply in this order:
 
-The rule on opposite stops relies on the bearings that planners give, which are taken as true.
+| Refusal | When |
+|-|-|
+| `opposite_directions` | A merge's stops serve opposite directions. This relies on the bearings that planners give, which are taken as true |
+| `too_far` | A merge's stops now stand more than 400 m apart in a straight line, whether or not a pattern calls at them |
+| `too_few_calls` | A pattern would be left with fewer than two calls |
+| `too_tight` | A promised connection couldn't be walked in time. Moving a stop or retiming a trip can also be refused for this |
 
 ## What's proved, and what isn't
 A change reads part of the network, works out a *plan*, reports it and saves it. The proofs begin

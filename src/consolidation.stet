@@ -87,6 +87,8 @@ fn explain(reason: Refusal) -> error.Error {
   match reason {
     :opposite_directions =>
       error.conflict("the stops serve opposite directions", code: "opposite_directions")
+    :too_far =>
+      error.conflict("the stops are more than {plan.near_meters} m apart", code: "too_far")
     :too_few_calls =>
       error.conflict("a pattern would have fewer than two calls", code: "too_few_calls")
     :too_tight => connections.too_tight_error()

@@ -27,11 +27,15 @@ fn amount(edit rng: Rng, most: Int) -> Int {
 // Most face roughly north, on either side of 0. Some are just a right angle apart, or just over.
 const bearings: List<Bearing> = [0, 0, 0, 1, 10, 20, 45, 90, 315, 340, 359, 180]
 
+// Each stop is on one of these blocks. They're 400 m apart, so some pairs are just near enough.
+const blocks: List<(Int, Int)> = [(0, 0), (0, 0), (240, 320)]
+
 pub fn stop(edit rng: Rng, id: Int) -> Stop {
+  (east, north) = pick(edit rng, blocks)
   Stop {
     id,
-    easting: 385_000 + amount(edit rng, 150),
-    northing: 6_672_000 + amount(edit rng, 150),
+    easting: 385_000 + east + amount(edit rng, 150),
+    northing: 6_672_000 + north + amount(edit rng, 150),
     bearing: pick(edit rng, bearings),
   }
 }

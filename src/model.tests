@@ -173,6 +173,12 @@ fn World.are_opposite(self, a: Int, b: Int) -> Bool {
   }))
 }
 
+fn World.meters_apart(self, a: Int, b: Int) -> F64 {
+  east = F64(@stop(a).easting - @stop(b).easting)
+  north = F64(@stop(a).northing - @stop(b).northing)
+  (east * east + north * north).sqrt()
+}
+
 fn World.trip_report(self, trip: Trip, change: Change) -> TripReport {
   var before = copy trip.calls, after = new_calls(trip.calls, change)
   is_too_short = after.size < 2
@@ -222,6 +228,10 @@ pub fn World.report(self, change: Change) -> Report {
   var refusals = List<Refusal>()
   if change.into is some(into) and @are_opposite(change.stop_id, into) {
     refusals.push(:opposite_directions)
+  }
+
+  if change.into is some(into) and @meters_apart(change.stop_id, into) > 400.0 {
+    refusals.push(:too_far)
   }
 
   if @patterns.any(it => new_stop_ids(it, change).size < 2) { refusals.push(:too_few_calls) }

@@ -46,6 +46,7 @@ pub data ConnectionChange { before: Connection, after: Connection }
 pub type Plan {
   pub readonly change: Change,
   pub readonly joins_opposites: Bool,
+  pub readonly is_too_far: Bool,
   pub readonly patterns: List<PatternChange>,
   pub readonly trips: List<TripChange>,
   pub readonly connections: List<ConnectionChange>,
@@ -57,6 +58,9 @@ pub fn Plan.new(network: Network, change: Change) -> Plan {
   claim result.change == change
   claim result.joins_opposites
     == (change.into is some(into) and serve_opposite_directions(network, change.stop_id, into))
+
+  claim result.is_too_far
+    == (change.into is some(into) and not within_400_meters(network, change.stop_id, into))
 
   // A merge that may be saved moves no call more than 400 m.
   claim if keeps_the_rules(result) and change.into is some(into) {
@@ -95,13 +99,14 @@ pub fn Plan.new(network: Network, change: Change) -> Plan {
   Plan {
     change,
     joins_opposites: change.into is some(into) and are_opposite(network, change.stop_id, into),
+    is_too_far: change.into is some(into) and not are_near(network, change.stop_id, into),
     connections: change_connections(network, trips, change),
     patterns,
     trips,
   }
 }
 
-pub type Refusal = opposite_directions | too_few_calls | too_tight
+pub type Refusal = opposite_directions | too_far | too_few_calls | too_tight
 pub Refusal is Json
 
 spec fn leaves_two_calls(planned: Plan) -> Bool {
@@ -114,7 +119,10 @@ spec fn leaves_time_to_walk(planned: Plan) -> Bool {
 }
 
 pub spec fn keeps_the_rules(planned: Plan) -> Bool {
-  not planned.joins_opposites and leaves_two_calls(planned) and leaves_time_to_walk(planned)
+  not planned.joins_opposites
+    and not planned.is_too_far
+    and leaves_two_calls(planned)
+    and leaves_time_to_walk(planned)
 }
 
 // The change is allowed if there are none.
@@ -123,6 +131,7 @@ pub fn Plan.refusals(self) -> List<Refusal> {
 
   // A planner is told of each rule that would be broken, and of no other.
   claim result.has(:opposite_directions) == @joins_opposites
+  claim result.has(:too_far) == @is_too_far
   claim result.has(:too_few_calls) == not leaves_two_calls(self)
   claim result.has(:too_tight) == not leaves_time_to_walk(self)
 
@@ -132,6 +141,7 @@ pub fn Plan.refusals(self) -> List<Refusal> {
 fn Plan.has(self, refusal: Refusal) -> Bool {
   match refusal {
     :opposite_directions => @joins_opposites
+    :too_far => @is_too_far
     :too_few_calls => @patterns.any(pattern => pattern.stop_ids.size < min_calls)
       or @trips.any(trip => trip.schedule is none)
     :too_tight => @connections.any(connection => connection.after.is_too_tight())
@@ -150,6 +160,14 @@ fn are_opposite(network: Network, a: Int, b: Int) -> Bool {
   at_a.any(
     one => at_b.any(other => one.route_id == other.route_id and one.direction != other.direction)
   )
+}
+
+pub const near_meters = 400
+
+fn are_near(network: Network, a: Int, b: Int) -> Bool {
+  claim result == within_400_meters(network, a, b)
+
+  geometry.meters_between(network.stop(a).point, network.stop(b).point) <= near_meters
 }
 
 // Patterns are identical if they have the same route, direction and stops.

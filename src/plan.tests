@@ -99,7 +99,7 @@ test "stops that a route calls at in different directions aren't merged, however
   network.run(2, "7 09:00, 8 09:01, 9 09:02", :inbound)
   expect network.merge(2, 5).refusals() == [:opposite_directions]
   expect network.merge(5, 2).refusals() == [:opposite_directions]
-  expect network.merge(2, 8).refusals() == []
+  expect network.merge(3, 7).refusals() == []
   expect network.remove(2).refusals() == []
 }
 
