@@ -271,3 +271,39 @@ test "distant stops aren't merged, even if no pattern calls at them" {
     expect both.json_at("details.refusals") == `["opposite_directions","too_far"]`
   })
 }
+
+fn expect_doubles_back(stop: Int, into: Int, lines: [Line]) {
+  before = all_rows()
+  preview = merge_preview(stop, into)
+  refused = merge_stop(stop, into)
+  expect refused.status() == 409
+  expect refused.text_at("code") == "doubles_back" and refused.json_at("details") == preview.body
+  expect preview.status() == 200 and preview.json_at("is_allowed") == "false"
+  expect ids_at(preview, "doubling_back") == lines.map(line => line.pattern)
+  expect all_rows() == before
+}
+
+test "a merge that turns a bus back is refused, until the stop in between is gone" {
+  with_server(() => {
+    (a, b, c) = (stop_at(0, 0), stop_at(100, 0), stop_at(200, 0))
+    (d, e) = (stop_at(300, 0), stop_at(900, 0))
+    line = add_line([a, b, c, d, e])
+    _ = add_line([a, b, d, e])
+    expect_doubles_back(b, d, [line])
+    expect_doubles_back(d, b, [line])
+
+    expect merge_stop(c, d).status() == 200
+    expect merge_stop(b, d).status() == 200
+    expect calls_of(line.trip) == "{a} 08:00, {d} 08:03, {e} 08:04"
+  })
+}
+
+test "a loop is real if it goes more than 400 m from the stop that stays" {
+  with_server(() => {
+    (a, x, y, b) = (stop_at(0, 0), stop_at(200, 0), stop_at(401, 0), stop_at(1, 0))
+    line = add_line([a, x, y, b])
+    expect_doubles_back(a, b, [line])
+    expect merge_stop(b, a).status() == 200
+    expect line.stop_ids() == [a, x, y, a]
+  })
+}
