@@ -173,7 +173,7 @@ fn World.are_opposite(self, a: Int, b: Int) -> Bool {
   }))
 }
 
-fn World.meters_apart(self, a: Int, b: Int) -> F64 {
+pub fn World.meters_apart(self, a: Int, b: Int) -> F64 {
   east = F64(@stop(a).easting - @stop(b).easting)
   north = F64(@stop(a).northing - @stop(b).northing)
   (east * east + north * north).sqrt()

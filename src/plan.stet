@@ -67,6 +67,11 @@ pub fn Plan.new(network: Network, change: Change) -> Plan {
     within_400_meters(network, change.stop_id, into)
   }
 
+  // Nor does it turn any bus back.
+  claim if keeps_the_rules(result) {
+    every pattern in network.patterns { not doubles_back(network, pattern.stop_ids, change) }
+  }
+
   // The plan has just the patterns that call at the stop, and each gets its rewritten stops.
   claim result.patterns.map(it => it.before)
     == network.patterns.filter(pattern => pattern.stop_ids.has(change.stop_id))

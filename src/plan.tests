@@ -193,6 +193,30 @@ test "every change to a small network agrees with the model" (seed: u64, is_crow
   }
 }
 
+// The calls that a bus makes in between, each time that it leaves a stop and comes back.
+fn loops_at(stop_id: Int, stop_ids: [Int]) -> List<List<Int>> {
+  visits = List.filled_by(stop_ids.size, at => at).filter(at => stop_ids[at] == stop_id)
+  List.filled_by(max(visits.size - 1, 0), i => copy stop_ids[visits[i] + 1..visits[i + 1]])
+}
+
+// The rule looks at a pattern before the merge. This looks at what passengers ride afterward.
+test "an allowed merge gives no bus a new loop that stays within 400 m" (seed: u64) {
+  var rng = random.new(seed)
+  world = drawn.world(edit rng, max_links: 0)
+  network = network_of(world)
+  for change in world.changes() {
+    into = change.into else continue
+    planned = Plan(network, change)
+    if not planned.refusals().is_empty() { continue }
+    for it in planned.patterns {
+      had = loops_at(change.stop_id, it.before.stop_ids) + loops_at(into, it.before.stop_ids)
+      for calls in loops_at(into, it.stop_ids) {
+        expect had.has(calls) or calls.any(id => world.meters_apart(id, into) > 400.0)
+      }
+    }
+  }
+}
+
 test "the drawn networks often have each kind of outcome" {
   var reports = List<Report>()
   for seed in 0..20 {

@@ -39,6 +39,23 @@ spec fn within_400_meters(network: Network, a: Int, b: Int) -> Bool {
 
 // ## Patterns
 
+// A call here is at neither of a merge's two stops, and is near the one that stays.
+spec fn is_on_the_way(network: Network, stop_id: Int, gone: Int, stays: Int) -> Bool {
+  stop_id != gone and stop_id != stays and within_400_meters(network, stop_id, stays)
+}
+
+// The bus goes from one of a merge's two stops to the other, by way of one or more such calls.
+spec fn doubles_back(network: Network, stop_ids: [Int], change: Change) -> Bool {
+  gone = change.stop_id
+  change.into is some(stays) and any to in 0..stop_ids.size {
+    any from in 0..to - 1 {
+      ((stop_ids[from] == gone and stop_ids[to] == stays)
+          or (stop_ids[from] == stays and stop_ids[to] == gone))
+        and every at in from + 1..to { is_on_the_way(network, stop_ids[at], gone, stays) }
+    }
+  }
+}
+
 spec fn has_shape(pattern: Pattern, stop_ids: [Int], shape: Shape) -> Bool {
   pattern.route_id == shape.0 and pattern.direction == shape.1 and stop_ids == shape.2
 }
