@@ -19,6 +19,7 @@
 8. A request that names a stop to merge into never makes a removal.
 9. A refused request changes nothing.
 10. No merge joins stops that are more than 400 m apart.
+11. No merge makes a bus double back, as README.md defines it.
 
 ## Other rules
 - Two stops serve opposite directions if their bearings are more than 90° apart, or if some route

@@ -62,14 +62,16 @@ with the same `idempotency-key` header isn't done twice, except that a token is 
 If the first reply was over 1 MiB, as a busy stop's report can be, the repeat gets 409 `already_done`.
 
 A preview, a merge and a removal reply with the same report: `is_allowed`, the `refusals`, the
-`patterns` and `trips` that change, the `moved_connections`, and those that are `too_tight`. A
-refused change gets 409 with the report in `details`, and its `code` is the first of the
-`refusals`, which lists all that apply in this order:
+`patterns` and `trips` that change, the `moved_connections`, those that are `too_tight`, and the
+ids of the patterns that would be `doubling_back`, lowest first. A refused change gets 409 with the
+report in `details`. Its `code` is the first of the `refusals`, which has all that apply, in this
+order:
 
 | Refusal | When |
 |-|-|
 | `opposite_directions` | A merge's stops serve opposite directions. This relies on the bearings that planners give, which are taken as true |
 | `too_far` | A merge's stops now stand more than 400 m apart in a straight line, whether or not a pattern calls at them |
+| `doubles_back` | Before a merge, some pattern goes from one of the two stops to the other by way of one or more calls, none at either of the two, and all at most 400 m from the stop that stays. A line that goes farther away in between is a real loop, and may be merged |
 | `too_few_calls` | A pattern would be left with fewer than two calls |
 | `too_tight` | A promised connection couldn't be walked in time. Moving a stop or retiming a trip can also be refused for this |
 

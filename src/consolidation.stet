@@ -89,6 +89,7 @@ fn explain(reason: Refusal) -> error.Error {
       error.conflict("the stops serve opposite directions", code: "opposite_directions")
     :too_far =>
       error.conflict("the stops are more than {plan.near_meters} m apart", code: "too_far")
+    :doubles_back => error.conflict("a bus would double back", code: "doubles_back")
     :too_few_calls =>
       error.conflict("a pattern would have fewer than two calls", code: "too_few_calls")
     :too_tight => connections.too_tight_error()

@@ -170,7 +170,8 @@ test "a removal that names a stop to merge into is refused" {
     expect planner().get("{path}-preview?into={c}").status() == 400
     expect line.stop_ids() == [a, b, c]
 
-    expect planner().post(path, `{}`).status() == 200
+    removed = planner().post(path, `{}`)
+    expect removed.status() == 200 and ids_at(removed, "doubling_back") == []
     expect line.stop_ids() == [a, c]
   })
 }
@@ -305,5 +306,32 @@ test "a loop is real if it goes more than 400 m from the stop that stays" {
     expect_doubles_back(a, b, [line])
     expect merge_stop(b, a).status() == 200
     expect line.stop_ids() == [a, x, y, a]
+  })
+}
+
+test "a short loop that a line already has doesn't stop a merge" {
+  with_server(() => {
+    (a, x, b, c) = (stop_at(0, 0), stop_at(0, 100), stop_at(50, 0), stop_at(900, 0))
+    line = add_line([a, x, a, b, c])
+    merged = merge_stop(a, b)
+    expect merged.status() == 200 and ids_at(merged, "doubling_back") == []
+    expect calls_of(line.trip) == "{b} 08:00, {x} 08:01, {b} 08:03, {c} 08:04"
+  })
+}
+
+test "a refusal lists every rule that would be broken, and the first is its code" {
+  with_server(() => {
+    (a, b, c) = (stop_at(0, 0), stop_at(250, 0), stop_at(500, 0))
+    (f, g) = (stop_at(0, 900), stop_at(0, 30))
+    (line, feeder) = (add_line([a, b, c]), add_line([f, g], start: "07:58"))
+    id = connect((feeder.trip, g), (line.trip, a))
+
+    refused = merge_stop(a, c)
+    expect refused.status() == 409 and refused.text_at("code") == "too_far"
+    expect refused.json_at("details.refusals") == `["too_far","doubles_back","too_tight"]`
+    expect ids_at(refused, "details.doubling_back") == [line.pattern]
+    expect refused.int_at("details.too_tight.0.id") == id
+    expect refused.int_at("details.too_tight.0.gap_seconds") == 60
+    expect refused.int_at("details.too_tight.0.walk_seconds") == 501
   })
 }

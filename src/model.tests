@@ -179,6 +179,23 @@ pub fn World.meters_apart(self, a: Int, b: Int) -> F64 {
   (east * east + north * north).sqrt()
 }
 
+// Tries every stretch of three calls or more.
+fn World.doubles_back(self, pattern: Pattern, change: Change) -> Bool {
+  into = change.into else return false
+  two = [change.stop_id, into].sorted()
+  ids = pattern.stop_ids
+  for first in 0..ids.size {
+    for last in first + 2..ids.size {
+      if [ids[first], ids[last]].sorted() != two { continue }
+      if ids[first + 1..last].all(id => not two.has(id) and @meters_apart(id, into) <= 400.0) {
+        return true
+      }
+    }
+  }
+
+  false
+}
+
 fn World.trip_report(self, trip: Trip, change: Change) -> TripReport {
   var before = copy trip.calls, after = new_calls(trip.calls, change)
   is_too_short = after.size < 2
@@ -234,6 +251,8 @@ pub fn World.report(self, change: Change) -> Report {
     refusals.push(:too_far)
   }
 
+  doubling_back = @patterns.filter(it => @doubles_back(it, change)).map(it => it.id)
+  if not doubling_back.is_empty() { refusals.push(:doubles_back) }
   if @patterns.any(it => new_stop_ids(it, change).size < 2) { refusals.push(:too_few_calls) }
   if not too_tight.is_empty() { refusals.push(:too_tight) }
   Report {
@@ -249,6 +268,7 @@ pub fn World.report(self, change: Change) -> Report {
       .map(it => @trip_report(it, change)),
     moved_connections,
     too_tight,
+    doubling_back,
   }
 }
 

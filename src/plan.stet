@@ -47,6 +47,7 @@ pub type Plan {
   pub readonly change: Change,
   pub readonly joins_opposites: Bool,
   pub readonly is_too_far: Bool,
+  pub readonly doubling_back: List<Int>,
   pub readonly patterns: List<PatternChange>,
   pub readonly trips: List<TripChange>,
   pub readonly connections: List<ConnectionChange>,
@@ -61,6 +62,14 @@ pub fn Plan.new(network: Network, change: Change) -> Plan {
 
   claim result.is_too_far
     == (change.into is some(into) and not within_400_meters(network, change.stop_id, into))
+
+  // These are the ids of just the patterns that would double back, lowest first and each once.
+  claim result.doubling_back
+    == network.patterns.filter(it => doubles_back(network, it.stop_ids, change)).map(it => it.id)
+
+  claim every i in 1..result.doubling_back.size {
+    result.doubling_back[i - 1] < result.doubling_back[i]
+  }
 
   // A merge that may be saved moves no call more than 400 m.
   claim if keeps_the_rules(result) and change.into is some(into) {
@@ -105,13 +114,16 @@ pub fn Plan.new(network: Network, change: Change) -> Plan {
     change,
     joins_opposites: change.into is some(into) and are_opposite(network, change.stop_id, into),
     is_too_far: change.into is some(into) and not are_near(network, change.stop_id, into),
+    doubling_back: network.patterns
+      .filter(it => would_double_back(network, it.stop_ids, change))
+      .map(it => it.id),
     connections: change_connections(network, trips, change),
     patterns,
     trips,
   }
 }
 
-pub type Refusal = opposite_directions | too_far | too_few_calls | too_tight
+pub type Refusal = opposite_directions | too_far | doubles_back | too_few_calls | too_tight
 pub Refusal is Json
 
 spec fn leaves_two_calls(planned: Plan) -> Bool {
@@ -126,6 +138,7 @@ spec fn leaves_time_to_walk(planned: Plan) -> Bool {
 pub spec fn keeps_the_rules(planned: Plan) -> Bool {
   not planned.joins_opposites
     and not planned.is_too_far
+    and planned.doubling_back.is_empty()
     and leaves_two_calls(planned)
     and leaves_time_to_walk(planned)
 }
@@ -137,6 +150,7 @@ pub fn Plan.refusals(self) -> List<Refusal> {
   // A planner is told of each rule that would be broken, and of no other.
   claim result.has(:opposite_directions) == @joins_opposites
   claim result.has(:too_far) == @is_too_far
+  claim result.has(:doubles_back) == not @doubling_back.is_empty()
   claim result.has(:too_few_calls) == not leaves_two_calls(self)
   claim result.has(:too_tight) == not leaves_time_to_walk(self)
 
@@ -147,6 +161,7 @@ fn Plan.has(self, refusal: Refusal) -> Bool {
   match refusal {
     :opposite_directions => @joins_opposites
     :too_far => @is_too_far
+    :doubles_back => not @doubling_back.is_empty()
     :too_few_calls => @patterns.any(pattern => pattern.stop_ids.size < min_calls)
       or @trips.any(trip => trip.schedule is none)
     :too_tight => @connections.any(connection => connection.after.is_too_tight())
@@ -167,12 +182,40 @@ fn are_opposite(network: Network, a: Int, b: Int) -> Bool {
   )
 }
 
+// A merge's two stops may be this far apart. A loop is only a real one if it goes farther.
 pub const near_meters = 400
 
 fn are_near(network: Network, a: Int, b: Int) -> Bool {
   claim result == within_400_meters(network, a, b)
 
   geometry.meters_between(network.stop(a).point, network.stop(b).point) <= near_meters
+}
+
+fn would_double_back(network: Network, stop_ids: [Int], change: Change) -> Bool {
+  claim result == doubles_back(network, stop_ids, change)
+
+  (gone, stays) = (change.stop_id, change.into else return false)
+
+  // The bus's latest call at either stop, unless it has gone far away since.
+  var left_at: Size? = none
+  for at, stop_id in stop_ids {
+    invariant not doubles_back(network, stop_ids[..at], change)
+    invariant if left_at is some(from) { from < at }
+    invariant every from in 0..at {
+      (left_at == some(from))
+        == ((stop_ids[from] == gone or stop_ids[from] == stays)
+          and every since in from + 1..at { is_on_the_way(network, stop_ids[since], gone, stays) })
+    }
+
+    if stop_id == gone or stop_id == stays {
+      if left_at is some(from) and stop_ids[from] != stop_id and from + 1 < at { return true }
+      left_at = at
+    } else if left_at is not none and not are_near(network, stop_id, stays) {
+      left_at = none
+    }
+  }
+
+  false
 }
 
 // Patterns are identical if they have the same route, direction and stops.

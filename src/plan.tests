@@ -199,6 +199,11 @@ fn loops_at(stop_id: Int, stop_ids: [Int]) -> List<List<Int>> {
   List.filled_by(max(visits.size - 1, 0), i => copy stop_ids[visits[i] + 1..visits[i + 1]])
 }
 
+fn new_loops(gone: Int, into: Int, before: [Int], after: [Int]) -> List<List<Int>> {
+  had = loops_at(gone, before) + loops_at(into, before)
+  loops_at(into, after).filter(calls => not had.has(calls))
+}
+
 // The rule looks at a pattern before the merge. This looks at what passengers ride afterward.
 test "an allowed merge gives no bus a new loop that stays within 400 m" (seed: u64) {
   var rng = random.new(seed)
@@ -209,9 +214,8 @@ test "an allowed merge gives no bus a new loop that stays within 400 m" (seed: u
     planned = Plan(network, change)
     if not planned.refusals().is_empty() { continue }
     for it in planned.patterns {
-      had = loops_at(change.stop_id, it.before.stop_ids) + loops_at(into, it.before.stop_ids)
-      for calls in loops_at(into, it.stop_ids) {
-        expect had.has(calls) or calls.any(id => world.meters_apart(id, into) > 400.0)
+      for calls in new_loops(change.stop_id, into, it.before.stop_ids, it.stop_ids) {
+        expect calls.any(id => world.meters_apart(id, into) > 400.0)
       }
     }
   }
@@ -231,6 +235,12 @@ test "the drawn networks often have each kind of outcome" {
     expect these.count(it => it.patterns.any(pattern => pattern.united_into is not none)) >= 10
     expect these.count(it => not it.moved_connections.is_empty()) >= 10
   }
+
+  real_loops = allowed.flat_map(it => it.patterns.flat_map(pattern => {
+    new_loops(it.stop_id, it.into else return [], pattern.before, pattern.after)
+  }))
+
+  expect real_loops.size >= 10
 
   for refusal in Refusal.all { expect reports.count(it => it.refusals == [refusal]) >= 10 }
 }

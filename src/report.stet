@@ -16,6 +16,7 @@ pub data Report is Json {
   trips: List<TripReport>,
   moved_connections: List<MovedConnection>,
   too_tight: List<connections.View>,
+  doubling_back: List<Int>,
 }
 
 pub data PatternReport {
@@ -92,6 +93,7 @@ pub fn Report.new(planned: Plan) -> Report {
   claim result.stop_id == planned.change.stop_id and result.into == planned.change.into
   claim result.is_allowed == plan.keeps_the_rules(planned)
   claim result.refusals == planned.refusals()
+  claim result.doubling_back == planned.doubling_back
 
   // It has each of the plan's patterns and trips, and no others.
   claim result.patterns.size == planned.patterns.size
@@ -137,6 +139,7 @@ pub fn Report.new(planned: Plan) -> Report {
     too_tight: planned.connections
       .filter(it => it.after.is_too_tight())
       .map(it => connections.view(it.after)),
+    doubling_back: planned.doubling_back,
   }
 }
 

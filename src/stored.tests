@@ -118,6 +118,12 @@ fn consolidate(world: World, change: Change) -> World {
   world.after(change)
 }
 
+// Most merges in so small a network are refused, so this looks for one that isn't.
+fn likely_merge(edit rng: Rng, world: World) -> Change {
+  allowed = world.changes().filter(it => it.into is not none and world.report(it).is_allowed)
+  pick(edit rng, if allowed.is_empty() { world.changes() } else { allowed })
+}
+
 // An edit is refused just when it would leave a connection too tight.
 fn edited(before: World, after: World, reply: Reply) -> World {
   too_tight = after.links.map(link => after.view(link)).filter(view => model.spare(view) < 0)
@@ -185,6 +191,7 @@ test "each change to a drawn network stores just what the model and its preview 
         0 => move_stop(edit rng, world)
         1 => retime_trip(edit rng, world)
         2 | 3 => consolidate(world, Change { stop_id: pick(edit rng, world.stops).id })
+        4 | 5 => consolidate(world, likely_merge(edit rng, world))
         else => consolidate(world, pick(edit rng, world.changes()))
       }
 
