@@ -126,7 +126,7 @@ and that every connection can be walked. It doesn't check for opposite stops.
   would be too tight.
 - That a change is saved whole or not at all. One merge and one removal each get every single fault
   that the simulator has, such as a crash or a lost reply, and are then retried.
-- That planners who act at once take turns. There are five simulated races, each run in only a dozen
+- That planners who act at once take turns. There are six simulated races, each run in only a dozen
   or so orders, and slow changes among quick ones.
 - That only an account's latest token works, even for a write that's already under way.
 - That a token signs in as its own account and role, and that an operator reads only its own lines.

@@ -85,6 +85,23 @@ test "two merges at once don't join opposite stops by way of a third" {
   })
 }
 
+test "a merge and a new pattern at once don't turn a bus back" {
+  with_server(() => {
+    (a, b, c) = (add_stop("A", 0), add_stop("B", 100), add_stop("C", 200))
+    route = add_route("1", add_operator("ann"))
+    statuses = simulate(only: [], () => tasks.map_index(2, i => {
+      if i == 0 {
+        merge_stop(a, c).status()
+      } else {
+        planner().post("/patterns", pattern_json(route, [a, b, c])).status()
+      }
+    }))
+
+    // If the merge comes first, the pattern names a stop that's gone.
+    expect statuses == [200, 400] or statuses == [409, 201]
+  })
+}
+
 test "a removal and a new pattern at once don't leave two that are identical" {
   with_server(() => {
     (a, b, c) = (add_stop("A", 0), add_stop("B", 100), add_stop("C", 200))

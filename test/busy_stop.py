@@ -75,6 +75,17 @@ def longest_pattern(operator, stops):
     send("POST", "/patterns", dict(route_id=route, direction="inbound", stop_ids=too_long), 400)
 
 
+def longest_way_back(operator):
+    """All 500 calls are within 400 m of the last, but the second is 401 m from the first."""
+    easts = [500_000, 500_401] + [500_200] * 498
+    stops = [create("/stops", **stop(f"W{i}", east)) for i, east in enumerate(easts)]
+    patterns = [add_route(operator, stops, range(10))[0] for _ in range(ROUTES)]
+    refused = timed("POST", f"/stops/{stops[0]}/merge", dict(into=stops[-1]), 409)
+    assert refused["code"] == "doubles_back" and refused["details"]["doubling_back"] == patterns
+    timed("POST", f"/stops/{stops[-1]}/merge", dict(into=stops[0]))
+    assert send("GET", f"/patterns/{patterns[-1]}")["stop_ids"] == stops[:-1] + stops[:1]
+
+
 def interchange(operator, stops):
     before, hub, after, far = [create("/stops", **stop(f"H{east}", east)) for east in (0, 30, 60, 9000)]
     line = stops[:18] + [before, hub, after] + stops[18:37]
@@ -144,6 +155,7 @@ try:
     operator = create("/accounts", name="Operator", role="operator")
     stops = [create("/stops", **stop(f"S{i}", 10_000 + 300 * i)) for i in range(500)]
     longest_pattern(operator, stops)
+    longest_way_back(operator)
     interchange(operator, stops)
     operators_reads(operator)
 except BaseException:
