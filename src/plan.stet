@@ -71,7 +71,7 @@ pub fn Plan.new(network: Network, change: Change) -> Plan {
     result.doubling_back[i - 1] < result.doubling_back[i]
   }
 
-  // A merge that may be saved moves no call more than 400 m.
+  // A merge that may be saved joins stops that are at most 400 m apart.
   claim if keeps_the_rules(result) and change.into is some(into) {
     within_400_meters(network, change.stop_id, into)
   }
@@ -199,6 +199,7 @@ fn would_double_back(network: Network, stop_ids: [Int], change: Change) -> Bool 
   // The bus's latest call at either stop, unless it has gone far away since.
   var left_at: Size? = none
   for at, stop_id in stop_ids {
+    // It hasn't doubled back so far, and `left_at` is the only call that it could do so from.
     invariant not doubles_back(network, stop_ids[..at], change)
     invariant if left_at is some(from) { from < at }
     invariant every from in 0..at {

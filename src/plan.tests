@@ -205,7 +205,9 @@ fn new_loops(gone: Int, into: Int, before: [Int], after: [Int]) -> List<List<Int
 }
 
 // The rule looks at a pattern before the merge. This looks at what passengers ride afterward.
-test "an allowed merge gives no bus a new loop that stays within 400 m" (seed: u64) {
+test "each new loop at the stop that stays goes over 400 m away, if the merge is allowed" (
+  seed: u64,
+) {
   var rng = random.new(seed)
   world = drawn.world(edit rng, max_links: 0)
   network = network_of(world)
