@@ -27,6 +27,8 @@
   ways can't be merged with another of that route's stops, though either can still be removed.
 - A planner's bearings are taken as true, and a stop's own can always be corrected. So a planner can
   turn a stop, merge it and turn it back.
+- Doubling back is only looked for between a merge's own two stops. So a real loop can still become
+  a short one, when its farthest stop is merged, removed or moved.
 - A walking time is the straight line between the connection's two stops at 1 m/s, rounded up, plus
   the extra seconds that the planner gave that connection for stairs or detours. So it changes when
   a stop is merged or moved. The extra seconds stay as they were.

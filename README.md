@@ -95,13 +95,15 @@ see what SQL does.
   That's the same visit as before, unless its stop is gone. Then it's at the stop that stays, or for
   a removal at a call that's next to the old one in time. An end on any other trip is unchanged,
   and so is one on a trip that would be left with too few calls.
-- **Refusals.** A plan is refused exactly when it joins opposite stops, leaves a pattern or a trip
-  with fewer than two calls, or leaves a connection that can't be walked in time. A refused plan is
-  never passed to the function that saves, and a merge or a removal passes it any other.
+- **Refusals.** A plan is refused exactly when it joins opposite stops or stops more than 400 m
+  apart, makes a bus double back as defined above, leaves a pattern or a trip with fewer than two
+  calls, or leaves a connection that can't be walked in time. A refused plan is never passed to the
+  function that saves, and a merge or a removal passes it any other.
 - **The report** lists just the plan's patterns and trips, with all that differs in each, just the
-  connections that move to another stop or time, just those that can't be walked, and just the rules
-  that would be broken. Its gaps and walking times are exact. A change that succeeds replies with
-  the report of the plan that it saved.
+  connections that move to another stop or time, just those that can't be walked, just the patterns
+  that would double back, lowest first and each once, and just the rules that would be broken. Its
+  gaps and walking times are exact. A change that succeeds replies with the report of the plan that
+  it saved.
 - **Access.** Every route that can save requires a planner.
 
 ### Checked at run time
@@ -110,12 +112,15 @@ order of id, and that each trip has its pattern's stops.
 
 Postgres checks on every commit that times run forward, that each pattern has two calls and no stop
 twice in a row, that no route has two identical patterns, that each trip has a time for every call,
-and that every connection can be walked. It doesn't check for opposite stops.
+and that every connection can be walked. It doesn't check for opposite stops, distant ones or
+doubling back.
 
 ### Only tested
 - Which of a removed stop's two neighbors a connection moves to, and that a report shows no more of
   a trip than differs. Whole reports are compared with the slow model in src/model.tests, for every
   change to many random networks.
+- The order of `refusals`, and that the first is the reply's `code`.
+- That an allowed merge leaves no new loop at the stop that stays, unless it goes over 400 m away.
 - The SQL that reads the network and saves a plan, and so that a change does all that its preview
   shows, and that a stop remembers merged bearings. src/stored.tests runs random networks through
   the server, and compares each preview, each reply and what's stored with the model.
@@ -135,5 +140,6 @@ and that every connection can be walked. It doesn't check for opposite stops.
 
 test/busy_stop.py runs the built server on a busy interchange. With 10,000 trips and as many
 connections at one stop, a preview takes a second or two. A merge or a removal has taken from 9 to 53
-seconds, depending on the machine. A request has 256 MiB, which was enough for 5,000 trips of 500 calls
-at one stop, but not for 7,000.
+seconds, depending on the machine. Saving a merge that rewrites 100 patterns of 500 calls has taken 60
+to 85 seconds, and refusing one takes under a second. A request has 256 MiB, which was enough for
+5,000 trips of 500 calls at one stop, but not for 7,000.
