@@ -1,10 +1,7 @@
 # Notes
 
 ## Open questions about the spec
-- **Should correcting a stop's bearing also clear those that it remembers?** Bearings "can always be
-  corrected", and that was settled as the program works. So an edit replaces the stop's own bearing,
-  but a wrong one that came from a stop merged into it still can't be seen or corrected. Clearing
-  those would let opposite stops be joined by way of a third, against rule 4.
+None.
 
 ## Rules that must always hold
 1. Times along a trip never run backward.
@@ -20,6 +17,11 @@
 9. A refused request changes nothing.
 10. No merge joins stops that are more than 400 m apart.
 11. No merge makes a bus double back, as README.md defines it.
+12. A scheme does all that its report shows or nothing, and at most once. Nobody ever sees it half
+    made.
+13. Every rule that holds of a merge or a removal holds of a scheme, with connections judged at its
+    end.
+14. A made scheme's report never changes.
 
 ## Other rules
 - Two stops serve opposite directions if their bearings are more than 90° apart, or if some route
@@ -38,17 +40,24 @@
 - A connection at a removed stop moves to the trip's call before or after, whichever leaves more
   time to spare. It doesn't move to the feeder's first call or the onward trip's last, where there's
   no ride to connect, unless there's no other choice.
-- A change is worked out afresh when it's made, and isn't tied to a preview. Its reply says what it
-  did, which after a colleague's edit may be more than was previewed.
+- A change or a scheme is worked out afresh when it's made, and isn't tied to a preview. Its reply
+  says what it did, which after a colleague's edit may be more than was previewed.
+- In a scheme, each change moves a connection without looking ahead to the later ones. So the order
+  of the changes can decide where it ends up, and whether it's too tight.
+- A draft names its stops by id, so a new stop with the same code doesn't stand in for one that's gone.
+- A scheme's removal gets 400 even if its `into` is null. By rule 8, applying a scheme takes no body
+  but `{}`, and no `into` in its query.
+- Any planner may read, apply or drop any draft. Two schemes may have the same name.
 - Codes are compared exactly, so "H1", "h1" and "H1 " are three codes.
 - There are no calendars. The service holds the timetable of one service day.
 - Changes are made one at a time, so they wait behind a long merge or removal. Most give up with 503
-  after 30 seconds, but a merge, a removal or a stop's edit has 5 minutes. Reads take no turn.
+  after 30 seconds, but a merge, a removal, applying a scheme or a stop's edit has 5 minutes. Reads
+  take no turn.
 - A merged or removed stop is deleted, and its code is free again. There's no undo. The stop that
   stays keeps its name and place.
 - A stop remembers the bearings of those that were merged into it, and they count in later merges.
   Otherwise opposite stops could be joined by way of a third. Editing a stop replaces only its own
-  bearing, and that isn't compared with the remembered ones.
+  bearing. That doesn't clear the remembered ones, and isn't compared with them.
 - Patterns are identical if they have the same route, direction and stops, and a route never has two
   such. When they're united, one that didn't change stays, or else the oldest.
 - A change that would leave a pattern with fewer than two calls is refused even if the pattern has
