@@ -209,3 +209,17 @@ pub fn visible_connections(reader: Reader) -> sql.Rows<Connections> {
     "to_trip_id in (select trip.id from {trips})",
   ])
 }
+
+pub type Schemes {}
+
+Schemes is tables.Shared {
+  name = "scheme"
+  fixed = ["name", "changes"]
+}
+
+pub Schemes is row_ids.Table {
+  Key = Int
+  fn column() -> row_ids.Column { Schemes.whole().ids_in("id") }
+}
+
+pub fn schemes(_: Planner) -> sql.Writable<Schemes, sql.Everyone> { Schemes.rows() }

@@ -3,20 +3,14 @@ import keys { KeyChecks }
 import server/scenarios { Reply }
 import ./helpers {
   add_interchange, merge_stop, remove_stop, all_rows, add_pattern, add_stop, add_trip, calls_of,
-  connect, planner, show_calls, with_server,
+  connect, planner, with_server, Line, add_line, calls_at, ids_at, stop_at,
 }
-import ./service_time { Time }
-import ./timetable { Call }
 
 with scenarios
 with Keys, KeyChecks = helpers.test_keys()
 
 fn merge_preview(stop: Int, into: Int) -> Reply {
   planner().get("/stops/{stop}/merge-preview?into={into}")
-}
-
-fn calls_at(reply: Reply, path: Str) -> Text {
-  show_calls(json.decode<List<Call>>(reply.json_at(path)))
 }
 
 test "a preview shows the affected trips and every connection that gets too tight" {
@@ -137,28 +131,6 @@ test "opposite stops aren't merged by way of others" {
 }
 
 // ## Slips that can't be undone
-
-// The stop stands so many meters east and north of one corner.
-fn stop_at(east: Int, north: Int, bearing: Int = 90) -> Int {
-  helpers.create("/stops", helpers.stop_json("{east} {north} {bearing}", east, bearing, north))
-}
-
-data Line { pattern: Int, trip: Int }
-
-// Adds a route with one pattern and one trip, whose calls are a minute apart.
-fn add_line(stop_ids: [Int], start: Str = "08:00") -> Line {
-  pattern = add_pattern(helpers.add_route("1", helpers.add_operator("ann")), stop_ids)
-  calls = List.filled_by(stop_ids.size, i => {
-    time = Time { seconds: helpers.parse_time(start).seconds + 60 * i }
-    Call { stop_id: stop_ids[i], arrival: time, departure: time }
-  })
-
-  Line { pattern, trip: add_trip(pattern, show_calls(calls)) }
-}
-
-fn Line.stop_ids(self) -> List<Int> { ids_at(planner().get("/patterns/{@pattern}"), "stop_ids") }
-
-fn ids_at(reply: Reply, path: Str) -> List<Int> { json.decode<List<Int>>(reply.json_at(path)) }
 
 test "a removal that names a stop to merge into is refused" {
   with_server(() => {

@@ -181,5 +181,17 @@ pub Migrations is db.Schema {
         """,
     ),
     db_rules.drop("route_has_no_identical_patterns"),
+    // A scheme has no foreign keys, since a draft reserves nothing and a record outlasts its stops.
+    // It's a draft until it has a report, which is text so that it's kept byte for byte.
+    db.step(
+      "create_scheme",
+      """
+        create table scheme (
+          id bigserial primary key,
+          name text not null,
+          changes jsonb not null,
+          report text)
+        """,
+    ),
   ]
 }

@@ -6,6 +6,7 @@ import server/scenarios { Reply, TestClient, as_user }
 import server/test_db
 import ./database
 import ./main
+import ./rewrite { Change }
 import ./service_time { Time }
 import ./timetable { Call }
 
@@ -172,11 +173,59 @@ pub fn add_interchange() -> Interchange {
   Interchange { ann, bo, a, b, c, d, x, y, route, pattern, feeder, onward }
 }
 
+// The stop stands so many meters east and north of one corner.
+pub fn stop_at(east: Int, north: Int, bearing: Int = 90) -> Int {
+  create("/stops", stop_json("{east} {north} {bearing}", east, bearing, north))
+}
+
+pub data Line { pattern: Int, trip: Int }
+
+// Adds a route with one pattern and one trip, whose calls are a minute apart.
+pub fn add_line(stop_ids: [Int], start: Str = "08:00") -> Line {
+  pattern = add_pattern(add_route("1", add_operator("ann")), stop_ids)
+  calls = List.filled_by(stop_ids.size, i => {
+    time = Time { seconds: parse_time(start).seconds + 60 * i }
+    Call { stop_id: stop_ids[i], arrival: time, departure: time }
+  })
+
+  Line { pattern, trip: add_trip(pattern, show_calls(calls)) }
+}
+
+pub fn Line.stop_ids(self) -> List<Int> {
+  ids_at(planner().get("/patterns/{@pattern}"), "stop_ids")
+}
+
+pub fn ids_at(reply: Reply, path: Str) -> List<Int> { json.decode<List<Int>>(reply.json_at(path)) }
+
+pub fn calls_at(reply: Reply, path: Str) -> Text {
+  show_calls(json.decode<List<Call>>(reply.json_at(path)))
+}
+
 pub fn merge_stop(id: Int, into: Int) -> Reply {
   planner().post("/stops/{id}/merge", json.object().put("into", into).finish())
 }
 
 pub fn remove_stop(id: Int) -> Reply { planner().post("/stops/{id}/removal", "") }
+
+pub fn merging(stop_id: Int, into: Int) -> Change { Change { stop_id, into } }
+pub fn removing(stop_id: Int) -> Change { Change { stop_id } }
+
+pub fn changes_json(changes: [Change]) -> Text {
+  entries = changes.map(change => match change.into {
+    some(into) => "\{\"kind\":\"merge\",\"stop_id\":{change.stop_id},\"into\":{into}\}"
+    none => "\{\"kind\":\"removal\",\"stop_id\":{change.stop_id}\}"
+  })
+
+  "[{entries.join(",")}]"
+}
+
+pub fn scheme_json(changes: Str, name: Str = "Main street") -> Text {
+  json.object().put("name", name).raw("changes", changes).finish()
+}
+
+pub fn add_scheme(changes: [Change]) -> Int {
+  create("/schemes", scheme_json(changes_json(changes)))
+}
 
 // The whole network, as it's stored.
 pub fn all_rows() -> List<List<Text?>> {

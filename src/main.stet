@@ -17,6 +17,7 @@ import ./database
 import ./patterns
 import ./refusal
 import ./routes
+import ./schemes
 import ./stops
 import ./trips
 
@@ -31,6 +32,7 @@ fn add_routes(edit router: http.Router<access.Caller>) {
   trips.add_routes(edit router)
   connections.add_routes(edit router)
   consolidation.add_routes(edit router)
+  schemes.add_routes(edit router)
   router.health("/healthz", () => true)
 }
 

@@ -10,7 +10,7 @@ import server/two_worlds
 import ./helpers {
   add_interchange, add_operator, add_pattern, add_route, add_stop, add_trip, all_rows, calls_of,
   connect, connection_json, merge_stop, pattern_json, planner, remove_stop, retime, route_json,
-  stop_json, trip_json, with_server,
+  stop_json, trip_json, with_server, add_scheme, merging, removing,
 }
 
 with scenarios
@@ -289,6 +289,7 @@ fn set_up_operator(name: Str) -> Customer {
   expect planner().get("/stops/{spare}/merge-preview?into={a}").status() == 200
   expect merge_stop(spare, a).status() == 200
   expect remove_stop(add_stop("{name} unused", 0)).status() == 200
+  _ = add_scheme([merging(d, e), removing(b)])
   expect retime(onward, "{c} 08:08, {a} 08:10").status() == 200
   for list in ["/stops", "/routes", "/patterns", "/trips", "/connections"] {
     _ = operator.client.get("{list}?after={operator.client.get("{list}?limit=1").text_at("next")}")
@@ -299,6 +300,7 @@ fn set_up_operator(name: Str) -> Customer {
     staff: [planner()],
     staff_only: [
       "POST PUT DELETE /*", "/accounts/*", "/stops/:id/merge-preview", "/stops/:id/removal-preview",
+      "/schemes/*",
     ],
   }
 }

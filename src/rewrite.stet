@@ -4,6 +4,11 @@ import ./timetable { Call, Schedule, runs_forward }
 // The stop is merged into another, or removed if there's none.
 pub data Change { stop_id: Int, into: Int? = none } where into != some(stop_id)
 
+// The stop that goes, and any that it's merged into.
+pub fn Change.stop_ids(self) -> List<Int> {
+  if @into is some(into) { [@stop_id, into] } else { [@stop_id] }
+}
+
 // A call that's left after a change. It has the arrival of the old call at position `first`, and
 // the departure of the one at `last`. Those differ if neighboring repeats were collapsed.
 data Kept { stop_id: Int, first: Size, last: Size }
