@@ -85,6 +85,7 @@ fn carry_out(planner: Planner, edit tx: Tx, change: Change) -> Report {
 
 fn explain(reason: Refusal) -> error.Error {
   match reason {
+    :stop_gone => error.conflict("a stop no longer exists", code: "stop_gone")
     :opposite_directions =>
       error.conflict("the stops serve opposite directions", code: "opposite_directions")
     :too_far =>

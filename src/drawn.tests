@@ -1,10 +1,13 @@
 // Small random networks. They have few stops and routes, so that trips often loop, meet and become
 // identical.
 import random { Rng }
-import ./geometry { Bearing }
+import ./geometry { Bearing, Point }
 import ./model { Link, Spot, Stop, Trip, World }
+import ./plan { Network }
+import ./promise { Connection }
+import ./rewrite { Change }
 import ./service_time { Time }
-import ./timetable { Call, Direction, Pattern }
+import ./timetable { Call, Direction, Pattern, Schedule }
 
 // Each kind of row has ids of its own, so that one can't pass for another.
 const first_stop_id = 101
@@ -117,4 +120,42 @@ pub fn world(edit rng: Rng, max_links: Size) -> World {
   }
 
   drawn
+}
+
+// One to four stops go, and each is removed or merged into one of the others.
+pub fn scheme(edit rng: Rng, world: World) -> List<Change> {
+  var ids = world.stops.map(it => it.id)
+  rng.shuffle(edit ids)
+  staying = ids.split_off(1 + rng.below(min(4, ids.size - 1)))
+  ids.map(stop_id => Change {
+    stop_id,
+    into: if rng.below(2) == 0 { none } else { pick(edit rng, staying) },
+  })
+}
+
+// The same network, in the form that a plan takes.
+pub fn network_of(world: World) -> Network {
+  Network {
+    stops: Map.of(
+      world.stops,
+      it => (
+        it.id,
+        plan.Stop {
+          point: Point { easting: it.easting, northing: it.northing },
+          bearings: it.bearings(),
+        },
+      ),
+    ),
+    patterns: world.patterns,
+    trips: world.trips.map(it => plan.Trip {
+      id: it.id,
+      pattern_id: it.pattern_id,
+      code: it.code,
+      schedule: Schedule.of(it.calls) else panic("a drawn trip runs forward"),
+    }),
+    connections: world.links.map(link => {
+      (from, to) = world.ends(link)
+      Connection { id: link.id, from, to, extra_walk_seconds: link.extra_walk_seconds }
+    }),
+  }
 }

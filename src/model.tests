@@ -8,6 +8,7 @@ import ./plan { Refusal }
 import ./promise { End }
 import ./report { MovedConnection, PatternReport, Report, TripReport }
 import ./rewrite { Change }
+import ./scheme_report { ChangeReport, SchemeReport }
 import ./service_time { Seconds }
 import ./timetable { Call, Pattern }
 
@@ -196,8 +197,8 @@ fn World.doubles_back(self, pattern: Pattern, change: Change) -> Bool {
   false
 }
 
-fn World.trip_report(self, trip: Trip, change: Change) -> TripReport {
-  var before = copy trip.calls, after = new_calls(trip.calls, change)
+fn trip_report(trip: Trip, new_pattern_id: Int, calls: [Call]) -> TripReport {
+  var before = copy trip.calls, after = copy calls
   is_too_short = after.size < 2
   for _ in 0..2 {
     before.reverse()
@@ -212,7 +213,7 @@ fn World.trip_report(self, trip: Trip, change: Change) -> TripReport {
     id: Id<Trips>(trip.id),
     code: trip.code,
     pattern_id: trip.pattern_id,
-    new_pattern_id: @staying(trip.pattern_id, change),
+    new_pattern_id,
     before,
     after: if is_too_short { none } else { after },
   }
@@ -265,7 +266,7 @@ pub fn World.report(self, change: Change) -> Report {
       .map(it => @pattern_report(it, change)),
     trips: @trips
       .filter(it => new_calls(it.calls, change) != it.calls)
-      .map(it => @trip_report(it, change)),
+      .map(it => trip_report(it, @staying(it.pattern_id, change), new_calls(it.calls, change))),
     moved_connections,
     too_tight,
     doubling_back,
@@ -308,4 +309,84 @@ pub fn World.changes(self) -> List<Change> {
     others = @stops.filter(it => it.id != gone.id)
     others.map(it => Change { stop_id: gone.id, into: it.id }) + [Change { stop_id: gone.id }]
   })
+}
+
+// ## A scheme
+
+data Outcome { end: World, changes: List<ChangeReport>, heirs: Map<Int, Int> }
+
+// `heirs` says, of every pattern that there was at the start, which one has its trips now.
+fn World.work_out(self, changes: [Change]) -> Outcome {
+  var end = copy self, shown = List<ChangeReport>(), heirs = Map.of(@patterns, it => (it.id, it.id))
+  for change in changes {
+    ids = end.stops.map(it => it.id)
+    exists = ids.has(change.stop_id)
+    var refusals: List<Refusal> = [:stop_gone], doubling_back = List<Int>()
+    if exists and ids.has(change.into else change.stop_id) {
+      single = end.report(change)
+      refusals = single.refusals.filter(it => it != :too_tight)
+      doubling_back = single.doubling_back
+    }
+
+    if refusals.is_empty() {
+      heirs = Map.of_pairs(heirs.map((id, heir) => (id, end.staying(heir, change))))
+      end = end.after(change)
+    }
+
+    shown.push(ChangeReport {
+      kind: if change.into is none { :removal } else { :merge },
+      stop_id: change.stop_id,
+      into: change.into,
+      refusals,
+      doubling_back,
+      stop_code: if exists { "S{change.stop_id}" } else { none },
+      stop_name: if exists { "Street" } else { none },
+    })
+  }
+
+  Outcome { end, changes: shown, heirs }
+}
+
+// The network at the scheme's end, whether or not it's allowed.
+pub fn World.after_scheme(self, changes: [Change]) -> World { @work_out(changes).end }
+
+// A stop's code is taken to be S and its id, and its name to be Street.
+pub fn World.scheme_report(self, changes: [Change]) -> SchemeReport {
+  Outcome { end, changes: shown, heirs } = @work_out(changes)
+  views = List.filled_by(@links.size, i => MovedConnection {
+    before: @view(@links[i]),
+    after: end.view(end.links[i]),
+  })
+
+  too_tight = views.map(it => it.after).filter(it => spare(it) < 0)
+  own: List<Refusal> = [:stop_gone, :opposite_directions, :too_far, :doubles_back, :too_few_calls]
+  var refusals = own.filter(refusal => shown.any(it => it.refusals.has(refusal)))
+  if not too_tight.is_empty() { refusals.push(:too_tight) }
+
+  patterns = @patterns.map(was => {
+    now = end.patterns.first_where(it => heirs.get(was.id) == it.id) else panic("it has an heir")
+    PatternReport {
+      id: was.id,
+      route_id: was.route_id,
+      direction: was.direction,
+      before: was.stop_ids,
+      after: now.stop_ids,
+      united_into: if now.id == was.id { none } else { now.id },
+    }
+  })
+
+  SchemeReport {
+    is_allowed: refusals.is_empty(),
+    refusals,
+    changes: shown,
+    patterns: patterns.filter(it => it.after != it.before or it.united_into is not none),
+    trips: @trips
+      .filter(it => end.trip(it.id) != it)
+      .map(it => trip_report(it, end.trip(it.id).pattern_id, end.trip(it.id).calls)),
+    moved_connections: views.filter(it => {
+      [it.before.from, it.before.to].map(at => (at?.stop_id, at?.time))
+        != [it.after.from, it.after.to].map(at => (at?.stop_id, at?.time))
+    }),
+    too_tight,
+  }
 }

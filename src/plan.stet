@@ -123,7 +123,15 @@ pub fn Plan.new(network: Network, change: Change) -> Plan {
   }
 }
 
-pub type Refusal = opposite_directions | too_far | doubles_back | too_few_calls | too_tight
+// Only a scheme is refused as `stop_gone`. A single change gets 404 or 400 before it's planned.
+pub type Refusal =
+  | stop_gone
+  | opposite_directions
+  | too_far
+  | doubles_back
+  | too_few_calls
+  | too_tight
+
 pub Refusal is Json
 
 spec fn leaves_two_calls(planned: Plan) -> Bool {
@@ -148,6 +156,7 @@ pub fn Plan.refusals(self) -> List<Refusal> {
   claim result.is_empty() == keeps_the_rules(self)
 
   // A planner is told of each rule that would be broken, and of no other.
+  claim not result.has(:stop_gone)
   claim result.has(:opposite_directions) == @joins_opposites
   claim result.has(:too_far) == @is_too_far
   claim result.has(:doubles_back) == not @doubling_back.is_empty()
@@ -159,6 +168,7 @@ pub fn Plan.refusals(self) -> List<Refusal> {
 
 fn Plan.has(self, refusal: Refusal) -> Bool {
   match refusal {
+    :stop_gone => false
     :opposite_directions => @joins_opposites
     :too_far => @is_too_far
     :doubles_back => not @doubling_back.is_empty()

@@ -1,7 +1,6 @@
 import random
 import ./drawn
 import ./helpers { parse_calls }
-import ./model { World }
 import ./report { Report }
 import ./service_time { Seconds }
 
@@ -152,37 +151,11 @@ test "a connection elsewhere on a trip keeps its call, whose position may change
 
 // ## Against the slow model
 
-fn network_of(world: World) -> Network {
-  Network {
-    stops: Map.of(
-      world.stops,
-      it => (
-        it.id,
-        Stop {
-          point: Point { easting: it.easting, northing: it.northing },
-          bearings: it.bearings(),
-        },
-      ),
-    ),
-    patterns: world.patterns,
-    trips: world.trips.map(it => Trip {
-      id: it.id,
-      pattern_id: it.pattern_id,
-      code: it.code,
-      schedule: Schedule.of(it.calls) else panic("a drawn trip runs forward"),
-    }),
-    connections: world.links.map(link => {
-      (from, to) = world.ends(link)
-      Connection { id: link.id, from, to, extra_walk_seconds: link.extra_walk_seconds }
-    }),
-  }
-}
-
 // With a few connections many changes are allowed, and with hundreds each way of moving one is met.
 test "every change to a small network agrees with the model" (seed: u64, is_crowded: Bool) {
   var rng = random.new(seed)
   world = drawn.world(edit rng, max_links: if is_crowded { 200 } else { 5 })
-  network = network_of(world)
+  network = drawn.network_of(world)
   for change in world.changes() {
     planned = Plan(network, change)
     expect Report(planned) == world.report(change)
@@ -210,7 +183,7 @@ test "each new loop at the stop that stays goes over 400 m away, if the merge is
 ) {
   var rng = random.new(seed)
   world = drawn.world(edit rng, max_links: 0)
-  network = network_of(world)
+  network = drawn.network_of(world)
   for change in world.changes() {
     into = change.into else continue
     planned = Plan(network, change)
@@ -244,5 +217,7 @@ test "the drawn networks often have each kind of outcome" {
 
   expect real_loops.size >= 10
 
-  for refusal in Refusal.all { expect reports.count(it => it.refusals == [refusal]) >= 10 }
+  for refusal in Refusal.all.filter(it => it != :stop_gone) {
+    expect reports.count(it => it.refusals == [refusal]) >= 10
+  }
 }

@@ -132,18 +132,13 @@ pub fn Report.new(planned: Plan) -> Report {
     refusals,
     patterns: planned.patterns.map(report_pattern),
     trips: planned.trips.map(report_trip),
-    moved_connections: planned.connections.filter(has_moved).map(it => MovedConnection {
-      before: connections.view(it.before),
-      after: connections.view(it.after),
-    }),
-    too_tight: planned.connections
-      .filter(it => it.after.is_too_tight())
-      .map(it => connections.view(it.after)),
+    moved_connections: list_moved(planned.connections),
+    too_tight: list_too_tight(planned.connections),
     doubling_back: planned.doubling_back,
   }
 }
 
-fn report_pattern(change: PatternChange) -> PatternReport {
+pub fn report_pattern(change: PatternChange) -> PatternReport {
   PatternReport {
     id: change.before.id,
     route_id: change.before.route_id,
@@ -154,7 +149,7 @@ fn report_pattern(change: PatternChange) -> PatternReport {
   }
 }
 
-fn report_trip(change: TripChange) -> TripReport {
+pub fn report_trip(change: TripChange) -> TripReport {
   claim shows_trip(result, change)
 
   trip = change.before
@@ -182,6 +177,17 @@ fn drop_common_ends(edit a: List<Call>, edit b: List<Call>) {
   while same < a.size and a.get(same) == b.get(same) { same += 1 }
   a.remove_range(0, same)
   b.remove_range(0, same)
+}
+
+pub fn list_moved(changes: [ConnectionChange]) -> List<MovedConnection> {
+  changes.filter(has_moved).map(it => MovedConnection {
+    before: connections.view(it.before),
+    after: connections.view(it.after),
+  })
+}
+
+pub fn list_too_tight(changes: [ConnectionChange]) -> List<connections.View> {
+  changes.filter(it => it.after.is_too_tight()).map(it => connections.view(it.after))
 }
 
 // Passengers don't notice a call that only gets another position.

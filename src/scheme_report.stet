@@ -1,0 +1,58 @@
+// A scheme's plan as a planner reads it.
+import json { Json }
+import ./connections
+import ./plan { Refusal }
+import ./report { MovedConnection, PatternReport, TripReport }
+import ./scheme { Kind }
+import ./scheme_plan { SchemePlan, Step }
+
+pub data SchemeReport is Json {
+  is_allowed: Bool,
+  refusals: List<Refusal>,
+  changes: List<ChangeReport>,
+  patterns: List<PatternReport>,
+  trips: List<TripReport>,
+  moved_connections: List<MovedConnection>,
+  too_tight: List<connections.View>,
+}
+
+// The code and the name are those of the stop that goes, unless it's gone already.
+pub data ChangeReport {
+  kind: Kind,
+  stop_id: Int,
+  into: Int?,
+  refusals: List<Refusal>,
+  doubling_back: List<Int>,
+  stop_code: Text?,
+  stop_name: Text?,
+}
+
+// What people know a stop by.
+pub data Sign { code: Text, name: Text }
+
+// `signs` has each stop that goes and still exists, by its id.
+pub fn SchemeReport.new(planned: SchemePlan, signs: Map<Int, Sign>) -> SchemeReport {
+  refusals = planned.refusals()
+  SchemeReport {
+    is_allowed: refusals.is_empty(),
+    refusals,
+    changes: planned.steps.map(step => report_step(step, signs)),
+    patterns: planned.patterns.map(report.report_pattern),
+    trips: planned.trips.map(report.report_trip),
+    moved_connections: report.list_moved(planned.connections),
+    too_tight: report.list_too_tight(planned.connections),
+  }
+}
+
+fn report_step(step: Step, signs: Map<Int, Sign>) -> ChangeReport {
+  sign = signs.get(step.change.stop_id)
+  ChangeReport {
+    kind: if step.change.into is none { :removal } else { :merge },
+    stop_id: step.change.stop_id,
+    into: step.change.into,
+    refusals: step.refusals,
+    doubling_back: step.doubling_back,
+    stop_code: copy sign?.code,
+    stop_name: copy sign?.name,
+  }
+}
