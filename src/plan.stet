@@ -12,9 +12,9 @@ import ./timetable { Call, Direction, Pattern, Schedule, min_calls }
 pub data Stop { point: Point, bearings: List<Bearing> }
 pub data Trip { id: Int, pattern_id: Int, code: Text, schedule: Schedule }
 
-// The whole network, or just the part that a change needs. That's every pattern of the routes that
-// call at the stop, with their stops and the one to merge into, and the trips that call there, with
-// their connections.
+// The whole network, or just the part that some changes need. That's every pattern of the routes
+// that call at a stop that goes, with their stops and those that the changes name, and the trips
+// that call at such a stop, with their connections.
 pub data Network {
   stops: Map<Int, Stop>,
   patterns: List<Pattern>,

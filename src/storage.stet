@@ -1,0 +1,107 @@
+// Reads the part of the network that a plan needs, and saves a plan.
+import sql { Row }
+import server/db { Tx }
+import server/row
+import ./access { Planner }
+import ./connections
+import ./geometry { Bearing, Point }
+import ./patterns
+import ./plan { Network, Plan }
+import ./rewrite { Change }
+import ./timetable { Pattern, Schedule }
+import ./trips { TripRow }
+
+data StopRow is Row { id: Int, point: Point, bearing: Bearing, merged_bearings: List<Bearing> }
+
+fn StopRow.bearings(self) -> List<Bearing> { @merged_bearings + [@bearing] }
+
+// What the changes need is read before any is made. That's enough, so long as no stop both goes and
+// is merged into, since then no change brings a pattern to the stop of a later one.
+pub fn load_network(planner: Planner, edit tx: Tx, changes: [Change]) -> Network {
+  going = changes.map(change => change.stop_id)
+  calling = tx.all<Int>(
+    "select distinct pattern_id from {access.calls(planner)} where stop_id = any({going})"
+  )
+  siblings = tx.all<Pattern>("""
+    select * from {patterns.all(planner)} p
+    where p.route_id in (select own.route_id from {access.patterns(planner)} own where own.id = any({calling}))
+    order by p.id
+    """)
+
+  var stop_ids = Set.of(siblings.flat_map(pattern => copy pattern.stop_ids))
+  stop_ids.extend(changes.flat_map(change => change.stop_ids()))
+  stop_rows =
+    tx.all<StopRow>("select * from {access.stops(planner)} where id = any({stop_ids.keys()})")
+  trip_rows = tx.all<TripRow>(
+    "select * from {trips.all(planner)} t where t.pattern_id = any({calling}) order by t.id"
+  )
+
+  Network {
+    stops: Map.of(
+      stop_rows,
+      row => (row.id, plan.Stop { point: row.point, bearings: row.bearings() }),
+    ),
+    patterns: siblings,
+    trips: trip_rows.map(row => plan.Trip {
+      id: row.id.value,
+      pattern_id: row.pattern_id,
+      code: row.code,
+      schedule: Schedule.of(row.calls()) else panic("the database only keeps valid trips"),
+    }),
+    connections: connections.of_trips(planner, edit tx, trip_rows.map(row => row.id.value)),
+  }
+}
+
+pub fn save(planner: Planner, edit tx: Tx, planned: Plan) {
+  proved require plan.keeps_the_rules(planned)
+
+  for trip in planned.trips {
+    schedule = trip.schedule else panic("a plan that shortens a trip too much is refused")
+    tx.must_change("""
+      update {access.trips(planner)}
+      set pattern_id = {trip.pattern_id},
+        arrivals = {schedule.arrivals()}::int8[], departures = {schedule.departures()}::int8[]
+      where id = {trip.before.id}
+      """)
+  }
+
+  for pattern in planned.patterns {
+    id = pattern.before.id
+    if pattern.united_into is none {
+      tx.must_change("delete from {access.calls(planner)} where pattern_id = {id}")
+      patterns.insert_calls(planner, edit tx, id, pattern.stop_ids)
+    } else {
+      tx.must_change("delete from {access.patterns(planner)} where id = {id}")
+    }
+  }
+
+  for connection in planned.connections {
+    (before, after) = (connection.before, connection.after)
+    if after.from.position == before.from.position and after.to.position == before.to.position {
+      continue
+    }
+
+    tx.must_change("""
+      update {access.connections(planner)}
+      set from_position = {after.from.position}, to_position = {after.to.position}
+      where id = {before.id}
+      """)
+  }
+
+  delete_stop(planner, edit tx, planned.change)
+}
+
+// A foreign key refuses this if any call is still at the stop.
+fn delete_stop(planner: Planner, edit tx: Tx, change: Change) {
+  gone = row.required(
+    tx.execute_one<StopRow>(
+      "delete from {access.stops(planner)} where id = {change.stop_id} returning *"
+    )
+  )
+  into = change.into else return
+  tx.must_change("""
+    update {access.stops(planner)}
+    set merged_bearings = array(select distinct unnest(stop.merged_bearings || {gone.bearings()}::int8[]))
+    where id = {into}
+    """)
+}
