@@ -1,4 +1,4 @@
-// The requests that keep schemes.
+// The requests that keep and preview schemes. scheme_plan.stet decides what each does.
 import error
 import json { Json }
 import sql { Row }
@@ -10,12 +10,17 @@ import server/verbs { Verbs }
 import ./access { Planner, Schemes }
 import ./fields { Name, Paging }
 import ./scheme { Entries, Entry }
+import ./scheme_plan { SchemePlan }
+import ./scheme_report { SchemeReport, Sign }
+import ./stops
+import ./storage
 
 pub fn add_routes(edit router: http.Router<access.Caller>) {
   router.read("GET /schemes", list_schemes)
   router.read("GET /schemes/:id", show_scheme)
   router.change("POST /schemes", create_scheme)
   router.change("DELETE /schemes/:id", delete_scheme)
+  router.with(stops.whole_stop, group => { group.query("GET /schemes/:id/report", show_report) })
 }
 
 type Status = draft | made
@@ -63,4 +68,23 @@ fn create_scheme(planner: Planner, edit tx: Tx, new: NewScheme) -> Created<Schem
 
 fn delete_scheme(planner: Planner, edit tx: Tx, id: Int) {
   tx.must_change("delete from {access.schemes(planner)} where id = {id}")
+}
+
+fn show_report(planner: Planner, edit tx: Tx, id: Int) -> SchemeReport {
+  draft = error.found(tx.find<Scheme>(all(planner), id))
+  SchemeReport(make_plan(planner, edit tx, draft), load_signs(planner, edit tx, draft))
+}
+
+fn make_plan(planner: Planner, edit tx: Tx, draft: Scheme) -> SchemePlan {
+  changes = draft.changes.value.map(entry => entry.change())
+  SchemePlan(storage.load_network(planner, edit tx, changes), changes)
+}
+
+data SignRow is Row { id: Int, code: Text, name: Text }
+
+fn load_signs(planner: Planner, edit tx: Tx, draft: Scheme) -> Map<Int, Sign> {
+  going = draft.changes.value.map(entry => entry.stop_id)
+  rows =
+    tx.all<SignRow>("select id, code, name from {access.stops(planner)} where id = any({going})")
+  Map.of(rows, it => (it.id, Sign { code: it.code, name: it.name }))
 }

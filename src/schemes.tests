@@ -1,20 +1,35 @@
 import keys { KeyChecks }
-import server/scenarios
+import server/scenarios { Reply }
 import ./helpers {
   Line, add_line, add_scheme, all_rows, changes_json, merge_stop, merging, planner, remove_stop,
-  removing, scheme_json, stop_at, with_server,
+  removing, scheme_json, stop_at, with_server, add_pattern, add_trip, calls_at, connect, ids_at,
 }
 import ./rewrite { Change }
 
 with scenarios
 with Keys, KeyChecks = helpers.test_keys()
 
+fn lettered(code: Str, east: Int, north: Int = 0, bearing: Int = 90) -> Int {
+  helpers.create("/stops", helpers.stop_json(code, east, bearing, north))
+}
+
 data Street { a: Int, b: Int, c: Int, d: Int, e: Int, f: Int }
 
 fn add_street() -> Street {
-  [a, b, c, d, e, f] =
-    [0, 100, 200, 300, 400, 900].map(east => stop_at(east, 0)) else panic("there are six")
-  Street { a, b, c, d, e, f }
+  Street {
+    a: lettered("A", 0),
+    b: lettered("B", 100),
+    c: lettered("C", 200),
+    d: lettered("D", 300),
+    e: lettered("E", 400),
+    f: lettered("F", 900),
+  }
+}
+
+fn report_of(id: Int) -> Reply {
+  reply = planner().get("/schemes/{id}/report")
+  expect reply.status() == 200
+  reply
 }
 
 // ## Drafts
@@ -97,5 +112,166 @@ test "a malformed or clashing scheme gets 400, and isn't saved" {
     expect planner().get("/schemes").int_at("items.size") == 0
     _ = add_scheme([merging(b, c), merging(d, c)])
     _ = helpers.create("/schemes", scheme_json(changes_json(further[..50]), "ä".repeat(100)))
+  })
+}
+
+// ## Reports
+
+test "a scheme lists each pattern and trip once, from its first difference to its last" {
+  with_server(() => {
+    Street { a, b, c, d, e, f } = add_street()
+    line = add_line([a, b, c, d, e, f])
+    id = add_scheme([merging(b, c), removing(e)])
+
+    report = report_of(id)
+    expect report.json_at("is_allowed") == "true" and report.json_at("refusals") == "[]"
+    expect report.json_at("changes.0").replace("{b}", "b").replace("{c}", "c")
+      == `{"kind":"merge","stop_id":b,"into":c,"refusals":[],"doubling_back":[],"stop_code":"B","stop_name":"B street"}`
+    expect report.json_at("changes.1").replace("{e}", "e")
+      == `{"kind":"removal","stop_id":e,"refusals":[],"doubling_back":[],"stop_code":"E","stop_name":"E street"}`
+    expect report.int_at("patterns.size") == 1 and report.int_at("trips.size") == 1
+    expect ids_at(report, "patterns.0.after") == [a, c, d, f]
+    expect calls_at(report, "trips.0.before") == "{b} 08:01, {c} 08:02, {d} 08:03, {e} 08:04"
+    expect calls_at(report, "trips.0.after") == "{c} 08:02, {d} 08:03"
+    expect line.stop_ids() == [a, b, c, d, e, f]
+  })
+}
+
+test "the changes are taken in order, and the rest as if a refused one weren't there" {
+  with_server(() => {
+    Street { a, b, c, d, e, f } = add_street()
+    line = add_line([a, b, c, d, e, f])
+    id = add_scheme([merging(b, d), merging(c, d)])
+
+    report = report_of(id)
+    expect report.json_at("is_allowed") == "false"
+    expect report.json_at("refusals") == `["doubles_back"]`
+    expect report.json_at("changes.0.refusals") == `["doubles_back"]`
+    expect ids_at(report, "changes.0.doubling_back") == [line.pattern]
+    expect report.json_at("changes.1.refusals") == "[]"
+    expect ids_at(report, "changes.1.doubling_back") == []
+    expect ids_at(report, "patterns.0.after") == [a, b, d, e, f]
+
+    other_order = add_scheme([merging(c, d), merging(b, d)])
+    expect report_of(other_order).json_at("is_allowed") == "true"
+  })
+}
+
+// A connection goes from B to P. Its two ends are to be merged into C and Q.
+data Transfer { b: Int, c: Int, p: Int, q: Int, connection: Int }
+
+fn add_transfer(c: Int, p: Int, q: Int) -> Transfer {
+  (a, b, r) = (lettered("A", -900), lettered("B", 0), lettered("R", 0, 900))
+  (feeder, onward) = (add_line([a, b]), add_line([p, r], start: "08:03"))
+  Transfer { b, c, p, q, connection: connect((feeder.trip, b), (onward.trip, p)) }
+}
+
+fn Transfer.changes(self) -> List<Change> { [merging(@b, @c), merging(@p, @q)] }
+
+fn Transfer.single_refusals(self) -> List<Text> {
+  [(@b, @c), (@p, @q)].map(((stop, into)) => {
+    planner().get("/stops/{stop}/merge-preview?into={into}").json_at("refusals")
+  })
+}
+
+// A connection's two stops, its gap and its walk.
+fn walk_at(reply: Reply, path: Str) -> List<Int> {
+  fields: List<Text> = ["from.stop_id", "to.stop_id", "gap_seconds", "walk_seconds"]
+  fields.map(field => reply.int_at("{path}.{field}"))
+}
+
+test "changes that pass alone can be too tight together" {
+  with_server(() => {
+    net = add_transfer(c: lettered("C", 100), p: lettered("P", 0), q: lettered("Q", -100))
+    expect net.single_refusals() == ["[]", "[]"]
+    id = add_scheme(net.changes())
+
+    report = report_of(id)
+    expect report.json_at("refusals") == `["too_tight"]`
+    for i in 0..2 { expect report.json_at("changes.{i}.refusals") == "[]" }
+    expect report.int_at("too_tight.size") == 1
+    expect report.int_at("too_tight.0.id") == net.connection
+    expect walk_at(report, "too_tight.0") == [net.c, net.q, 120, 200]
+  })
+}
+
+test "an interchange can move, though either half alone is too tight" {
+  with_server(() => {
+    net = add_transfer(c: lettered("C", 200), p: lettered("P", 0, 30), q: lettered("Q", 200, 30))
+    expect net.single_refusals() == [`["too_tight"]`, `["too_tight"]`]
+
+    report = report_of(add_scheme(net.changes()))
+    expect report.json_at("is_allowed") == "true" and report.int_at("moved_connections.size") == 1
+    expect walk_at(report, "moved_connections.0.before") == [net.b, net.p, 120, 30]
+    expect walk_at(report, "moved_connections.0.after") == [net.c, net.q, 120, 30]
+  })
+}
+
+test "a change meets the calls and the bearings that the earlier ones leave" {
+  with_server(() => {
+    (a, b, c) = (lettered("A", 0), lettered("B", 100), lettered("C", 200))
+    (p, q, r) = (lettered("P", 0, 50, 0), lettered("Q", 10, 50, 90), lettered("R", 20, 50, 180))
+    _ = add_line([a, b, c])
+    id = add_scheme([removing(a), removing(b), merging(p, q), merging(r, q)])
+
+    report = report_of(id)
+    expect List.filled_by(4, i => report.json_at("changes.{i}.refusals"))
+      == ["[]", `["too_few_calls"]`, "[]", `["opposite_directions"]`]
+    expect ids_at(report, "patterns.0.after") == [b, c]
+    expect report.json_at("refusals") == `["opposite_directions","too_few_calls"]`
+    expect merge_stop(r, q).status() == 200
+  })
+}
+
+test "a pattern is united into the one that has its trips at the end" {
+  with_server(() => {
+    Street { a, b, c, d, e, f } = add_street()
+    route = helpers.add_route("1", helpers.add_operator("ann"))
+    (by_b, by_c) = (add_pattern(route, [a, b, d, e, f]), add_pattern(route, [a, c, d, e, f]))
+    direct = add_pattern(route, [a, d, f])
+    trips = [
+      add_trip(by_b, "{a} 08:00, {b} 08:01, {d} 08:02, {e} 08:03, {f} 08:04"),
+      add_trip(by_c, "{a} 08:00, {c} 08:01, {d} 08:02, {e} 08:03, {f} 08:04"),
+    ]
+
+    _ = add_trip(direct, "{a} 08:00, {d} 08:01, {f} 08:02")
+
+    report = report_of(add_scheme([removing(b), removing(c), removing(e)]))
+    expect report.int_at("patterns.size") == 2 and report.int_at("trips.size") == 2
+    for i, pattern in [by_b, by_c] {
+      expect report.int_at("patterns.{i}.id") == pattern
+      expect ids_at(report, "patterns.{i}.after") == [a, d, f]
+      expect report.int_at("patterns.{i}.united_into") == direct
+      expect report.int_at("trips.{i}.id") == trips[i]
+      expect report.int_at("trips.{i}.new_pattern_id") == direct
+    }
+  })
+}
+
+test "a change whose stop has gone is refused, even if another has taken its code and place" {
+  with_server(() => {
+    Street { a, b, c, d, e, f } = add_street()
+    _ = add_line([a, b, c, d, e, f])
+    changes = [merging(b, c), removing(e)]
+    (id, also_gone) = (add_scheme(changes), add_scheme([merging(c, f)]))
+    expect remove_stop(c).status() == 200
+    _ = lettered("C", 200)
+    expect planner().get("/schemes/{id}").json_at("changes") == changes_json(changes)
+
+    report = report_of(id)
+    expect report.json_at("refusals") == `["stop_gone"]`
+    expect report.json_at("changes.0.refusals") == `["stop_gone"]`
+    expect report.text_at("changes.0.stop_code") == "B"
+    expect ids_at(report, "patterns.0.before") == [a, b, d, e, f]
+    expect ids_at(report, "patterns.0.after") == [a, b, d, f]
+
+    // This merge would have been too far as well.
+    expect report_of(also_gone).json_at("changes.0").replace("{c}", "c").replace("{f}", "f")
+      == `{"kind":"merge","stop_id":c,"into":f,"refusals":["stop_gone"],"doubling_back":[]}`
+
+    expect planner().delete("/schemes/{id}").status() == 204
+    for path in ["/schemes/{id}", "/schemes/{id}/report"] {
+      expect planner().get(path).status() == 404
+    }
   })
 }
