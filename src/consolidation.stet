@@ -29,7 +29,13 @@ fn preview_merge(planner: Planner, edit tx: Tx, id: Int, query: MergeQuery) -> R
 }
 
 // This is only read to be refused. As a list of texts, it has even a value that's empty.
-data RemovalQuery is http.Query { into: List<Text> = [] }
+pub data RemovalQuery is http.Query { into: List<Text> = [] }
+
+pub fn RemovalQuery.refuse_into(self) {
+  if not @into.is_empty() {
+    fail error.with_field(error.bad_request("is only for a merge"), "into")
+  }
+}
 
 fn preview_removal(planner: Planner, edit tx: Tx, id: Int, query: RemovalQuery) -> Report {
   Report(make_plan(planner, edit tx, removing(id, query)))
@@ -43,11 +49,16 @@ fn merge(planner: Planner, edit tx: Tx, id: Int, request: MergeRequest) -> Repor
 
 data EmptyObject is Json {}
 
+// Whether there's no body, or just an empty JSON object.
+pub fn is_plain(body: http.Body) -> Bool {
+  if body.bytes.is_empty() { return true }
+  _ = json.decode_strict<EmptyObject>(body.bytes) catch _ { return false }
+  true
+}
+
 fn remove(planner: Planner, edit tx: Tx, id: Int, query: RemovalQuery, body: http.Body) -> Report {
-  if not body.bytes.is_empty() {
-    _ = json.decode_strict<EmptyObject>(body.bytes) catch _ {
-      fail error.bad_request("a removal takes no body, or an empty JSON object")
-    }
+  if not is_plain(body) {
+    fail error.bad_request("a removal takes no body, or an empty JSON object")
   }
 
   carry_out(planner, edit tx, removing(id, query))
@@ -78,7 +89,7 @@ fn carry_out(planner: Planner, edit tx: Tx, change: Change) -> Report {
   Report(planned)
 }
 
-fn explain(reason: Refusal) -> error.Error {
+pub fn explain(reason: Refusal) -> error.Error {
   match reason {
     :stop_gone => error.conflict("a stop no longer exists", code: "stop_gone")
     :opposite_directions =>
@@ -101,10 +112,7 @@ fn merging(stop_id: Int, into: Int) -> Change {
 }
 
 fn removing(stop_id: Int, query: RemovalQuery) -> Change {
-  if not query.into.is_empty() {
-    fail error.with_field(error.bad_request("is only for a merge"), "into")
-  }
-
+  query.refuse_into()
   Change { stop_id }
 }
 

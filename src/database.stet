@@ -193,5 +193,7 @@ pub Migrations is db.Schema {
           report text)
         """,
     ),
+    db_rules.on_update("made_scheme_is_final", "scheme", "old.report is null"),
+    db_rules.on_delete("made_scheme_is_kept", "scheme", "old.report is null"),
   ]
 }

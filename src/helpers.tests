@@ -227,6 +227,8 @@ pub fn add_scheme(changes: [Change]) -> Int {
   create("/schemes", scheme_json(changes_json(changes)))
 }
 
+pub fn apply_scheme(id: Int) -> Reply { planner().post("/schemes/{id}/apply", "") }
+
 // The whole network, as it's stored.
 pub fn all_rows() -> List<List<Text?>> {
   test_db.rows("""

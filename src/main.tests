@@ -10,7 +10,7 @@ import server/two_worlds
 import ./helpers {
   add_interchange, add_operator, add_pattern, add_route, add_stop, add_trip, all_rows, calls_of,
   connect, connection_json, merge_stop, pattern_json, planner, remove_stop, retime, route_json,
-  stop_json, trip_json, with_server, add_scheme, merging, removing,
+  stop_json, trip_json, with_server, add_scheme, apply_scheme, merging, removing,
 }
 
 with scenarios
@@ -231,6 +231,7 @@ test "the database itself refuses a write that breaks a rule" {
     inbound = add_pattern(net.route, [net.a, net.d], "inbound")
     other_route = add_pattern(add_route("3", net.ann), [net.a, net.d])
     _ = add_pattern(net.route, [net.d, net.a])
+    expect apply_scheme(add_scheme([removing(add_stop("Z", 0))])).status() == 200
     before = all_rows()
 
     expect_broken("times_run_forward", "update trip set arrivals[2] = 0")
@@ -255,6 +256,10 @@ test "the database itself refuses a write that breaks a rule" {
     expect_broken(twins, "delete from pattern_call where pattern_id = {longer} and position = 2")
     expect_broken(twins, "update pattern set direction = 'outbound' where id = {inbound}")
     expect_broken(twins, "update pattern set route_id = {net.route} where id = {other_route}")
+
+    expect_broken("made_scheme_is_final", "update scheme set report = '[]'")
+    expect_broken("made_scheme_is_final", "update scheme set report = null")
+    expect_broken("made_scheme_is_kept", "delete from scheme")
 
     walk = "connection_can_be_walked"
     expect_broken(walk, "update trip set pattern_id = {unused} where id = {net.onward}")
@@ -290,6 +295,7 @@ fn set_up_operator(name: Str) -> Customer {
   expect merge_stop(spare, a).status() == 200
   expect remove_stop(add_stop("{name} unused", 0)).status() == 200
   _ = add_scheme([merging(d, e), removing(b)])
+  expect apply_scheme(add_scheme([removing(add_stop("{name} thinned", 0))])).status() == 200
   expect retime(onward, "{c} 08:08, {a} 08:10").status() == 200
   for list in ["/stops", "/routes", "/patterns", "/trips", "/connections"] {
     _ = operator.client.get("{list}?after={operator.client.get("{list}?limit=1").text_at("next")}")

@@ -1,5 +1,6 @@
 // A scheme's plan as a planner reads it.
 import json { Json }
+import server/row_ids
 import ./connections
 import ./plan { Refusal }
 import ./report { MovedConnection, PatternReport, TripReport }
@@ -14,6 +15,12 @@ pub data SchemeReport is Json {
   trips: List<TripReport>,
   moved_connections: List<MovedConnection>,
   too_tight: List<connections.View>,
+}
+
+// A made scheme's report outlasts the stops and trips that it names, so a retry is sent it too.
+pub SchemeReport is row_ids.Searchable {
+  skip changes
+  skip trips
 }
 
 // The code and the name are those of the stop that goes, unless it's gone already.

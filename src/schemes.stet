@@ -1,4 +1,4 @@
-// The requests that keep and preview schemes. scheme_plan.stet decides what each does.
+// The requests that keep, preview and make schemes. scheme_plan.stet decides what each does.
 import error
 import json { Json }
 import sql { Row }
@@ -8,7 +8,9 @@ import server/row
 import server/row_ids { Id }
 import server/verbs { Verbs }
 import ./access { Planner, Schemes }
+import ./consolidation { RemovalQuery }
 import ./fields { Name, Paging }
+import ./refusal
 import ./scheme { Entries, Entry }
 import ./scheme_plan { SchemePlan }
 import ./scheme_report { SchemeReport, Sign }
@@ -20,7 +22,10 @@ pub fn add_routes(edit router: http.Router<access.Caller>) {
   router.read("GET /schemes/:id", show_scheme)
   router.change("POST /schemes", create_scheme)
   router.change("DELETE /schemes/:id", delete_scheme)
-  router.with(stops.whole_stop, group => { group.query("GET /schemes/:id/report", show_report) })
+  router.with(stops.whole_stop, group => {
+    group.query("GET /schemes/:id/report", show_report)
+    group.change("POST /schemes/:id/apply", apply)
+  })
 }
 
 type Status = draft | made
@@ -66,13 +71,62 @@ fn create_scheme(planner: Planner, edit tx: Tx, new: NewScheme) -> Created<Schem
   Created(Scheme { id, name: new.name, changes, status: :draft })
 }
 
+fn find_draft(planner: Planner, edit tx: Tx, id: Int) -> Scheme {
+  found = error.found(tx.find<Scheme>(all(planner), id))
+  if found.status == :made {
+    fail error.conflict("the scheme has already been made", code: "already_made")
+  }
+
+  found
+}
+
 fn delete_scheme(planner: Planner, edit tx: Tx, id: Int) {
+  _ = find_draft(planner, edit tx, id)
   tx.must_change("delete from {access.schemes(planner)} where id = {id}")
 }
 
-fn show_report(planner: Planner, edit tx: Tx, id: Int) -> SchemeReport {
-  draft = error.found(tx.find<Scheme>(all(planner), id))
-  SchemeReport(make_plan(planner, edit tx, draft), load_signs(planner, edit tx, draft))
+// A made scheme's report is sent as it was kept, so not even a later build changes it.
+fn show_report(planner: Planner, edit tx: Tx, id: Int) -> http.Response {
+  kept = tx.one<Text>(
+    "select report from {access.schemes(planner)} where id = {id} and report is not null"
+  )
+  if take kept is some(report) { return http.json(200, report) }
+
+  draft = find_draft(planner, edit tx, id)
+  report = SchemeReport(make_plan(planner, edit tx, draft), load_signs(planner, edit tx, draft))
+  http.json(200, json.encode(report))
+}
+
+// A scheme may remove stops, so this request has to be as plain as a removal's.
+fn apply(
+  planner: Planner,
+  edit tx: Tx,
+  id: Int,
+  query: RemovalQuery,
+  body: http.Body,
+) -> SchemeReport {
+  if not consolidation.is_plain(body) {
+    fail error.bad_request("applying a scheme takes no body, or an empty JSON object")
+  }
+
+  query.refuse_into()
+  draft = find_draft(planner, edit tx, id)
+  planned = make_plan(planner, edit tx, draft)
+  report = SchemeReport(planned, load_signs(planner, edit tx, draft))
+  if report.refusals.first() is some(reason) {
+    fail refusal.with_details(consolidation.explain(reason), report)
+  }
+
+  storage.save_scheme(planner, edit tx, planned)
+  keep_report(planner, edit tx, id, report)
+  report
+}
+
+// This is what makes a scheme "made".
+fn keep_report(planner: Planner, edit tx: Tx, id: Int, report: SchemeReport) {
+  tx.must_change(
+    "update {access.schemes(planner)} set report = {json.encode(report)} where id = {id}"
+  )
 }
 
 fn make_plan(planner: Planner, edit tx: Tx, draft: Scheme) -> SchemePlan {

@@ -1,8 +1,9 @@
 import keys { KeyChecks }
-import server/scenarios { Reply }
+import server/scenarios { Reply, kill, start }
 import ./helpers {
   Line, add_line, add_scheme, all_rows, changes_json, merge_stop, merging, planner, remove_stop,
   removing, scheme_json, stop_at, with_server, add_pattern, add_trip, calls_at, connect, ids_at,
+  apply_scheme, calls_of,
 }
 import ./rewrite { Change }
 
@@ -30,6 +31,23 @@ fn report_of(id: Int) -> Reply {
   reply = planner().get("/schemes/{id}/report")
   expect reply.status() == 200
   reply
+}
+
+fn status_of(id: Int) -> Text { planner().get("/schemes/{id}").text_at("status") }
+
+fn expect_made(id: Int) {
+  preview = report_of(id)
+  made = apply_scheme(id)
+  expect made.status() == 200 and made.body == preview.body
+  expect status_of(id) == "made" and report_of(id).body == made.body
+}
+
+fn expect_refused(id: Int, code: Str) {
+  before = all_rows()
+  refused = apply_scheme(id)
+  expect refused.status() == 409 and refused.text_at("code") == code
+  expect refused.json_at("details") == report_of(id).body
+  expect status_of(id) == "draft" and all_rows() == before
 }
 
 // ## Drafts
@@ -115,7 +133,7 @@ test "a malformed or clashing scheme gets 400, and isn't saved" {
   })
 }
 
-// ## Reports
+// ## Previewing and making
 
 test "a scheme lists each pattern and trip once, from its first difference to its last" {
   with_server(() => {
@@ -134,6 +152,10 @@ test "a scheme lists each pattern and trip once, from its first difference to it
     expect calls_at(report, "trips.0.before") == "{b} 08:01, {c} 08:02, {d} 08:03, {e} 08:04"
     expect calls_at(report, "trips.0.after") == "{c} 08:02, {d} 08:03"
     expect line.stop_ids() == [a, b, c, d, e, f]
+
+    expect_made(id)
+    expect calls_of(line.trip) == "{a} 08:00, {c} 08:02, {d} 08:03, {f} 08:05"
+    for gone in [b, e] { expect planner().get("/stops/{gone}").status() == 404 }
   })
 }
 
@@ -151,9 +173,10 @@ test "the changes are taken in order, and the rest as if a refused one weren't t
     expect report.json_at("changes.1.refusals") == "[]"
     expect ids_at(report, "changes.1.doubling_back") == []
     expect ids_at(report, "patterns.0.after") == [a, b, d, e, f]
+    expect_refused(id, "doubles_back")
 
-    other_order = add_scheme([merging(c, d), merging(b, d)])
-    expect report_of(other_order).json_at("is_allowed") == "true"
+    expect_made(add_scheme([merging(c, d), merging(b, d)]))
+    expect calls_of(line.trip) == "{a} 08:00, {d} 08:03, {e} 08:04, {f} 08:05"
   })
 }
 
@@ -192,6 +215,10 @@ test "changes that pass alone can be too tight together" {
     expect report.int_at("too_tight.size") == 1
     expect report.int_at("too_tight.0.id") == net.connection
     expect walk_at(report, "too_tight.0") == [net.c, net.q, 120, 200]
+    expect_refused(id, "too_tight")
+
+    expect planner().delete("/connections/{net.connection}").status() == 204
+    expect_made(id)
   })
 }
 
@@ -199,11 +226,16 @@ test "an interchange can move, though either half alone is too tight" {
   with_server(() => {
     net = add_transfer(c: lettered("C", 200), p: lettered("P", 0, 30), q: lettered("Q", 200, 30))
     expect net.single_refusals() == [`["too_tight"]`, `["too_tight"]`]
+    id = add_scheme(net.changes())
 
-    report = report_of(add_scheme(net.changes()))
+    report = report_of(id)
     expect report.json_at("is_allowed") == "true" and report.int_at("moved_connections.size") == 1
     expect walk_at(report, "moved_connections.0.before") == [net.b, net.p, 120, 30]
     expect walk_at(report, "moved_connections.0.after") == [net.c, net.q, 120, 30]
+
+    expect_made(id)
+    expect planner().get("/connections/{net.connection}").body
+      == report.json_at("moved_connections.0.after")
   })
 }
 
@@ -219,6 +251,7 @@ test "a change meets the calls and the bearings that the earlier ones leave" {
       == ["[]", `["too_few_calls"]`, "[]", `["opposite_directions"]`]
     expect ids_at(report, "patterns.0.after") == [b, c]
     expect report.json_at("refusals") == `["opposite_directions","too_few_calls"]`
+    expect_refused(id, "opposite_directions")
     expect merge_stop(r, q).status() == 200
   })
 }
@@ -235,8 +268,12 @@ test "a pattern is united into the one that has its trips at the end" {
     ]
 
     _ = add_trip(direct, "{a} 08:00, {d} 08:01, {f} 08:02")
+    id = add_scheme([removing(b), removing(c), removing(e)])
+    expect_made(id)
+    expect planner().get("/patterns").int_at("items.size") == 1
+    expect planner().get("/patterns").int_at("items.0.id") == direct
 
-    report = report_of(add_scheme([removing(b), removing(c), removing(e)]))
+    report = report_of(id)
     expect report.int_at("patterns.size") == 2 and report.int_at("trips.size") == 2
     for i, pattern in [by_b, by_c] {
       expect report.int_at("patterns.{i}.id") == pattern
@@ -244,6 +281,7 @@ test "a pattern is united into the one that has its trips at the end" {
       expect report.int_at("patterns.{i}.united_into") == direct
       expect report.int_at("trips.{i}.id") == trips[i]
       expect report.int_at("trips.{i}.new_pattern_id") == direct
+      expect calls_of(trips[i]) == "{a} 08:00, {d} 08:02, {f} 08:04"
     }
   })
 }
@@ -264,6 +302,7 @@ test "a change whose stop has gone is refused, even if another has taken its cod
     expect report.text_at("changes.0.stop_code") == "B"
     expect ids_at(report, "patterns.0.before") == [a, b, d, e, f]
     expect ids_at(report, "patterns.0.after") == [a, b, d, f]
+    expect_refused(id, "stop_gone")
 
     // This merge would have been too far as well.
     expect report_of(also_gone).json_at("changes.0").replace("{c}", "c").replace("{f}", "f")
@@ -273,5 +312,77 @@ test "a change whose stop has gone is refused, even if another has taken its cod
     for path in ["/schemes/{id}", "/schemes/{id}/report"] {
       expect planner().get(path).status() == 404
     }
+
+    expect apply_scheme(id).status() == 404
+  })
+}
+
+test "a stop remembers the bearing of each that a scheme merges into it" {
+  with_server(() => {
+    stays = lettered("Q", 0)
+    expect_made(add_scheme([45, 135].map(it => merging(lettered("S{it}", 0, 0, it), stays))))
+    for bearing in [0, 180] {
+      other = lettered("S{bearing}", 0, 0, bearing)
+      expect merge_stop(other, stays).text_at("code") == "opposite_directions"
+    }
+  })
+}
+
+test "a scheme isn't made by a request that has a body, or names a stop to merge into" {
+  with_server(() => {
+    Street { b, c, .. } = add_street()
+    id = add_scheme([removing(b)])
+    path = "/schemes/{id}/apply"
+    expect planner().post(path, "\{\"into\":{c}\}").status() == 400
+    expect planner().post(path, scheme_json(changes_json([merging(b, c)]))).status() == 400
+    expect planner().post("{path}?into={c}", "").status() == 400
+    expect status_of(id) == "draft"
+    expect planner().post(path, `{}`).status() == 200
+  })
+}
+
+// ## The record
+
+test "a made scheme is kept, and its report outlasts what it names" {
+  with_server(() => {
+    Street { a, b, c, d, e, f } = add_street()
+    line = add_line([a, b, c, d, e, f])
+    id = add_scheme([merging(b, c), removing(e)])
+    retrying = planner().with_header("idempotency-key", "k")
+    made = retrying.post("/schemes/{id}/apply", "")
+    expect made.text_at("changes.0.stop_code") == "B" and made.text_at("changes.1.stop_code") == "E"
+
+    for again in [apply_scheme(id), planner().delete("/schemes/{id}")] {
+      expect again.status() == 409 and again.text_at("code") == "already_made"
+    }
+
+    expect remove_stop(d).status() == 200
+    expect planner().delete("/trips/{line.trip}").status() == 204
+    kill()
+    start([])
+    expect report_of(id).body == made.body
+    expect retrying.post("/schemes/{id}/apply", "").body == made.body
+
+    changes = changes_json([merging(b, c), removing(e)])
+    shown = "\{\"id\":{id},\"name\":\"Main street\",\"changes\":{changes},\"status\":\"made\"\}"
+    expect planner().get("/schemes/{id}").body == shown
+    expect planner().get("/schemes").json_at("items") == "[{shown}]"
+  })
+}
+
+test "the route's operator is refused each request about schemes" {
+  with_server(() => {
+    net = helpers.add_interchange()
+    (ann, id) = (net.ann.client, add_scheme([removing(net.b)]))
+    replies = [
+      ann.post("/schemes", scheme_json(changes_json([removing(net.b)]))),
+      ann.get("/schemes"),
+      ann.get("/schemes/{id}"),
+      ann.get("/schemes/{id}/report"),
+      ann.post("/schemes/{id}/apply", ""),
+      ann.delete("/schemes/{id}"),
+    ]
+
+    for reply in replies { expect reply.status() == 403 }
   })
 }

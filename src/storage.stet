@@ -6,8 +6,9 @@ import ./access { Planner }
 import ./connections
 import ./geometry { Bearing, Point }
 import ./patterns
-import ./plan { Network, Plan }
+import ./plan { ConnectionChange, Network, PatternChange, Plan, TripChange }
 import ./rewrite { Change }
+import ./scheme_plan { SchemePlan }
 import ./timetable { Pattern, Schedule }
 import ./trips { TripRow }
 
@@ -55,7 +56,24 @@ pub fn load_network(planner: Planner, edit tx: Tx, changes: [Change]) -> Network
 pub fn save(planner: Planner, edit tx: Tx, planned: Plan) {
   proved require plan.keeps_the_rules(planned)
 
-  for trip in planned.trips {
+  save_rewrites(planner, edit tx, planned.patterns, planned.trips, planned.connections)
+  delete_stop(planner, edit tx, planned.change)
+}
+
+// Only the scheme's end is written, so each row is rewritten once, however many changes touch it.
+pub fn save_scheme(planner: Planner, edit tx: Tx, planned: SchemePlan) {
+  save_rewrites(planner, edit tx, planned.patterns, planned.trips, planned.connections)
+  for step in planned.steps { delete_stop(planner, edit tx, step.change) }
+}
+
+fn save_rewrites(
+  planner: Planner,
+  edit tx: Tx,
+  pattern_changes: [PatternChange],
+  trip_changes: [TripChange],
+  connection_changes: [ConnectionChange],
+) {
+  for trip in trip_changes {
     schedule = trip.schedule else panic("a plan that shortens a trip too much is refused")
     tx.must_change("""
       update {access.trips(planner)}
@@ -65,7 +83,7 @@ pub fn save(planner: Planner, edit tx: Tx, planned: Plan) {
       """)
   }
 
-  for pattern in planned.patterns {
+  for pattern in pattern_changes {
     id = pattern.before.id
     if pattern.united_into is none {
       tx.must_change("delete from {access.calls(planner)} where pattern_id = {id}")
@@ -75,7 +93,7 @@ pub fn save(planner: Planner, edit tx: Tx, planned: Plan) {
     }
   }
 
-  for connection in planned.connections {
+  for connection in connection_changes {
     (before, after) = (connection.before, connection.after)
     if after.from.position == before.from.position and after.to.position == before.to.position {
       continue
@@ -87,8 +105,6 @@ pub fn save(planner: Planner, edit tx: Tx, planned: Plan) {
       where id = {before.id}
       """)
   }
-
-  delete_stop(planner, edit tx, planned.change)
 }
 
 // A foreign key refuses this if any call is still at the stop.
