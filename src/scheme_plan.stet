@@ -15,9 +15,13 @@ pub type SchemePlan {
   pub readonly connections: List<ConnectionChange>,
 }
 
-pub fn SchemePlan.new(network: Network, changes: [Change]) -> SchemePlan {
+// Each change goes through the whole network, so the caller can `pause` after it.
+pub fn SchemePlan.new<E>(network: Network, changes: [Change], pause: fn() fails E) -> SchemePlan {
   var now = copy network, united = Map<Int, Int>(), steps = List<Step>()
-  for change in changes { steps.push(take_step(edit now, edit united, change)) }
+  for change in changes {
+    steps.push(take_step(edit now, edit united, change))
+    pause()
+  }
 
   SchemePlan {
     steps,

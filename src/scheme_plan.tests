@@ -3,9 +3,13 @@ import ./drawn
 import ./model { World }
 import ./scheme_report { SchemeReport, Sign }
 
+fn plan_of(network: Network, changes: [Change]) -> SchemePlan {
+  SchemePlan(network, changes, pause: () => {})
+}
+
 fn report_of(world: World, changes: [Change]) -> SchemeReport {
   signs = Map.of(world.stops, it => (it.id, Sign { code: "S{it.id}", name: "Street" }))
-  SchemeReport(SchemePlan(drawn.network_of(world), changes), signs)
+  SchemeReport(plan_of(drawn.network_of(world), changes), signs)
 }
 
 test "schemes on a small network agree with the model" (seed: u64, is_crowded: Bool) {
@@ -25,7 +29,7 @@ test "schemes on a small network agree with the model" (seed: u64, is_crowded: B
     expect report_of(now, changes) == now.scheme_report(changes)
 
     // A report leaves out a connection that only gets other positions.
-    planned = SchemePlan(drawn.network_of(now), changes)
+    planned = plan_of(drawn.network_of(now), changes)
     expect planned.connections.map(it => (it.after.from.position, it.after.to.position))
       == now.after_scheme(changes).links.map(it => (it.from.position, it.to.position))
   }
@@ -39,7 +43,7 @@ test "a scheme of one change is refused as that change is, and otherwise does ju
   for stop_id in network.stops.keys() {
     into = drawn.pick(edit rng, network.stops.keys())
     change = Change { stop_id, into: if into == stop_id { none } else { into } }
-    (single, planned) = (Plan(network, change), SchemePlan(network, [change]))
+    (single, planned) = (Plan(network, change), plan_of(network, [change]))
     own = single.refusals().filter(it => it != :too_tight)
     expect planned.refusals() == if own.is_empty() { single.refusals() } else { copy own }
     if not own.is_empty() { continue }

@@ -17,12 +17,15 @@ import ./scheme_report { SchemeReport, Sign }
 import ./stops
 import ./storage
 
+// A scheme holds the trips of up to 50 stops, before and after, and may report nearly all of each.
+const whole_street = http.Options { ..stops.whole_stop, memory: 1 << 30 }
+
 pub fn add_routes(edit router: http.Router<access.Caller>) {
   router.read("GET /schemes", list_schemes)
   router.read("GET /schemes/:id", show_scheme)
   router.change("POST /schemes", create_scheme)
   router.change("DELETE /schemes/:id", delete_scheme)
-  router.with(stops.whole_stop, group => {
+  router.with(whole_street, group => {
     group.query("GET /schemes/:id/report", show_report)
     group.change("POST /schemes/:id/apply", apply)
   })
@@ -131,7 +134,11 @@ fn keep_report(planner: Planner, edit tx: Tx, id: Int, report: SchemeReport) {
 
 fn make_plan(planner: Planner, edit tx: Tx, draft: Scheme) -> SchemePlan {
   changes = draft.changes.value.map(entry => entry.change())
-  SchemePlan(storage.load_network(planner, edit tx, changes), changes)
+  network = storage.load_network(planner, edit tx, changes)
+
+  // Postgres ends a transaction that's idle for 3 s, and a large scheme takes longer than that. The
+  // wait for this statement also lets other requests run.
+  SchemePlan(network, changes, pause: () => { _ = tx.one<Int>("select 1") })
 }
 
 data SignRow is Row { id: Int, code: Text, name: Text }
