@@ -121,6 +121,40 @@ test "a removal and a new pattern at once don't leave two that are identical" {
   })
 }
 
+test "a scheme that two planners apply at once is made once" {
+  with_server(() => {
+    net = add_interchange()
+    id = add_scheme([merging(net.b, net.c), removing(net.a)])
+    replies = simulate(only: [], () => tasks.map_index(2, _ => apply_scheme(id)))
+    expect replies.map(it => it.status()).sorted() == [200, 409]
+    expect replies.any(it => it.status() == 409 and it.text_at("code") == "already_made")
+  })
+}
+
+test "a scheme that's applied and deleted at once is either kept or never made" {
+  with_server(() => {
+    net = add_interchange()
+    id = add_scheme([merging(net.b, net.c), removing(net.a)])
+    before = all_rows()
+    statuses = simulate(only: [], () => tasks.map_index(2, i => {
+      if i == 0 { apply_scheme(id).status() } else { planner().delete("/schemes/{id}").status() }
+    }))
+
+    is_kept = planner().get("/schemes/{id}").status() == 200
+    expect statuses == if is_kept { [200, 409] } else { [404, 204] }
+    expect is_kept == (all_rows() != before)
+  })
+}
+
+test "two schemes at once don't leave a trip with one call" {
+  with_server(() => {
+    net = add_interchange()
+    first = add_scheme([merging(net.b, net.c), removing(net.a)])
+    second = add_scheme([removing(net.d)])
+    expect_one_refused(() => apply_scheme(first).status(), () => apply_scheme(second).status())
+  })
+}
+
 // ## A long change among short ones
 // A slow database makes a change take seconds, as one at a busy stop does.
 
@@ -142,7 +176,7 @@ test "a slow merge is made while another planner keeps retiming one of its trips
   })
 }
 
-type LongChange = merge | removal | moved_stop
+type LongChange = merge | removal | scheme | moved_stop
 type QuickEdit = new_stop | new_trip | new_connection | renamed_stop
 
 test "no change fails because another planner keeps working" {
@@ -157,6 +191,7 @@ test "no change fails because another planner keeps working" {
       () => match change {
         :merge => merge_stop(net.b, net.c)
         :removal => remove_stop(net.b)
+        :scheme => apply_scheme(add_scheme([merging(net.b, net.c)]))
         :moved_stop => planner().put("/stops/{net.c}", stop_json("C", 530))
       },
       () => {
@@ -202,6 +237,42 @@ test "reads and previews don't wait for a change" {
     )
 
     expect statuses == [200, 200]
+  })
+}
+
+test "nobody sees a scheme half made" {
+  set_time_limit(5m)
+  with_server(() => {
+    net = add_interchange()
+    _ = connect((net.feeder, net.b), (net.onward, net.x))
+    id = add_scheme([merging(net.b, net.c), removing(net.a)])
+    other = add_scheme([merging(net.x, net.c), removing(net.d)])
+    paths: List<Text> = [
+      "/stops",
+      "/patterns",
+      "/trips",
+      "/connections",
+      "/schemes/{id}/report",
+      "/schemes/{other}/report",
+    ]
+
+    before = paths.map(path => planner().get(path).body)
+    set_peer("sql", :slow(200ms))
+    (made, seen) = tasks.all(
+      () => apply_scheme(id),
+      () => tasks.map_index(paths.size, i => {
+        var bodies = Set<Text>()
+        until = Clock.now() + 15s
+        while Clock.now() < until { bodies.add(planner().get(paths[i]).body) }
+        bodies
+      }),
+    )
+
+    // Each reader was there both before and after, and saw nothing else.
+    expect made.status() == 200
+    for i, path in paths {
+      expect seen[i] == Set.of([copy before[i], planner().get(path).body])
+    }
   })
 }
 
@@ -295,6 +366,7 @@ fn set_up_operator(name: Str) -> Customer {
   expect merge_stop(spare, a).status() == 200
   expect remove_stop(add_stop("{name} unused", 0)).status() == 200
   _ = add_scheme([merging(d, e), removing(b)])
+  _ = add_scheme([removing(d)])
   expect apply_scheme(add_scheme([removing(add_stop("{name} thinned", 0))])).status() == 200
   expect retime(onward, "{c} 08:08, {a} 08:10").status() == 200
   for list in ["/stops", "/routes", "/patterns", "/trips", "/connections"] {
@@ -318,7 +390,15 @@ test "an operator reads only its own lines, and changes nothing" {
 }
 
 // Something that a planner does to Bo's lines alone.
-type Secret = new_route | new_pattern | new_trip | new_connection | retiming | moved_stop | merge
+type Secret =
+  | new_route
+  | new_pattern
+  | new_trip
+  | new_connection
+  | retiming
+  | moved_stop
+  | merge
+  | scheme
 
 // Ann's feeder connects with Bo's trip, and Bo's second line calls at one of her stops. No reply to
 // her may differ by a byte, so this also covers counts, pages and refusals.
@@ -342,6 +422,7 @@ test "an operator can't tell what happens to another's lines, even one that it c
         :retiming => retime(net.onward, "{net.x} 08:06, {net.y} 08:15")
         :moved_stop => planner().put("/stops/{net.x}", stop_json("X", 410))
         :merge => merge_stop(net.x, near)
+        :scheme => apply_scheme(add_scheme([merging(net.x, near)]))
       }
 
       expect reply.status() < 300

@@ -202,6 +202,54 @@ test "each change to a drawn network stores just what the model and its preview 
   })
 }
 
+// ## Schemes
+
+// Most schemes in so small a network are refused, so this looks for the longest that isn't.
+fn likely_scheme(edit rng: Rng, world: World) -> List<Change> {
+  tries = List.filled_by(40, _ => drawn.scheme(edit rng, world))
+  copy tries.sorted_by(it => (not world.scheme_report(it).is_allowed, -it.size))[0]
+}
+
+fn make_scheme(world: World, id: Int, changes: [Change]) -> World {
+  report = world.scheme_report(changes)
+  expected = json.encode(report)
+  expect planner().get("/schemes/{id}/report").body == expected
+
+  reply = helpers.apply_scheme(id)
+  if report.refusals.first() is some(reason) {
+    expect reply.status() == 409 and reply.text_at("code") == reason.name
+    expect reply.json_at("details") == expected
+    return world
+  }
+
+  expect reply.status() == 200 and reply.body == expected
+  world.after_scheme(changes)
+}
+
+// All are drafted first, so a later one may find its stops gone, or remembering more bearings.
+test "each scheme on a drawn network stores just what the model and its report say" (seed: u64) {
+  set_time_limit(5m)
+  var rng = random.new(seed)
+  var world = drawn.world(edit rng, max_links: 5)
+  schemes = List.filled_by(4, i => {
+    if i % 2 == 0 { drawn.scheme(edit rng, world) } else { likely_scheme(edit rng, world) }
+  })
+
+  with_drawn_ids(() => {
+    _ = add_world(world)
+    ids = schemes.map(changes => helpers.add_scheme(changes))
+    var records = Map<Int, Text>()
+    for i, changes in schemes {
+      report = world.scheme_report(changes)
+      if report.is_allowed { records[ids[i]] = json.encode(report) }
+      world = make_scheme(world, ids[i], changes)
+      expect stored_world() == world
+    }
+
+    for id, record in records { expect planner().get("/schemes/{id}/report").body == record }
+  })
+}
+
 // ## Failures
 
 // Either change unites one pattern, rewrites another, and moves a trip and a connection.
@@ -250,4 +298,38 @@ test "a removal is saved whole or not at all, whichever message is lost" {
 test "a removal is saved whole or not at all, whatever else fails" {
   set_time_limit(5m)
   expect_whole_or_nothing(is_merge: false, except: lost_messages)
+}
+
+// The scheme unites one pattern, rewrites two others, and moves two trips and a connection.
+fn expect_scheme_whole_or_nothing(only: [FaultKind] = FaultKind.all, except: [FaultKind] = []) {
+  helpers.with_server(() => {
+    net = helpers.add_interchange()
+    _ = helpers.add_pattern(net.route, [net.a, net.c, net.d])
+    _ = helpers.add_pattern(net.route, [net.d, net.b, net.a])
+    _ = helpers.connect((net.feeder, net.b), (net.onward, net.x))
+    changes = [helpers.removing(net.b), helpers.merging(net.x, net.c)]
+    path = "/schemes/{helpers.add_scheme(changes)}"
+    (before, preview) = (stored_world(), planner().get("{path}/report"))
+    after = before.after_scheme(changes)
+    client = planner().with_header("idempotency-key", "k")
+
+    reply = simulate(only, except, work: () => client.post("{path}/apply", ""))
+    is_made = planner().get(path).text_at("status") == "made"
+    expect is_made or reply.end is not :status(200)
+    expect stored_world() == if is_made { copy after } else { copy before }
+
+    // Whether or not it was saved, a retry is told what the scheme did.
+    expect client.post("{path}/apply", "").body == preview.body
+    expect stored_world() == after and planner().get("{path}/report").body == preview.body
+  })
+}
+
+test "a scheme is saved whole or not at all, whichever message is lost" {
+  set_time_limit(5m)
+  expect_scheme_whole_or_nothing(only: lost_messages)
+}
+
+test "a scheme is saved whole or not at all, whatever else fails" {
+  set_time_limit(5m)
+  expect_scheme_whole_or_nothing(except: lost_messages)
 }
