@@ -1,9 +1,9 @@
-// The terms that the claims in plan.stet use. None of this runs.
+// The terms that the claims in plan.stet and scheme_plan.stet use. None of this runs.
 part of plan
 
 // ## The network
 
-spec fn trip_ids_rise(trips: [Trip]) -> Bool {
+pub spec fn trip_ids_rise(trips: [Trip]) -> Bool {
   every j, later in trips {
     every i in 0..j { trips[i].id < later.id }
   }
@@ -31,7 +31,7 @@ spec fn serve_opposite_directions(network: Network, a: Int, b: Int) -> Bool {
     }
 }
 
-spec fn within_400_meters(network: Network, a: Int, b: Int) -> Bool {
+pub spec fn within_400_meters(network: Network, a: Int, b: Int) -> Bool {
   network.stops.get(a) is some(one)
     and network.stops.get(b) is some(other)
     and geometry.squared_distance(one.point, other.point) <= 400 * 400
@@ -108,7 +108,7 @@ spec fn follows_its_pattern(trip: TripChange, changes: [PatternChange]) -> Bool 
 
 // ## Connections
 
-spec fn is_same_promise(a: Connection, b: Connection) -> Bool {
+pub spec fn is_same_promise(a: Connection, b: Connection) -> Bool {
   a.id == b.id
     and a.from.trip_id == b.from.trip_id
     and a.to.trip_id == b.to.trip_id

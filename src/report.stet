@@ -46,7 +46,7 @@ pub TripReport is row_ids.Searchable {
 
 pub data MovedConnection { before: connections.View, after: connections.View }
 
-spec fn shows_pattern(shown: PatternReport, change: PatternChange) -> Bool {
+pub spec fn shows_pattern(shown: PatternReport, change: PatternChange) -> Bool {
   shown.id == change.before.id
     and shown.route_id == change.before.route_id
     and shown.direction == change.before.direction
@@ -63,7 +63,7 @@ spec fn is_whole_difference(was: [Call], now: [Call], removed: [Call], added: [C
   }
 }
 
-spec fn shows_trip(shown: TripReport, change: TripChange) -> Bool {
+pub spec fn shows_trip(shown: TripReport, change: TripChange) -> Bool {
   was = change.before
   shown.id.value == was.id
     and shown.code == was.code
@@ -89,6 +89,33 @@ spec fn shows_move(shown: MovedConnection, change: ConnectionChange) -> Bool {
   connections.shows(shown.before, change.before) and connections.shows(shown.after, change.after)
 }
 
+// It has every connection that moves, and no others.
+pub spec fn shows_just_the_moved(listed: [MovedConnection], changes: [ConnectionChange]) -> Bool {
+  (every it in changes {
+    if is_noticed(it) {
+      any shown in listed { shows_move(shown, it) }
+    }
+  })
+    and every shown in listed {
+      any it in changes { is_noticed(it) and shows_move(shown, it) }
+    }
+}
+
+// It has every connection that can't be walked, and no others.
+pub spec fn shows_just_the_too_tight(
+  listed: [connections.View],
+  changes: [ConnectionChange],
+) -> Bool {
+  (every it in changes {
+    promise.can_be_walked(it.after) or any shown in listed { connections.shows(shown, it.after) }
+  })
+    and every shown in listed {
+      any it in changes {
+        not promise.can_be_walked(it.after) and connections.shows(shown, it.after)
+      }
+    }
+}
+
 pub fn Report.new(planned: Plan) -> Report {
   claim result.stop_id == planned.change.stop_id and result.into == planned.change.into
   claim result.is_allowed == plan.keeps_the_rules(planned)
@@ -101,28 +128,8 @@ pub fn Report.new(planned: Plan) -> Report {
   claim result.trips.size == planned.trips.size
   claim every i, it in planned.trips { shows_trip(result.trips[i], it) }
 
-  // It has every connection that moves, and no others.
-  claim every it in planned.connections {
-    if is_noticed(it) {
-      any shown in result.moved_connections { shows_move(shown, it) }
-    }
-  }
-
-  claim every shown in result.moved_connections {
-    any it in planned.connections { is_noticed(it) and shows_move(shown, it) }
-  }
-
-  // It has every connection that can't be walked, and no others.
-  claim every it in planned.connections {
-    promise.can_be_walked(it.after)
-      or any shown in result.too_tight { connections.shows(shown, it.after) }
-  }
-
-  claim every shown in result.too_tight {
-    any it in planned.connections {
-      not promise.can_be_walked(it.after) and connections.shows(shown, it.after)
-    }
-  }
+  claim shows_just_the_moved(result.moved_connections, planned.connections)
+  claim shows_just_the_too_tight(result.too_tight, planned.connections)
 
   refusals = planned.refusals()
   Report {
@@ -180,6 +187,8 @@ fn drop_common_ends(edit a: List<Call>, edit b: List<Call>) {
 }
 
 pub fn list_moved(changes: [ConnectionChange]) -> List<MovedConnection> {
+  claim shows_just_the_moved(result, changes)
+
   changes.filter(has_moved).map(it => MovedConnection {
     before: connections.view(it.before),
     after: connections.view(it.after),
@@ -187,6 +196,8 @@ pub fn list_moved(changes: [ConnectionChange]) -> List<MovedConnection> {
 }
 
 pub fn list_too_tight(changes: [ConnectionChange]) -> List<connections.View> {
+  claim shows_just_the_too_tight(result, changes)
+
   changes.filter(it => it.after.is_too_tight()).map(it => connections.view(it.after))
 }
 

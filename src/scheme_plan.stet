@@ -1,8 +1,12 @@
 // Works out all that a scheme would do, and whether it's allowed. Each change is planned as a
 // single one is, on a copy of the network, and the scheme does whatever differs at the end.
+part scheme_terms
+
+import ./geometry
+import ./promise
 import ./plan { ConnectionChange, Network, PatternChange, Plan, Refusal, Trip, TripChange }
 import ./rewrite { Change }
-import ./timetable { Pattern }
+import ./timetable { Pattern, Schedule }
 
 // A change, with its own refusals. It's taken if there are none, and otherwise skipped.
 pub data Step { change: Change, refusals: List<Refusal>, doubling_back: List<Int> }
@@ -17,9 +21,68 @@ pub type SchemePlan {
 
 // Each change goes through the whole network, so the caller can `pause` after it.
 pub fn SchemePlan.new<E>(network: Network, changes: [Change], pause: fn() fails E) -> SchemePlan {
+  claim if succeeds { result.steps.map(step => step.change) == changes }
+
+  // No merge that's taken joins stops over 400 m apart.
+  claim if succeeds { joins_only_near_stops(result.steps, network) }
+
+  // Nor do stops that face apart end up as one, even by way of a third.
+  claim if succeeds { joins_no_opposites(result.steps, network) }
+
+  // A trip has the schedule that the taken changes give it, one after another.
+  claim if succeeds {
+    every trip in result.trips {
+      network.trips.has(trip.before)
+        and trip.schedule is some(schedule)
+        and schedule.stop_ids() == rewritten_by(result.steps, trip.before.schedule.stop_ids())
+    }
+  }
+
+  // No trip whose stops they change is left out.
+  claim if succeeds {
+    every was in network.trips {
+      rewritten_by(result.steps, was.schedule.stop_ids()) == was.schedule.stop_ids()
+        or any trip in result.trips { trip.before == was }
+    }
+  }
+
+  // Nobody at a stop that stays loses their bus.
+  claim if succeeds {
+    every trip in result.trips {
+      trip.schedule is some(now) and keeps_other_calls(trip.before.schedule, now, changes)
+    }
+  }
+
+  // No promise is dropped, given to other trips or eased.
+  claim if succeeds {
+    result.connections.size == network.connections.size and every i, it in result.connections {
+      it.before == network.connections[i] and plan.is_same_promise(it.before, it.after)
+    }
+  }
+
   var now = copy network, united = Map<Int, Int>(), steps = List<Step>()
-  for change in changes {
-    steps.push(take_step(edit now, edit united, change))
+  for at, change in changes {
+    invariant steps.map(it => it.change) == changes[..at]
+    invariant stops_follow(steps, network, now)
+    invariant joins_only_near_stops(steps, network)
+    invariant joins_no_opposites(steps, network)
+    invariant now.trips.size == network.trips.size
+    invariant every i, was in network.trips {
+      now.trips[i].schedule.stop_ids() == rewritten_by(steps, was.schedule.stop_ids())
+    }
+
+    invariant every i, was in network.trips {
+      keeps_other_calls(was.schedule, now.trips[i].schedule, changes)
+    }
+
+    invariant now.connections.size == network.connections.size
+    invariant every i, was in network.connections { plan.is_same_promise(was, now.connections[i]) }
+
+    spec so_far = now
+    step = take_step(edit now, edit united, change)
+    proof remembering_is_enough(steps, step, network, so_far)
+    proof nothing_is_forgotten(steps, step, network, so_far, now)
+    steps.push(step)
     pause()
   }
 
@@ -34,17 +97,58 @@ pub fn SchemePlan.new<E>(network: Network, changes: [Change], pause: fn() fails 
   }
 }
 
+// No change is refused, and at the end there's time to walk every connection.
+pub spec fn keeps_the_rules(planned: SchemePlan) -> Bool {
+  (every step in planned.steps { step.refusals.is_empty() })
+    and every connection in planned.connections { promise.can_be_walked(connection.after) }
+}
+
 // The scheme is allowed if there are none.
 pub fn SchemePlan.refusals(self) -> List<Refusal> {
-  Refusal.all.filter(refusal => if refusal == :too_tight {
-    @connections.any(connection => connection.after.is_too_tight())
-  } else {
-    @steps.any(step => step.refusals.has(refusal))
+  claim result.is_empty() == keeps_the_rules(self)
+
+  // A planner is told of each rule that would be broken anywhere, and of no other.
+  claim every refusal: Refusal {
+    result.has(refusal)
+      == ((any step in @steps { step.refusals.has(refusal) })
+        or (refusal == :too_tight
+          and any it in @connections { not promise.can_be_walked(it.after) }))
+  }
+
+  is_too_tight = @connections.any(connection => connection.after.is_too_tight())
+  Refusal.all.filter(refusal => {
+    @steps.any(step => step.refusals.has(refusal)) or (refusal == :too_tight and is_too_tight)
   })
 }
 
 // `united` says, of each pattern that has been deleted, which one its trips went to then.
 fn take_step(edit network: Network, edit united: Map<Int, Int>, change: Change) -> Step {
+  claim result.change == change
+
+  // A change is refused as it would be alone, unless a stop is gone, and never for being too tight.
+  claim if has_its_stops(old network, change) {
+    every refusal: Refusal {
+      result.refusals.has(refusal)
+        == (refusal != :too_tight and Plan(old network, change).refusals().has(refusal))
+    }
+  } else {
+    result.refusals == [:stop_gone]
+  }
+
+  // A refused change leaves no trace.
+  claim result.refusals.is_empty()
+    or (identical(network, old network) and identical(united, old united))
+
+  claim if result.refusals.is_empty() {
+    may_join(old network, change)
+      and is_dropped((old network).stops, network.stops, change)
+      and are_rewritten((old network).trips, network.trips, change)
+      and network.connections.size == (old network).connections.size
+      and every i, was in (old network).connections {
+        plan.is_same_promise(was, network.connections[i])
+      }
+  }
+
   if not change.stop_ids().all(id => network.stops.has(id)) {
     return Step { change, refusals: [:stop_gone], doubling_back: [] }
   }
@@ -56,7 +160,7 @@ fn take_step(edit network: Network, edit united: Map<Int, Int>, change: Change) 
   if refusals.is_empty() {
     drop_stop(edit network.stops, change)
     rewrite_patterns(edit network.patterns, edit united, planned.patterns)
-    rewrite_trips(edit network.trips, planned.trips)
+    rewrite_trips(edit network.trips, planned)
     network.connections = planned.connections.map(it => it.after)
   }
 
@@ -64,6 +168,8 @@ fn take_step(edit network: Network, edit united: Map<Int, Int>, change: Change) 
 }
 
 fn drop_stop(edit stops: Map<Int, plan.Stop>, change: Change) {
+  claim is_dropped(old stops, stops, change)
+
   gone = stops.swap_remove(change.stop_id) else panic("a change that's taken has its stops")
   into = change.into else return
   edit stays = stops.get(into) else panic("a change that's taken has its stops")
@@ -85,7 +191,17 @@ fn rewrite_patterns(
   patterns.retain(pattern => not united.has(pattern.id))
 }
 
-fn rewrite_trips(edit trips: List<Trip>, changes: [TripChange]) {
+fn rewrite_trips(edit trips: List<Trip>, planned: Plan) {
+  proved require plan.trip_ids_rise(trips)
+  proved require planned.trips.map(it => it.before)
+    == trips.filter(trip => trip.schedule.stop_ids().has(planned.change.stop_id))
+  proved require every it in planned.trips {
+    it.schedule == rewrite.new_schedule(it.before.schedule, planned.change)
+  }
+
+  claim are_rewritten(old trips, trips, planned.change)
+
+  changes = planned.trips
   change_at = Map.of_pairs(List.filled_by(changes.size, i => (changes[i].before.id, i)))
   for edit trip in trips {
     change = changes[change_at.get(trip.id) else continue]
@@ -109,6 +225,16 @@ fn changed_patterns(before: Network, after: Network, united: Map<Int, Int>) -> L
 }
 
 fn changed_trips(before: Network, after: Network) -> List<TripChange> {
+  claim every it in result {
+    any i, was in before.trips {
+      it.before == was and it.schedule == some(after.trips[i].schedule)
+    }
+  }
+
+  claim every i, was in before.trips {
+    after.trips[i] == was or any it in result { it.before == was }
+  }
+
   var changes = List<TripChange>()
   for i, was in before.trips {
     now = after.trips[i]

@@ -37,8 +37,30 @@ pub data ChangeReport {
 // What people know a stop by.
 pub data Sign { code: Text, name: Text }
 
+spec fn shows_step(shown: ChangeReport, step: Step) -> Bool {
+  (shown.kind == :merge) == (step.change.into is not none)
+    and shown.stop_id == step.change.stop_id
+    and shown.into == step.change.into
+    and shown.refusals == step.refusals
+    and shown.doubling_back == step.doubling_back
+}
+
 // `signs` has each stop that goes and still exists, by its id.
 pub fn SchemeReport.new(planned: SchemePlan, signs: Map<Int, Sign>) -> SchemeReport {
+  claim result.is_allowed == scheme_plan.keeps_the_rules(planned)
+  claim result.refusals == planned.refusals()
+
+  // It has each of the plan's changes, patterns and trips, and no others.
+  claim result.changes.size == planned.steps.size
+  claim every i, it in planned.steps { shows_step(result.changes[i], it) }
+  claim result.patterns.size == planned.patterns.size
+  claim every i, it in planned.patterns { report.shows_pattern(result.patterns[i], it) }
+  claim result.trips.size == planned.trips.size
+  claim every i, it in planned.trips { report.shows_trip(result.trips[i], it) }
+
+  claim report.shows_just_the_moved(result.moved_connections, planned.connections)
+  claim report.shows_just_the_too_tight(result.too_tight, planned.connections)
+
   refusals = planned.refusals()
   SchemeReport {
     is_allowed: refusals.is_empty(),

@@ -108,14 +108,38 @@ fn apply(
   query: RemovalQuery,
   body: http.Body,
 ) -> SchemeReport {
+  // What's saved is the one plan that was made, and only for a scheme that's still a draft.
+  claim before storage.save_scheme(_, _, saved) { last make_plan returned made and made == saved }
+  claim before make_plan(_, _, planned_for) {
+    last find_draft(id: id) returned found and found == planned_for and found.status == :draft
+  }
+
+  claim storage.save_scheme.calls.size <= 1
+
+  // The reply is that plan's report, and so is the record.
+  claim if succeeds {
+    any storage.save_scheme(_, _, saved) returned _ {
+      last load_signs returned loaded and result == SchemeReport(saved, loaded)
+    }
+  }
+
+  claim if succeeds { keep_report(id: id, report: result) called }
+  claim before keep_report { storage.save_scheme returned _ }
+
+  // A plan that keeps the rules isn't turned down.
+  claim after make_plan returned made {
+    not scheme_plan.keeps_the_rules(made) or storage.save_scheme called
+  }
+
   if not consolidation.is_plain(body) {
     fail error.bad_request("applying a scheme takes no body, or an empty JSON object")
   }
 
   query.refuse_into()
   draft = find_draft(planner, edit tx, id)
+  signs = load_signs(planner, edit tx, draft)
   planned = make_plan(planner, edit tx, draft)
-  report = SchemeReport(planned, load_signs(planner, edit tx, draft))
+  report = SchemeReport(planned, signs)
   if report.refusals.first() is some(reason) {
     fail refusal.with_details(consolidation.explain(reason), report)
   }

@@ -62,6 +62,8 @@ pub fn save(planner: Planner, edit tx: Tx, planned: Plan) {
 
 // Only the scheme's end is written, so each row is rewritten once, however many changes touch it.
 pub fn save_scheme(planner: Planner, edit tx: Tx, planned: SchemePlan) {
+  proved require scheme_plan.keeps_the_rules(planned)
+
   save_rewrites(planner, edit tx, planned.patterns, planned.trips, planned.connections)
   for step in planned.steps { delete_stop(planner, edit tx, step.change) }
 }
