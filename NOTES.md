@@ -44,9 +44,11 @@ None.
   says what it did, which after a colleague's edit may be more than was previewed.
 - In a scheme, each change moves a connection without looking ahead to the later ones. So the order
   of the changes can decide where it ends up, and whether it's too tight.
-- A draft names its stops by id, so a new stop with the same code doesn't stand in for one that's gone.
+- A draft names its stops by id, so a new stop with the same code doesn't stand in for a gone one.
 - A scheme's removal gets 400 even if its `into` is null. By rule 8, applying a scheme takes no body
   but `{}`, and no `into` in its query.
+- A retry of a scheme's apply, under the same idempotency key, gets its report even if the trips in
+  it have since been deleted.
 - Any planner may read, apply or drop any draft. Two schemes may have the same name.
 - Codes are compared exactly, so "H1", "h1" and "H1 " are three codes.
 - There are no calendars. The service holds the timetable of one service day.

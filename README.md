@@ -2,7 +2,8 @@
 
 An HTTP service on Postgres, where transit planners merge and remove bus stops. It repairs the route
 patterns, trip times and promised connections that depended on a stop, and refuses a change that
-would break them. Bus operators can read their own lines. NOTES.md has the rules in full.
+would break them. A *scheme* makes several changes as one, and keeps the record. Bus operators can
+read their own lines. NOTES.md has the rules in full.
 
 ## Running it
 It needs Postgres 14 or later. `stet release` builds out/main.
@@ -53,6 +54,9 @@ read stops, routes, patterns, trips and connections, and the rest is for planner
 | /stops/:id/removal-preview | GET | |
 | /stops/:id/merge | POST | `into` |
 | /stops/:id/removal | POST | None, or `{}` |
+| /schemes, /schemes/:id | GET, POST, DELETE | `name`, and 1 to 50 `changes`, each `{"kind": "merge", "stop_id": 4, "into": 5}` or `{"kind": "removal", "stop_id": 4}` |
+| /schemes/:id/report | GET | |
+| /schemes/:id/apply | POST | None, or `{}` |
 
 A removal with any other body gets 400, since it may have been meant as a merge. So does `into` in
 the query of a removal or of its preview, even with no value.
@@ -75,12 +79,37 @@ order:
 | `too_few_calls` | A pattern would be left with fewer than two calls |
 | `too_tight` | A promised connection couldn't be walked in time. Moving a stop or retiming a trip can also be refused for this |
 
+### Schemes
+A new scheme gets 400 if a stop doesn't exist, goes twice, or both goes and is merged into. Its
+`status` is `draft`. A draft can't be edited, and changes and reserves nothing.
+
+Its changes are taken in order, each by the rules above, on the network that the earlier ones leave.
+There are three differences:
+- A change whose stop or `into` no longer exists is refused as `stop_gone`, and for nothing else.
+- Connections move at each change, but are judged only at the end. So `too_tight` refuses the scheme,
+  and never one change.
+- A refused change refuses the scheme. The rest are still worked out, as if it weren't there.
+
+A draft's report is worked out afresh each time. It has:
+- `is_allowed`, and all the `refusals` that apply anywhere, with `stop_gone` first.
+- `changes`, each as given, with its own `refusals` and `doubling_back`, and the `stop_code` and
+  `stop_name` of the stop that goes, if that still exists.
+- `patterns`, `trips`, `moved_connections` and `too_tight`, which compare the network before the
+  scheme with the network at its end, lowest id first. A pattern's `united_into` and `after` are
+  those of the pattern that has its trips at the end.
+
+Applying a scheme works it out again. A refused one gets 409 as a merge does, and stays a draft.
+Otherwise all of it is saved, the reply is its report, and its `status` becomes `made`. From then on
+its report stays as it was replied, and applying or deleting it gets 409 `already_made`.
+
 ## What's proved, and what isn't
 A change reads part of the network, works out a *plan*, reports it and saves it. The proofs begin
 with the network as it was read, and end at the report's fields and the call that saves. They can't
-see what SQL does.
+see what SQL does. A scheme makes such a plan for each of its changes, and then one of its own, which
+compares its start with its end.
 
 ### Proved
+Of one merge or removal:
 - **Times.** A trip's schedule has at least two calls, and its times never run backward. Rewriting
   one only fails if fewer than two calls would be left.
 - **Calls.** A plan rewrites just the patterns and trips that call at the stop. Each call there
@@ -104,6 +133,24 @@ see what SQL does.
   that would double back, lowest first and each once, and just the rules that would be broken. Its
   gaps and walking times are exact. A change that succeeds replies with the report of the plan that
   it saved.
+
+Of a scheme:
+- **Changes.** Each is refused for just the reasons that a single change would be on the network so
+  far, apart from `too_tight`, or else for `stop_gone` alone. A refused one leaves that network as
+  it was.
+- **Stops.** No merge that's taken joins stops over 400 m apart. No two stops end up as one if any
+  of their bearings are more than 90° apart, even by way of a third.
+- **Trips.** Each has the stops that the taken changes give it in turn, and keeps at least two calls
+  and times that run forward. At each stop that doesn't go, the bus is still there for all of the
+  time that it was.
+- **Connections.** Every one is kept, between the same trips and with the same extra seconds.
+- **Refusals.** The scheme is refused exactly when a change is, or when a connection can't be walked
+  at the end. A refused scheme is never passed to the function that saves, and applying a draft
+  passes it any other, once. It's never passed one that was read as already made.
+- **The report** shows the scheme's plan as exactly as a single change's does. A scheme that
+  succeeds replies with the report of the plan that it saved, and passes that report on to be kept.
+
+Of the whole server:
 - **Access.** Every route that can save requires a planner.
 
 ### Checked at run time
@@ -113,7 +160,7 @@ order of id, and that each trip has its pattern's stops.
 Postgres checks on every commit that times run forward, that each pattern has two calls and no stop
 twice in a row, that no route has two identical patterns, that each trip has a time for every call,
 and that every connection can be walked. It doesn't check for opposite stops, distant ones or
-doubling back.
+doubling back. It also refuses to update or delete a made scheme.
 
 ### Only tested
 - Which of a removed stop's two neighbors a connection moves to, and that a report shows no more of
@@ -124,18 +171,24 @@ doubling back.
 - The SQL that reads the network and saves a plan, and so that a change does all that its preview
   shows, and that a stop remembers merged bearings. src/stored.tests runs random networks through
   the server, and compares each preview, each reply and what's stored with the model.
+- What a scheme's changes add up to for patterns, which pattern each trip ends on, and where each
+  connection ends up. So is each change's `doubling_back`, `stop_code` and `stop_name`. Whole reports
+  of random schemes are compared with the model, both directly and through the server and its SQL.
 - That a request's plan is for the stops that it names, and that a preview replies with that plan's
   report.
-- That a removal with a body other than `{}`, or with `into` in its query, is refused.
+- That a malformed scheme gets 400, and that a made one's report is read back as it was replied.
+- That a removal or a scheme's apply with a body other than `{}`, or with `into` in its query, is
+  refused.
 - That moving a stop, retiming a trip or promising a connection is refused just when a connection
   would be too tight.
-- That a change is saved whole or not at all. One merge and one removal each get every single fault
-  that the simulator has, such as a crash or a lost reply, and are then retried.
-- That planners who act at once take turns. There are six simulated races, each run in only a dozen
-  or so orders, and slow changes among quick ones.
+- That a change is saved whole or not at all. One merge, one removal and one scheme each get every
+  single fault that the simulator has, such as a crash or a lost reply, and are then retried.
+- That planners who act at once take turns, and so that a scheme is made at most once. There are nine
+  simulated races, each run in only a dozen or so orders, and slow changes among quick ones.
+- That nobody sees a scheme half made. Six readers keep asking while one slow scheme is made.
 - That only an account's latest token works, even for a write that's already under way.
 - That a token signs in as its own account and role, and that an operator reads only its own lines.
-  Seven kinds of change to one operator's lines make no difference to any reply to another. That
+  Eight kinds of change to one operator's lines make no difference to any reply to another. That
   leaves out timing, and gaps in ids, which show how many rows others have.
 
 test/busy_stop.py runs the built server on a busy interchange. With 10,000 trips and as many
@@ -143,3 +196,9 @@ connections at one stop, a preview takes a second or two. A merge or a removal h
 seconds, depending on the machine. Saving a merge that rewrites 100 patterns of 500 calls has taken 60
 to 85 seconds, and refusing one takes under a second. A request has 256 MiB, which was enough for
 5,000 trips of 500 calls at one stop, but not for 7,000.
+
+test/busy_street.py runs a scheme of 20 changes on 2,000 trips of 60 calls. It's previewed in about a
+second, and made in 3 to 5. slow/largest_schemes.py runs 50 changes on 10,000 trips of 60 calls, and
+on 2,000 of 500. Each is previewed in 3 to 9 seconds, and made in 15 to 35. A scheme's report and
+apply have 1 GiB. With 50 changes spread along 5,000 trips of 500 calls, the preview works, but the
+report is too large to keep. Applying it gets 500 and saves nothing, so it has to be split.

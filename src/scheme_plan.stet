@@ -29,7 +29,7 @@ pub fn SchemePlan.new<E>(network: Network, changes: [Change], pause: fn() fails 
   // Nor do stops that face apart end up as one, even by way of a third.
   claim if succeeds { joins_no_opposites(result.steps, network) }
 
-  // A trip has the schedule that the taken changes give it, one after another.
+  // A trip has the stops that the taken changes give it, one after another.
   claim if succeeds {
     every trip in result.trips {
       network.trips.has(trip.before)
