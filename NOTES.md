@@ -1,7 +1,11 @@
 # Notes
 
 ## Open questions about the spec
-None.
+- Should an operator be shown all of a scheme that also changed another's lines? The ticket that let
+  it read schemes doesn't say to leave anything out, but rule 6 does. So it's shown only its part.
+- Should an operator keep a scheme once its route has passed to another, or been deleted? By rule 6
+  it doesn't, and the route's new operator reads the scheme instead. Nothing records who ran a route
+  when an earlier scheme was made.
 
 ## Rules that must always hold
 1. Times along a trip never run backward.
@@ -22,6 +26,9 @@ None.
 13. Every rule that holds of a merge or a removal holds of a scheme, with connections judged at its
     end.
 14. A made scheme's report never changes.
+15. From the moment that a scheme is made, an operator whose pattern it changed can read it, for as
+    long as the route is its own.
+16. No operator is ever shown a draft.
 
 ## Other rules
 - Two stops serve opposite directions if their bearings are more than 90° apart, or if some route
@@ -74,5 +81,13 @@ None.
   and a trip that has connections all get 409.
 - An operator is one account. It sees the stops that its patterns call at. Of a connection with
   another operator's line it sees only its own end, and neither the gap nor the walk.
+- Of a made scheme, an operator sees the name and its own part: the changes that took a stop from one
+  of its patterns, its patterns and trips, and the connections whose end on one of its trips moved.
+  As ever, it sees only its own end of a connection with another's line. If only the other end
+  moved, the connection is left out.
+- An operator's part of a scheme follows the routes that it has now. Nothing else changes it, not
+  even deleting the patterns, trips and connections that it names.
+- A report from before operators could read them doesn't say whose a trip was, unless the scheme
+  changed it. If such a trip had been deleted by the upgrade, no operator sees its end of a connection.
 - Any planner can add an account and replace an account's token, which ends the last one. The
   admin's is only replaced by changing `ADMIN_TOKEN`, and a request to replace it gets 409.
