@@ -195,5 +195,56 @@ pub Migrations is db.Schema {
     ),
     db_rules.on_update("made_scheme_is_final", "scheme", "old.report is null"),
     db_rules.on_delete("made_scheme_is_kept", "scheme", "old.report is null"),
+    // These say whose each part of a made scheme is: the stops that it took from each route, and
+    // the route of each trip at an end of a connection that it moved. They outlast what they name.
+    // They follow from the report, so that old schemes and new ones get theirs in the same way.
+    db.step(
+      "index_made_schemes",
+      """
+        create table scheme_stop (
+          scheme_id bigint not null references scheme,
+          route_id bigint not null,
+          stop_id bigint not null,
+          primary key (scheme_id, route_id, stop_id));
+        create index scheme_stop_by_route on scheme_stop (route_id, scheme_id);
+        create table scheme_trip (
+          scheme_id bigint not null references scheme,
+          trip_id bigint not null,
+          route_id bigint not null,
+          primary key (scheme_id, trip_id));
+
+        create function index_scheme(made scheme) returns void language plpgsql as $$
+          declare parts record;
+          begin
+            select * into parts
+            from json_to_record(made.report::json) as report (patterns json, moved_connections json);
+
+            insert into scheme_stop
+            select distinct made.id, changed.route_id, change.stop_id
+            from json_to_recordset(parts.patterns) as changed (route_id bigint, before bigint[])
+            join jsonb_to_recordset(made.changes) as change (stop_id bigint)
+              on change.stop_id = any(changed.before);
+
+            insert into scheme_trip
+            select made.id, trip.id, pattern.route_id
+            from trip join pattern on pattern.id = trip.pattern_id
+            where trip.id in (
+              select (moved.before -> side ->> 'trip_id')::bigint
+              from json_to_recordset(parts.moved_connections) as moved (before json),
+                unnest(array['from', 'to']) side);
+          end $$;
+
+        create function index_new_scheme() returns trigger language plpgsql as $$
+          begin
+            perform index_scheme(new);
+            return null;
+          end $$;
+        create trigger made_scheme_is_indexed after update on scheme
+          for each row when (old.report is null and new.report is not null)
+          execute function index_new_scheme();
+
+        select index_scheme(scheme) from scheme where report is not null
+        """,
+    ),
   ]
 }

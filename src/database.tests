@@ -59,3 +59,34 @@ test "the database's rules only check the rows that a write can affect" {
     expect_few_rows_checked("update connection set extra_walk_seconds = 1 where id = 5")
   })
 }
+
+fn scheme_index() -> List<Text> {
+  rows = test_db.rows("""
+    select format('scheme %s, route %s, stop %s', scheme_id, route_id, stop_id) from scheme_stop
+    union all
+    select format('scheme %s, route %s, trip %s', scheme_id, route_id, trip_id) from scheme_trip
+    order by 1
+    """)
+  rows.map(row => row[0] else panic("it's never null"))
+}
+
+test "a made scheme is indexed by route, whether it was made before the upgrade or after" {
+  helpers.with_old_schemes(() => {
+    upgraded: List<Text> = [
+      "scheme 1, route 1, stop 2",
+      "scheme 1, route 1, stop 5",
+      "scheme 2, route 2, stop 8",
+      "scheme 2, route 3, trip 3",
+      "scheme 2, route 4, trip 5",
+    ]
+
+    expect scheme_index() == upgraded
+
+    // The draft removes stop 4 from trip 1.
+    _ = helpers.connect((1, 4), (3, 9))
+    expect helpers.apply_scheme(3).status() == 200
+    expect scheme_index()
+      == upgraded
+        + ["scheme 3, route 1, stop 4", "scheme 3, route 1, trip 1", "scheme 3, route 3, trip 3"]
+  })
+}

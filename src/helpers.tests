@@ -1,6 +1,7 @@
 // What the scenes share: clients, and calls that build a network.
 import json
 import keys { FakeKeys }
+import sql
 import server/db { Schema }
 import server/scenarios { Reply, TestClient, as_user }
 import server/test_db
@@ -19,6 +20,14 @@ pub fn test_keys() -> FakeKeys {
 
 // Runs the real server beside an empty database, on a simulated network and clock.
 pub fn with_server(scene: fn()) { test_db.run(main.main, database.Migrations.steps, scene) }
+
+const old_schemes: Sql = embed "old_schemes.sql"
+
+// The same, beside a database from before operators could read schemes. The server runs the
+// later migrations as it starts.
+pub fn with_old_schemes(scene: fn()) {
+  test_db.run(main.main, database.Migrations.steps[..20], inserts: [old_schemes], scene)
+}
 
 pub fn with_token(name: Str, token: Str) -> TestClient {
   as_user(name).with_header("authorization", "Bearer {token}")
