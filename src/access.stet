@@ -13,6 +13,7 @@ import server/row_ids { Id }
 import server/tables
 import server/verbs
 import ./geometry { Point }
+import ./scheme { Entry }
 import ./service_time { Seconds }
 
 // ## Callers
@@ -223,3 +224,31 @@ pub Schemes is row_ids.Table {
 }
 
 pub fn schemes(_: Planner) -> sql.Writable<Schemes, sql.Everyone> { Schemes.rows() }
+
+// The stops that each made scheme took from each route. Only the database adds these.
+type SchemeStops {}
+SchemeStops is tables.Shared { name = "scheme_stop" }
+
+fn own_scheme_stops(reader: Reader) -> sql.Rows<SchemeStops> {
+  SchemeStops.rows()
+    .read_only()
+    .where("route_id in (select route.id from {visible_routes(reader)})")
+}
+
+pub data SchemeRow is Row { id: Int, name: Text, changes: json.AsText<List<Entry>>, report: Text? }
+
+// An operator has the made schemes that took a stop from one of its routes, and of each only the
+// changes that did. Careful: `report` is still the whole scheme's.
+pub fn visible_schemes(reader: Reader) -> sql.Rows<SchemeRow> {
+  if reader.staff is not none { return "select * from {Schemes.rows()}" }
+  own = own_scheme_stops(reader)
+  """
+    select id, name, report, (
+        select coalesce(jsonb_agg(listed.change order by listed.at), '[]')
+        from jsonb_array_elements(scheme.changes) with ordinality as listed (change, at)
+        where (listed.change ->> 'stop_id')::int8 in (
+          select scheme_stop.stop_id from {own} where scheme_stop.scheme_id = scheme.id)) as changes
+    from {Schemes.rows()}
+    where report is not null and id in (select scheme_stop.scheme_id from {own})
+    """
+}

@@ -46,8 +46,11 @@ pub data Operator { id: Int, client: TestClient }
 
 pub fn add_operator(name: Str) -> Operator {
   id = create("/accounts", json.object().put("name", name).put("role", "operator").finish())
-  token = planner().post("/accounts/{id}/token", "").text_at("token")
-  Operator { id, client: with_token(name, token) }
+  Operator { id, client: sign_in(name, id) }
+}
+
+pub fn sign_in(name: Str, account_id: Int) -> TestClient {
+  with_token(name, planner().post("/accounts/{account_id}/token", "").text_at("token"))
 }
 
 // The stop stands `east` meters along one street, and `north` meters off it.

@@ -10,7 +10,8 @@ import server/two_worlds
 import ./helpers {
   add_interchange, add_operator, add_pattern, add_route, add_stop, add_trip, all_rows, calls_of,
   connect, connection_json, merge_stop, pattern_json, planner, remove_stop, retime, route_json,
-  stop_json, trip_json, with_server, add_scheme, apply_scheme, merging, removing,
+  stop_json, trip_json, with_server, add_scheme, apply_scheme, merging, removing, changes_json,
+  scheme_json,
 }
 
 with scenarios
@@ -378,15 +379,32 @@ fn set_up_operator(name: Str) -> Customer {
     staff: [planner()],
     staff_only: [
       "POST PUT DELETE /*", "/accounts/*", "/stops/:id/merge-preview", "/stops/:id/removal-preview",
-      "/schemes/*",
+      "/schemes/:id/report",
     ],
   }
+}
+
+// The same, with two pages of schemes to read. The search below is far slower with these.
+fn set_up_reader(name: Str) -> Customer {
+  customer = set_up_operator(name)
+  client = customer.people[0]
+  route = client.get("/routes").int_at("items.0.id")
+  ends = client.get("/stops")
+  for i in 0..2 {
+    thinned = add_stop("{name} thinned {i}", 0)
+    _ = add_pattern(route, [ends.int_at("items.0.id"), thinned, ends.int_at("items.1.id")])
+    body = scheme_json(changes_json([removing(thinned)]), name)
+    expect apply_scheme(helpers.create("/schemes", body)).status() == 200
+  }
+
+  _ = client.get("/schemes?after={client.get("/schemes?limit=1").text_at("next")}")
+  customer
 }
 
 // This finds each request by itself, including any that's added later.
 test "an operator reads only its own lines, and changes nothing" {
   set_time_limit(10m)
-  access_test.run(with_server, set_up_operator)
+  access_test.run(with_server, set_up_reader)
 }
 
 // Something that a planner does to Bo's lines alone.

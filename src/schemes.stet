@@ -7,7 +7,7 @@ import server/http { Created }
 import server/row
 import server/row_ids { Id }
 import server/verbs { Verbs }
-import ./access { Planner, Schemes }
+import ./access { Planner, Reader, SchemeRow, Schemes }
 import ./consolidation { RemovalQuery }
 import ./fields { Name, Paging }
 import ./refusal
@@ -43,19 +43,25 @@ data Scheme is Json, Row {
 Status is Row
 
 // This leaves out the reports, which may be many megabytes each.
-fn all(planner: Planner) -> sql.Rows<Scheme> {
+fn with_status(schemes: sql.Rows<SchemeRow>) -> sql.Rows<Scheme> {
   """
     select id, name, changes, case when report is null then 'draft' else 'made' end as status
-    from {access.schemes(planner)}
+    from {schemes} s
     """
 }
 
-fn list_schemes(planner: Planner, paging: Paging) -> Page<Scheme> {
-  db.page<Scheme>(all(planner), "id", paging.page())
+fn visible(reader: Reader) -> sql.Rows<Scheme> { with_status(access.visible_schemes(reader)) }
+
+fn all(planner: Planner) -> sql.Rows<Scheme> {
+  with_status("select * from {access.schemes(planner)}")
 }
 
-fn show_scheme(planner: Planner, id: Int) -> Scheme {
-  error.found(db.find<Scheme>(all(planner), id))
+fn list_schemes(reader: Reader, paging: Paging) -> Page<Scheme> {
+  db.page<Scheme>(visible(reader), "id", paging.page())
+}
+
+fn show_scheme(reader: Reader, id: Int) -> Scheme {
+  error.found(db.find<Scheme>(visible(reader), id))
 }
 
 data NewScheme is Json { name: Name, changes: Entries }

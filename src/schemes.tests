@@ -369,20 +369,3 @@ test "a made scheme is kept, and its report outlasts what it names" {
     expect planner().get("/schemes").json_at("items") == "[{shown}]"
   })
 }
-
-test "the route's operator is refused each request about schemes" {
-  with_server(() => {
-    net = helpers.add_interchange()
-    (ann, id) = (net.ann.client, add_scheme([removing(net.b)]))
-    replies = [
-      ann.post("/schemes", scheme_json(changes_json([removing(net.b)]))),
-      ann.get("/schemes"),
-      ann.get("/schemes/{id}"),
-      ann.get("/schemes/{id}/report"),
-      ann.post("/schemes/{id}/apply", ""),
-      ann.delete("/schemes/{id}"),
-    ]
-
-    for reply in replies { expect reply.status() == 403 }
-  })
-}

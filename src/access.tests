@@ -1,0 +1,208 @@
+// What an operator may read of schemes.
+import keys { KeyChecks }
+import server/scenarios { Reply, TestClient, kill, start }
+import ./helpers {
+  Operator, add_operator, add_pattern, add_route, add_scheme, add_trip, apply_scheme, changes_json,
+  merging, planner, removing, route_json, scheme_json, with_server,
+}
+import ./rewrite { Change }
+
+with scenarios
+with Keys, KeyChecks = helpers.test_keys()
+
+fn lettered(code: Str, east: Int, north: Int = 0) -> Int {
+  helpers.create("/stops", helpers.stop_json(code, east, 90, north))
+}
+
+data Line { route: Int, pattern: Int, trip: Int }
+
+// Adds a route with one pattern and one trip, which leaves so many minutes past eight.
+fn add_line(code: Str, operator: Operator, stop_ids: [Int], minute: Int = 0) -> Line {
+  route = add_route(code, operator)
+  pattern = add_pattern(route, stop_ids)
+  calls = List.filled_by(stop_ids.size, i => "{stop_ids[i]} 08:{(minute + i).zero_pad(2)}")
+  Line { route, pattern, trip: add_trip(pattern, calls.join(", "), code) }
+}
+
+// North's 55 calls at A to F, and South's 71 at P, Q and R.
+data Town {
+  north: Operator,
+  south: Operator,
+  a: Int,
+  b: Int,
+  c: Int,
+  d: Int,
+  e: Int,
+  f: Int,
+  p: Int,
+  q: Int,
+  r: Int,
+  line_55: Line,
+  line_71: Line,
+}
+
+fn add_town() -> Town {
+  (north, south) = (add_operator("North"), add_operator("South"))
+  (a, b, c) = (lettered("A", 0), lettered("B", 100), lettered("C", 200))
+  (d, e, f) = (lettered("D", 300), lettered("E", 400), lettered("F", 900))
+  (p, q, r) = (lettered("P", 0, 2000), lettered("Q", 100, 2000), lettered("R", 900, 2000))
+  line_55 = add_line("55", north, [a, b, c, d, e, f])
+  line_71 = add_line("71", south, [p, q, r])
+  Town { north, south, a, b, c, d, e, f, p, q, r, line_55, line_71 }
+}
+
+fn Town.thinning(self) -> List<Change> { [merging(@b, @c), removing(@e)] }
+
+fn make(changes: [Change]) -> Int {
+  id = add_scheme(changes)
+  expect apply_scheme(id).status() == 200
+  id
+}
+
+fn listed(client: TestClient) -> List<Int> {
+  page = client.get("/schemes")
+  List.filled_by(page.int_at("items.size"), i => page.int_at("items.{i}.id"))
+}
+
+// The client lists the scheme, and reads it by its id, with just these changes.
+fn expect_shown(client: TestClient, id: Int, changes: [Change]) {
+  shown = "\{\"id\":{id},\"name\":\"Main street\",\"changes\":{changes_json(changes)},\"status\":\"made\"\}"
+  expect client.get("/schemes/{id}").body == shown
+  expect client.get("/schemes").contains(shown)
+}
+
+fn expect_hidden(client: TestClient, id: Int) {
+  expect not listed(client).has(id)
+  for suffix in [""] {
+    (hidden, missing) = (client.get("/schemes/{id}{suffix}"), client.get("/schemes/9999{suffix}"))
+    expect hidden.status() == 404 and hidden.body == missing.body
+  }
+}
+
+// ## Which schemes
+
+test "an operator reads a scheme that changes its line once it's made, and not before" {
+  with_server(() => {
+    town = add_town()
+    (north, id) = (town.north.client, add_scheme(town.thinning()))
+    expect listed(north) == []
+    expect_hidden(north, id)
+
+    expect apply_scheme(id).status() == 200
+    expect listed(north) == [id]
+    expect_shown(north, id, town.thinning())
+  })
+}
+
+test "each operator lists only the schemes that changed its own lines" {
+  with_server(() => {
+    town = add_town()
+    (north, south) = (town.north.client, town.south.client)
+    first = make(town.thinning())
+    expect listed(south) == []
+    expect_hidden(south, first)
+
+    (second, third) = (make([removing(town.q)]), make([removing(lettered("Z", 0))]))
+    expect listed(north) == [first] and listed(south) == [second]
+    expect listed(planner()) == [first, second, third]
+    for id in [second, third] { expect_hidden(north, id) }
+  })
+}
+
+test "a scheme that was refused is still a hidden draft" {
+  with_server(() => {
+    town = add_town()
+    id = add_scheme([removing(town.e), merging(town.b, town.d)])
+    expect apply_scheme(id).status() == 409
+    expect_hidden(town.north.client, id)
+  })
+}
+
+test "an operator can't post, delete or apply a scheme" {
+  with_server(() => {
+    town = add_town()
+    (north, made, draft) =
+      (town.north.client, make(town.thinning()), add_scheme([removing(town.d)]))
+    expect north.post("/schemes", scheme_json(changes_json([removing(town.d)]))).status() == 403
+    for id in [made, draft] {
+      expect north.delete("/schemes/{id}").status() == 403
+      expect north.post("/schemes/{id}/apply", "").status() == 403
+    }
+
+    expect planner().get("/schemes/{draft}").text_at("status") == "draft"
+  })
+}
+
+test "hidden schemes take no room on an operator's page" {
+  set_time_limit(2m)
+  with_server(() => {
+    town = add_town()
+    for _ in 0..250 { _ = add_scheme([removing(town.d)]) }
+    id = make(town.thinning())
+    shown = planner().get("/schemes/{id}").body
+    expect town.north.client.get("/schemes").body == "\{\"items\":[{shown}]\}"
+  })
+}
+
+test "an operator's list pages by id, whichever scheme was made first" {
+  with_server(() => {
+    town = add_town()
+    north = town.north.client
+    ids = [town.b, town.q, town.d].map(stop => add_scheme([removing(stop)]))
+    for id in reverse ids { expect apply_scheme(id).status() == 200 }
+    _ = add_scheme([removing(town.e)])
+
+    page = north.get("/schemes?limit=1")
+    expect page.json_at("items") == "[{north.get("/schemes/{ids[0]}").body}]"
+    expect north.get("/schemes?limit=1&after={page.text_at("next")}").body
+      == "\{\"items\":[{north.get("/schemes/{ids[2]}").body}]\}"
+  })
+}
+
+test "a scheme goes with its route to another operator, and outlasts all but the route" {
+  with_server(() => {
+    town = add_town()
+    (north, south, line) = (town.north.client, town.south.client, town.line_55)
+    id = make(town.thinning())
+    expect planner().put("/routes/{line.route}", route_json("55", town.south.id)).status() == 200
+    expect_hidden(north, id)
+
+    expect planner().delete("/trips/{line.trip}").status() == 204
+    expect planner().delete("/patterns/{line.pattern}").status() == 204
+    expect_shown(south, id, town.thinning())
+
+    expect planner().delete("/routes/{line.route}").status() == 204
+    expect_hidden(south, id)
+    expect_shown(planner(), id, town.thinning())
+  })
+}
+
+// ## Its own part
+
+test "of a scheme on several operators' lines, each sees the changes to its own" {
+  with_server(() => {
+    town = add_town()
+    (x, unused) = (lettered("X", 210), lettered("Z", 0))
+    _ = add_line("72", town.south, [town.p, x, town.b])
+    (of_both, of_north) = (merging(town.b, town.c), removing(town.e))
+
+    // X is merged into a stop of North's, but that does nothing to North's line.
+    (into_c, of_south) = (merging(x, town.c), removing(town.q))
+    changes = [of_north, into_c, removing(unused), of_both, of_south]
+    id = make(changes)
+    expect_shown(town.north.client, id, [of_north, of_both])
+    expect_shown(town.south.client, id, [into_c, of_both, of_south])
+    expect_shown(planner(), id, changes)
+  })
+}
+
+// ## Schemes from before the upgrade
+
+test "an operator reads the schemes that an older build made" {
+  helpers.with_old_schemes(() => {
+    (north, south) = (helpers.sign_in("North", 2), helpers.sign_in("South", 3))
+    expect listed(north) == [1] and listed(south) == [2]
+    expect_shown(north, 1, [merging(2, 3), removing(5)])
+    for id in [2, 3] { expect_hidden(north, id) }
+  })
+}
