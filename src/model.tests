@@ -350,6 +350,11 @@ fn World.work_out(self, changes: [Change]) -> Outcome {
 // The network at the scheme's end, whether or not it's allowed.
 pub fn World.after_scheme(self, changes: [Change]) -> World { @work_out(changes).end }
 
+fn is_noticed(moved: MovedConnection) -> Bool {
+  [moved.before.from, moved.before.to].map(at => (at?.stop_id, at?.time))
+    != [moved.after.from, moved.after.to].map(at => (at?.stop_id, at?.time))
+}
+
 // A stop's code is taken to be S and its id, and its name to be Street.
 pub fn World.scheme_report(self, changes: [Change]) -> SchemeReport {
   Outcome { end, changes: shown, heirs } = @work_out(changes)
@@ -383,10 +388,49 @@ pub fn World.scheme_report(self, changes: [Change]) -> SchemeReport {
     trips: @trips
       .filter(it => end.trip(it.id) != it)
       .map(it => trip_report(it, end.trip(it.id).pattern_id, end.trip(it.id).calls)),
-    moved_connections: views.filter(it => {
-      [it.before.from, it.before.to].map(at => (at?.stop_id, at?.time))
-        != [it.after.from, it.after.to].map(at => (at?.stop_id, at?.time))
-    }),
+    moved_connections: views.filter(is_noticed),
     too_tight,
+  }
+}
+
+// ## An operator's part of a scheme
+// Each is asked of the network before the scheme, for an operator that has these routes.
+
+// The changes that take a stop from one of its patterns. It can read the scheme if there are any.
+pub fn World.own_changes(self, changes: [Change], route_ids: [Int]) -> List<Change> {
+  changes.filter(change => {
+    @patterns.any(it => route_ids.has(it.route_id) and it.stop_ids.has(change.stop_id))
+  })
+}
+
+// What the operator gets for this connection from GET /connections.
+fn World.own_view(self, link: Link, route_ids: [Int]) -> View {
+  var view = @view(link)
+  if not route_ids.has(@route_of(link.from.trip_id)) { view.from = none }
+  if not route_ids.has(@route_of(link.to.trip_id)) { view.to = none }
+  if view.from is none or view.to is none {
+    view.gap_seconds = none
+    view.walk_seconds = none
+  }
+
+  view
+}
+
+pub fn World.own_report(self, changes: [Change], route_ids: [Int]) -> SchemeReport {
+  (whole, end) = (@scheme_report(changes), @after_scheme(changes))
+  going = @own_changes(changes, route_ids).map(it => it.stop_id)
+  views = List.filled_by(@links.size, i => MovedConnection {
+    before: @own_view(@links[i], route_ids),
+    after: end.own_view(end.links[i], route_ids),
+  })
+
+  SchemeReport {
+    is_allowed: true,
+    refusals: [],
+    changes: whole.changes.filter(it => going.has(it.stop_id)),
+    patterns: whole.patterns.filter(it => route_ids.has(it.route_id)),
+    trips: whole.trips.filter(it => route_ids.has(@route_of(it.id.value))),
+    moved_connections: views.filter(is_noticed),
+    too_tight: [],
   }
 }

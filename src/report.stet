@@ -206,4 +206,4 @@ fn has_moved(change: ConnectionChange) -> Bool {
   differ(change.before.from, change.after.from) or differ(change.before.to, change.after.to)
 }
 
-fn differ(a: End, b: End) -> Bool { a.stop_id != b.stop_id or a.time != b.time }
+pub fn differ(a: End, b: End) -> Bool { a.stop_id != b.stop_id or a.time != b.time }
