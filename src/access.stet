@@ -49,6 +49,11 @@ Authority is auth.TenantKind { name = "authority" }
 // A planner or an operator.
 pub type Reader = MaybeStaff<Caller>
 
+// For a read that does more for a planner than for an operator.
+pub fn as_planner(reader: Reader, edit tx: Tx) -> Planner? {
+  Planner.admit(try reader.staff, (), edit tx)
+}
+
 // In order of rank, since the library knows a role by its number.
 pub type Role = operator | planner
 pub Role is Json
@@ -238,7 +243,7 @@ fn own_scheme_stops(reader: Reader) -> sql.Rows<SchemeStops> {
 pub data SchemeRow is Row { id: Int, name: Text, changes: json.AsText<List<Entry>>, report: Text? }
 
 // An operator has the made schemes that took a stop from one of its routes, and of each only the
-// changes that did. Careful: `report` is still the whole scheme's.
+// changes that did. Careful: `report` is still whole, until own_report.narrow has had it.
 pub fn visible_schemes(reader: Reader) -> sql.Rows<SchemeRow> {
   if reader.staff is not none { return "select * from {Schemes.rows()}" }
   own = own_scheme_stops(reader)
@@ -251,4 +256,14 @@ pub fn visible_schemes(reader: Reader) -> sql.Rows<SchemeRow> {
     from {Schemes.rows()}
     where report is not null and id in (select scheme_stop.scheme_id from {own})
     """
+}
+
+// The route of each trip at an end of a connection that a made scheme moved.
+pub type SchemeTrips {}
+SchemeTrips is tables.Shared { name = "scheme_trip" }
+
+pub fn visible_scheme_trips(reader: Reader) -> sql.Rows<SchemeTrips> {
+  all = SchemeTrips.rows().read_only()
+  if reader.staff is not none { return all }
+  all.where("route_id in (select route.id from {visible_routes(reader)})")
 }

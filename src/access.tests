@@ -1,9 +1,11 @@
 // What an operator may read of schemes.
 import keys { KeyChecks }
 import server/scenarios { Reply, TestClient, kill, start }
+import server/test_db
+import ./connections
 import ./helpers {
   Operator, add_operator, add_pattern, add_route, add_scheme, add_trip, apply_scheme, changes_json,
-  merging, planner, removing, route_json, scheme_json, with_server,
+  merging, planner, removing, route_json, scheme_json, with_server, calls_at, connect, ids_at,
 }
 import ./rewrite { Change }
 
@@ -73,10 +75,32 @@ fn expect_shown(client: TestClient, id: Int, changes: [Change]) {
 
 fn expect_hidden(client: TestClient, id: Int) {
   expect not listed(client).has(id)
-  for suffix in [""] {
+  for suffix in ["", "/report"] {
     (hidden, missing) = (client.get("/schemes/{id}{suffix}"), client.get("/schemes/9999{suffix}"))
     expect hidden.status() == 404 and hidden.body == missing.body
   }
+}
+
+fn report_of(client: TestClient, id: Int) -> Reply {
+  reply = client.get("/schemes/{id}/report")
+  expect reply.status() == 200
+  reply
+}
+
+// One field of each item of a report's list.
+fn fields(report: Reply, list: Str, field: Str) -> List<Text> {
+  List.filled_by(report.int_at("{list}.size"), i => report.text_at("{list}.{i}.{field}"))
+}
+
+// The ends of a connection that are shown, and its gap and its walk if they are.
+fn connection_at(report: Reply, path: Str) -> Text {
+  view = json.decode<connections.View>(report.json_at(path))
+  var parts = List<Text>()
+  if view.from is some(end) { parts.push("from {end.stop_id} {end.time}") }
+  if view.to is some(end) { parts.push("to {end.stop_id} {end.time}") }
+  if view.gap_seconds is some(seconds) { parts.push("gap {seconds}") }
+  if view.walk_seconds is some(seconds) { parts.push("walk {seconds}") }
+  parts.join(", ")
 }
 
 // ## Which schemes
@@ -91,6 +115,14 @@ test "an operator reads a scheme that changes its line once it's made, and not b
     expect apply_scheme(id).status() == 200
     expect listed(north) == [id]
     expect_shown(north, id, town.thinning())
+
+    Town { a, b, c, d, e, f, .. } = town
+    report = report_of(north, id)
+    expect fields(report, "changes", "stop_code") == ["B", "E"]
+    expect ids_at(report, "patterns.0.after") == [a, c, d, f]
+    expect calls_at(report, "trips.0.before") == "{b} 08:01, {c} 08:02, {d} 08:03, {e} 08:04"
+    expect calls_at(report, "trips.0.after") == "{c} 08:02, {d} 08:03"
+    expect report.body == report_of(planner(), id).body
   })
 }
 
@@ -170,6 +202,7 @@ test "a scheme goes with its route to another operator, and outlasts all but the
     expect planner().delete("/trips/{line.trip}").status() == 204
     expect planner().delete("/patterns/{line.pattern}").status() == 204
     expect_shown(south, id, town.thinning())
+    expect report_of(south, id).body == report_of(planner(), id).body
 
     expect planner().delete("/routes/{line.route}").status() == 204
     expect_hidden(south, id)
@@ -177,7 +210,108 @@ test "a scheme goes with its route to another operator, and outlasts all but the
   })
 }
 
+test "a pattern with no trips counts, even if it's united into another" {
+  with_server(() => {
+    town = add_town()
+    Town { a, b, c, d, e, f, .. } = town
+    (north, x) = (town.north.client, lettered("X", 100, 20))
+    second = add_pattern(town.line_55.route, [a, x, b, c, d, e, f])
+    id = make([removing(x)])
+    expect listed(north) == [id]
+
+    (list, report) = (north.get("/schemes"), report_of(north, id))
+    expect report.json_at("trips") == "[]" and fields(report, "patterns", "id") == ["{second}"]
+    expect ids_at(report, "patterns.0.after") == [a, b, c, d, e, f]
+    expect report.int_at("patterns.0.united_into") == town.line_55.pattern
+
+    expect helpers.remove_stop(d).status() == 200
+    expect planner().delete("/trips/{town.line_55.trip}").status() == 204
+    kill()
+    start([])
+    expect north.get("/schemes").body == list.body and report_of(north, id).body == report.body
+  })
+}
+
 // ## Its own part
+
+test "an operator sees all of a connection between two of its own lines" {
+  with_server(() => {
+    town = add_town()
+    (north, b, c) = (town.north.client, town.b, town.c)
+    line_56 = add_line("56", town.north, [b, lettered("G", 100, 900)], minute: 5)
+    _ = connect((town.line_55.trip, b), (line_56.trip, b))
+    id = make([merging(b, c)])
+    expect listed(north) == [id]
+
+    report = report_of(north, id)
+    expect fields(report, "patterns", "id") == ["{town.line_55.pattern}", "{line_56.pattern}"]
+    expect fields(report, "trips", "code") == ["55", "56"]
+    expect report.int_at("moved_connections.size") == 1
+    expect connection_at(report, "moved_connections.0.before")
+      == "from {b} 08:01:00, to {b} 08:05:00, gap 240, walk 0"
+    expect connection_at(report, "moved_connections.0.after")
+      == "from {c} 08:02:00, to {c} 08:05:00, gap 180, walk 0"
+  })
+}
+
+test "an operator sees only its own end of a connection with another's line, and only if it moved" {
+  with_server(() => {
+    town = add_town()
+    Town { b, c, d, p, .. } = town
+    line_72 = add_line("72", town.south, [b, p], minute: 9)
+    (both_move, one_moves) = (
+      connect((town.line_55.trip, b), (line_72.trip, b)),
+      connect((town.line_55.trip, d), (line_72.trip, b)),
+    )
+
+    id = make([merging(b, c)])
+    north = report_of(town.north.client, id)
+    expect fields(north, "patterns", "id") == ["{town.line_55.pattern}"]
+    expect fields(north, "trips", "code") == ["55"]
+    expect fields(north, "moved_connections", "after.id") == ["{both_move}"]
+    expect connection_at(north, "moved_connections.0.before") == "from {b} 08:01:00"
+    expect connection_at(north, "moved_connections.0.after") == "from {c} 08:02:00"
+
+    south = report_of(town.south.client, id)
+    expect fields(south, "trips", "code") == ["72"]
+    expect fields(south, "moved_connections", "after.id") == ["{both_move}", "{one_moves}"]
+    expect connection_at(south, "moved_connections.1.before") == "to {b} 08:09:00"
+    expect south.json_at("moved_connections.1.after")
+      == town.south.client.get("/connections/{one_moves}").body
+  })
+}
+
+test "an end on a line that the scheme left alone stays its operator's, even once that's deleted" {
+  with_server(() => {
+    town = add_town()
+    (north, b, c, g) = (town.north.client, town.b, town.c, lettered("G", 150))
+    onward = [town.north, town.south].map(it => add_line("56", it, [g, town.p], minute: 9))
+    links = onward.map(line => connect((town.line_55.trip, b), (line.trip, g)))
+    id = make([merging(b, c)])
+    expect_hidden(town.south.client, id)
+
+    report = report_of(north, id)
+    expect connection_at(report, "moved_connections.0.after")
+      == "from {c} 08:02:00, to {g} 08:09:00, gap 420, walk 50"
+    expect connection_at(report, "moved_connections.1.after") == "from {c} 08:02:00"
+
+    for link in links {
+      expect planner().delete("/connections/{link}").status() == 204
+    }
+
+    for line in onward + [town.line_55] {
+      expect planner().delete("/trips/{line.trip}").status() == 204
+      expect planner().delete("/patterns/{line.pattern}").status() == 204
+    }
+
+    expect report_of(north, id).body == report.body
+
+    // Once the route has passed to South, so has that end.
+    expect planner().put("/routes/{onward[0].route}", route_json("56", town.south.id)).status()
+      == 200
+    expect connection_at(report_of(north, id), "moved_connections.0.after") == "from {c} 08:02:00"
+  })
+}
 
 test "of a scheme on several operators' lines, each sees the changes to its own" {
   with_server(() => {
@@ -193,6 +327,8 @@ test "of a scheme on several operators' lines, each sees the changes to its own"
     expect_shown(town.north.client, id, [of_north, of_both])
     expect_shown(town.south.client, id, [into_c, of_both, of_south])
     expect_shown(planner(), id, changes)
+    expect fields(report_of(town.north.client, id), "changes", "stop_code") == ["E", "B"]
+    expect fields(report_of(town.south.client, id), "changes", "stop_code") == ["X", "B", "Q"]
   })
 }
 
@@ -204,5 +340,14 @@ test "an operator reads the schemes that an older build made" {
     expect listed(north) == [1] and listed(south) == [2]
     expect_shown(north, 1, [merging(2, 3), removing(5)])
     for id in [2, 3] { expect_hidden(north, id) }
+
+    kept = test_db.rows("select report from scheme order by id").map(row => row[0])
+    for id in [1, 2] { expect report_of(planner(), id).body == kept[id - 1] }
+    expect report_of(north, 1).body == kept[0]
+
+    // The second is with a trip that was deleted before the upgrade, and the third is with North's.
+    report = report_of(south, 2)
+    expect List.filled_by(3, i => connection_at(report, "moved_connections.{i}.after"))
+      == ["from 9 08:02:00, to 9 09:00:00, gap 3480, walk 0", "from 9 08:02:00", "from 9 08:02:00"]
   })
 }

@@ -379,7 +379,6 @@ fn set_up_operator(name: Str) -> Customer {
     staff: [planner()],
     staff_only: [
       "POST PUT DELETE /*", "/accounts/*", "/stops/:id/merge-preview", "/stops/:id/removal-preview",
-      "/schemes/:id/report",
     ],
   }
 }

@@ -10,6 +10,7 @@ import server/verbs { Verbs }
 import ./access { Planner, Reader, SchemeRow, Schemes }
 import ./consolidation { RemovalQuery }
 import ./fields { Name, Paging }
+import ./own_report
 import ./refusal
 import ./scheme { Entries, Entry }
 import ./scheme_plan { SchemePlan }
@@ -94,16 +95,36 @@ fn delete_scheme(planner: Planner, edit tx: Tx, id: Int) {
   tx.must_change("delete from {access.schemes(planner)} where id = {id}")
 }
 
+fn show_report(reader: Reader, edit tx: Tx, id: Int) -> http.Response {
+  body = match access.as_planner(reader, edit tx) {
+    some(planner) => whole_report(planner, edit tx, id)
+    none => json.encode(operators_report(reader, edit tx, id))
+  }
+
+  http.json(200, body)
+}
+
 // A made scheme's report is sent as it was kept, so not even a later build changes it.
-fn show_report(planner: Planner, edit tx: Tx, id: Int) -> http.Response {
+fn whole_report(planner: Planner, edit tx: Tx, id: Int) -> Text {
   kept = tx.one<Text>(
     "select report from {access.schemes(planner)} where id = {id} and report is not null"
   )
-  if take kept is some(report) { return http.json(200, report) }
+  if take kept is some(report) { return report }
 
   draft = find_draft(planner, edit tx, id)
   report = SchemeReport(make_plan(planner, edit tx, draft), load_signs(planner, edit tx, draft))
-  http.json(200, json.encode(report))
+  json.encode(report)
+}
+
+fn operators_report(reader: Reader, edit tx: Tx, id: Int) -> SchemeReport {
+  kept = error.found(tx.one<Text>("""
+    select report from {access.visible_schemes(reader)} s where id = {id} and report is not null
+    """))
+  whole = json.decode_saved<SchemeReport>(kept) catch _ { panic("a kept report can be read back") }
+  route_ids = tx.all<Int>("select id from {access.visible_routes(reader)}")
+  trip_ids =
+    tx.all<Int>("select trip_id from {access.visible_scheme_trips(reader)} where scheme_id = {id}")
+  own_report.narrow(whole, Set.of(route_ids), Set.of(trip_ids))
 }
 
 // A scheme may remove stops, so this request has to be as plain as a removal's.
