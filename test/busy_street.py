@@ -34,6 +34,11 @@ def thin_street(name, change_count, call_count, route_count):
     seconds = time.monotonic() - start
     assert timed("GET", f"{path}/report") == preview
 
+    # All of the lines are this operator's, so its part is the whole.
+    token = send("POST", f"/accounts/{operator}/token", expect=201)["token"]
+    assert timed("GET", "/schemes", token=token)["items"] == [send("GET", path)]
+    assert timed("GET", f"{path}/report", token=token) == preview
+
     left = [call for i, call in enumerate(calls(stops, 300)) if i not in going]
     assert send("GET", f"/trips/{routes[-1][0]}")["calls"] == left
     stored = {connection["id"]: connection for connection in read_all("/connections")}

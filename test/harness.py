@@ -19,10 +19,11 @@ def send(method, path, body=None, expect=200, token=TOKEN):
     return json.loads(text) if text else None
 
 
-def timed(method, path, body=None, expect=200):
+def timed(method, path, body=None, expect=200, token=TOKEN):
     start = time.monotonic()
-    reply = send(method, path, body, expect)
-    print(f"{time.monotonic() - start:6.2f} s  {method} {path}", flush=True)
+    reply = send(method, path, body, expect, token)
+    caller = "" if token == TOKEN else ", as an operator"
+    print(f"{time.monotonic() - start:6.2f} s  {method} {path}{caller}", flush=True)
     return reply
 
 
