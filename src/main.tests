@@ -277,6 +277,35 @@ test "nobody sees a scheme half made" {
   })
 }
 
+test "an operator can read a scheme from the moment that it's made, and not before" {
+  set_time_limit(5m)
+  with_server(() => {
+    net = add_interchange()
+    id = add_scheme([merging(net.b, net.c)])
+    paths: List<Text> = ["/schemes", "/schemes/{id}", "/schemes/{id}/report"]
+    set_peer("sql", :slow(200ms))
+    (made, seen) = tasks.all(
+      () => apply_scheme(id),
+      () => tasks.map_index(paths.size, i => {
+        var sightings = Set<Bool>()
+        until = Clock.now() + 15s
+        while Clock.now() < until {
+          // Her stop goes just as the scheme is made.
+          had_gone = net.ann.client.get("/stops/{net.b}").status() == 404
+          is_shown = net.ann.client.get(paths[i]).contains("merge")
+          has_gone = net.ann.client.get("/stops/{net.b}").status() == 404
+          expect if is_shown { has_gone } else { not had_gone }
+          sightings.add(is_shown)
+        }
+
+        sightings
+      }),
+    )
+
+    expect made.status() == 200 and seen.all(it => it.size == 2)
+  })
+}
+
 // ## The database's own rules
 
 // Sends a statement that no handler would, which the named rule has to refuse.
@@ -445,6 +474,27 @@ test "an operator can't tell what happens to another's lines, even one that it c
       expect reply.status() < 300
       reply
     })
+  })
+}
+
+// The scheme also merges Bo's end of their connection, or else it doesn't.
+test "an operator can't tell what a scheme that it reads did to another's lines" {
+  set_time_limit(10m)
+  does_own_end_move = each(false, true)
+  two_worlds.run(with_server, worlds => {
+    net = add_interchange()
+    _ = connect((net.feeder, net.b), (net.onward, net.x))
+    own = if does_own_end_move { merging(net.b, net.c) } else { removing(net.d) }
+    other = merging(net.x, add_stop("Z", 410))
+    _ = worlds.secretly_either(
+      owner: net.bo.client,
+      outsiders: [net.ann.client],
+      () => apply_scheme(add_scheme([other, own])),
+      () => apply_scheme(add_scheme([own])),
+    )
+
+    expect net.ann.client.get("/schemes/1/report").status() == 200
+    worlds.also_get(["/schemes/1", "/schemes/1/report"])
   })
 }
 

@@ -226,6 +226,27 @@ fn make_scheme(world: World, id: Int, changes: [Change]) -> World {
   world.after_scheme(changes)
 }
 
+// A made scheme, and the network that it was made on.
+data Made { id: Int, before: World, changes: List<Change> }
+
+fn expect_own_schemes(client: TestClient, route_ids: [Int], ids: [Int], made: [Made]) {
+  var items = List<Text>()
+  for id in ids {
+    (shown, report) = (client.get("/schemes/{id}"), client.get("/schemes/{id}/report"))
+    own = made.first_where(it => it.id == id and it.before.own_changes(it.changes, route_ids) != [])
+    if own is some(it) {
+      expect shown.json_at("changes")
+        == helpers.changes_json(it.before.own_changes(it.changes, route_ids))
+      expect report.body == json.encode(it.before.own_report(it.changes, route_ids))
+      items.push(shown.body)
+    } else {
+      expect shown.status() == 404 and report.status() == 404
+    }
+  }
+
+  expect client.get("/schemes").json_at("items") == "[{items.join(",")}]"
+}
+
 // All are drafted first, so a later one may find its stops gone, or remembering more bearings.
 test "each scheme on a drawn network stores just what the model and its report say" (seed: u64) {
   set_time_limit(5m)
@@ -236,17 +257,30 @@ test "each scheme on a drawn network stores just what the model and its report s
   })
 
   with_drawn_ids(() => {
-    _ = add_world(world)
+    operators = add_world(world)
     ids = schemes.map(changes => helpers.add_scheme(changes))
-    var records = Map<Int, Text>()
+    var records = Map<Int, Text>(), made = List<Made>()
     for i, changes in schemes {
       report = world.scheme_report(changes)
-      if report.is_allowed { records[ids[i]] = json.encode(report) }
+      if report.is_allowed {
+        records[ids[i]] = json.encode(report)
+        made.push(Made { id: ids[i], before: world, changes })
+      }
+
       world = make_scheme(world, ids[i], changes)
       expect stored_world() == world
     }
 
     for id, record in records { expect planner().get("/schemes/{id}/report").body == record }
+    for i, it in operators {
+      expect_own_schemes(it.client, [first_route_id + i], ids, made)
+    }
+
+    // The second operator's route passes to the first.
+    (heir, passed) = (operators[0], first_route_id + 1)
+    expect planner().put("/routes/{passed}", helpers.route_json("1", heir.id)).status() == 200
+    expect_own_schemes(heir.client, [first_route_id, passed], ids, made)
+    expect_own_schemes(operators[1].client, [], ids, made)
   })
 }
 
@@ -316,6 +350,10 @@ fn expect_scheme_whole_or_nothing(only: [FaultKind] = FaultKind.all, except: [Fa
     reply = simulate(only, except, work: () => client.post("{path}/apply", ""))
     is_made = planner().get(path).text_at("status") == "made"
     expect is_made or reply.end is not :status(200)
+    for operator in [net.ann, net.bo] {
+      expect operator.client.get("{path}/report").status() == if is_made { 200 } else { 404 }
+    }
+
     expect stored_world() == if is_made { copy after } else { copy before }
 
     // Whether or not it was saved, a retry is told what the scheme did.
