@@ -96,6 +96,12 @@ fn delete_scheme(planner: Planner, edit tx: Tx, id: Int) {
 }
 
 fn show_report(reader: Reader, edit tx: Tx, id: Int) -> http.Response {
+  // An operator is only sent a report that has been narrowed, and no draft is worked out for it.
+  claim if reader.staff is none { whole_report never called and make_plan never called }
+  claim before http.json(_, sent) {
+    reader.staff is not none or last own_report.narrow returned part and sent == json.encode(part)
+  }
+
   body = match access.as_planner(reader, edit tx) {
     some(planner) => whole_report(planner, edit tx, id)
     none => json.encode(operators_report(reader, edit tx, id))
