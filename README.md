@@ -3,7 +3,7 @@
 An HTTP service on Postgres, where transit planners merge and remove bus stops. It repairs the route
 patterns, trip times and promised connections that depended on a stop, and refuses a change that
 would break them. A *scheme* makes several changes as one, and keeps the record. Bus operators can
-read their own lines. NOTES.md has the rules in full.
+read their own lines, and what schemes did to them. NOTES.md has the rules in full.
 
 ## Running it
 It needs Postgres 14 or later. `stet release` builds out/main.
@@ -39,7 +39,8 @@ On a new database, this builds two lines that connect, and merges a stop into it
 
 ## Requests
 Each needs a bearer token, except /healthz, which doesn't ask the database. Operators may list and
-read stops, routes, patterns, trips and connections, and the rest is for planners.
+read stops, routes, patterns, trips, connections and schemes, and read a scheme's report. The rest is
+for planners.
 
 | Path | Methods | Body |
 |-|-|-|
@@ -102,6 +103,15 @@ Applying a scheme works it out again. A refused one gets 409 as a merge does, an
 Otherwise all of it is saved, the reply is its report, and its `status` becomes `made`. From then on
 its report stays as it was replied, and applying or deleting it gets 409 `already_made`.
 
+An operator lists and reads the made schemes that changed a pattern of one of its routes. Any other
+gets 404, as does every draft. The replies have the same forms, with only its own part:
+- `changes` has those that took a stop from one of its patterns.
+- `patterns` and `trips` have those of its routes.
+- `moved_connections` has those whose end on one of its trips moved. An end on another operator's
+  line is left out, along with the gap and the walk.
+
+The scheme's `name` is shown as the planner wrote it, to every operator whose line it changed.
+
 ## What's proved, and what isn't
 A change reads part of the network, works out a *plan*, reports it and saves it. The proofs begin
 with the network as it was read, and end at the report's fields and the call that saves. They can't
@@ -150,6 +160,13 @@ Of a scheme:
 - **The report** shows the scheme's plan as exactly as a single change's does. A scheme that
   succeeds replies with the report of the plan that it saved, and passes that report on to be kept.
 
+Of an operator's report, given which routes are its own and which trips at the ends of connections:
+- **Its part.** It has just the kept report's patterns of those routes, their trips, and the changes
+  whose stop they called at. It has just the connections whose end on one of its trips moved, with no
+  other end, and no gap or walk unless both ends are its own.
+- **The reply.** The handler sends an operator no report that hasn't been narrowed like that, and
+  works out no draft for it.
+
 Of the whole server:
 - **Access.** Every route that can save requires a planner.
 
@@ -160,7 +177,8 @@ order of id, and that each trip has its pattern's stops.
 Postgres checks on every commit that times run forward, that each pattern has two calls and no stop
 twice in a row, that no route has two identical patterns, that each trip has a time for every call,
 and that every connection can be walked. It doesn't check for opposite stops, distant ones or
-doubling back. It also refuses to update or delete a made scheme.
+doubling back. It also refuses to update or delete a made scheme. In the transaction that makes one,
+a trigger records whose routes it changed, which is what lets their operators read it.
 
 ### Only tested
 - Which of a removed stop's two neighbors a connection moves to, and that a report shows no more of
@@ -186,10 +204,17 @@ doubling back. It also refuses to update or delete a made scheme.
 - That planners who act at once take turns, and so that a scheme is made at most once. There are nine
   simulated races, each run in only a dozen or so orders, and slow changes among quick ones.
 - That nobody sees a scheme half made. Six readers keep asking while one slow scheme is made.
+- Which schemes an operator can read, and so that it's shown no draft, which `changes` it sees outside
+  a report, and finding which routes and trips are its own. Random schemes are compared with the
+  model through the server, before and after a route changes hands. Three readers keep asking while a
+  slow scheme is made, and two operators ask after each fault in making one.
+- That schemes from before operators could read them count too. The test starts on rows that the
+  older build wrote, in src/old_schemes.sql.
 - That only an account's latest token works, even for a write that's already under way.
 - That a token signs in as its own account and role, and that an operator reads only its own lines.
-  Eight kinds of change to one operator's lines make no difference to any reply to another. That
-  leaves out timing, and gaps in ids, which show how many rows others have.
+  Eight kinds of change to one operator's lines make no difference to any reply to another, and nor
+  does adding a merge on them to a scheme that the other reads. That leaves out timing, and gaps in
+  ids, which show how many rows others have.
 
 test/busy_stop.py runs the built server on a busy interchange. With 10,000 trips and as many
 connections at one stop, a preview takes a second or two. A merge or a removal has taken from 9 to 53
@@ -202,3 +227,5 @@ second, and made in 3 to 5. slow/largest_schemes.py runs 50 changes on 10,000 tr
 on 2,000 of 500. Each is previewed in 3 to 9 seconds, and made in 15 to 35. A scheme's report and
 apply have 1 GiB. With 50 changes spread along 5,000 trips of 500 calls, the preview works, but the
 report is too large to keep. Applying it gets 500 and saves nothing, so it has to be split.
+An operator whose part is all of a 228 MB report reads it in about as long as a planner does, 3 to 4
+seconds. The first start after the upgrade reads each kept report once, at about 100 MB a second.
