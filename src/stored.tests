@@ -367,7 +367,13 @@ test "a scheme is saved whole or not at all, whichever message is lost" {
   expect_scheme_whole_or_nothing(only: lost_messages)
 }
 
+// A scheme's runs are longer, so its faults need a third test.
+test "a scheme is saved whole or not at all, whatever is held up" {
+  set_time_limit(5m)
+  expect_scheme_whole_or_nothing(only: [:slow])
+}
+
 test "a scheme is saved whole or not at all, whatever else fails" {
   set_time_limit(5m)
-  expect_scheme_whole_or_nothing(except: lost_messages)
+  expect_scheme_whole_or_nothing(except: lost_messages + [:slow])
 }
