@@ -136,8 +136,8 @@ Of one merge or removal:
   and so is one on a trip that would be left with too few calls.
 - **Refusals.** A plan is refused exactly when it joins opposite stops or stops more than 400 m
   apart, makes a bus double back as defined above, leaves a pattern or a trip with fewer than two
-  calls, or leaves a connection that can't be walked in time. A refused plan is never passed to the
-  function that saves, and a merge or a removal passes it any other.
+  calls, or leaves a connection that can't be walked in time. A refused plan is never sent to be
+  saved, and a merge or a removal sends every other plan to be saved.
 - **The report** lists just the plan's patterns and trips, with all that differs in each, just the
   connections that move to another stop or time, just those that can't be walked, just the patterns
   that would double back, lowest first and each once, and just the rules that would be broken. Its
@@ -145,30 +145,36 @@ Of one merge or removal:
   it saved.
 
 Of a scheme:
-- **Changes.** Each is refused for just the reasons that a single change would be on the network so
-  far, apart from `too_tight`, or else for `stop_gone` alone. A refused one leaves that network as
-  it was.
-- **Stops.** No merge that's taken joins stops over 400 m apart. No two stops end up as one if any
-  of their bearings are more than 90° apart, even by way of a third.
-- **Trips.** Each has the stops that the taken changes give it in turn, and keeps at least two calls
+- **Changes.** Each is refused for just the reasons that a single change would be on the network that
+  the earlier ones leave, apart from `too_tight`. If one of its stops is gone, it's refused for
+  `stop_gone` alone. A refused change leaves that network as it was.
+- **Stops.** No allowed merge joins stops over 400 m apart. No two stops end up as one if any of
+  their bearings are more than 90° apart, even by way of a third.
+- **Trips.** Each has the stops that the allowed changes give it in turn, and keeps at least two calls
   and times that run forward. At each stop that doesn't go, the bus is still there for all of the
   time that it was.
 - **Connections.** Every one is kept, between the same trips and with the same extra seconds.
-- **Refusals.** The scheme is refused exactly when a change is, or when a connection can't be walked
-  at the end. A refused scheme is never passed to the function that saves, and applying a draft
-  passes it any other, once. It's never passed one that was read as already made.
-- **The report** shows the scheme's plan as exactly as a single change's does. A scheme that
-  succeeds replies with the report of the plan that it saved, and passes that report on to be kept.
+- **Refusals.** The scheme is refused exactly when a change is, or when its plan leaves a connection
+  that can't be walked at the end. Applying a draft sends its plan to be saved, once, unless it's
+  refused. A scheme that's refused, or that was read as already made, is never sent to be saved.
+- **The report** lists just what's in the plan, with exact gaps and walking times. A scheme that
+  succeeds replies with the report of the plan that it saved, and sends that report to be kept.
 
-Of an operator's report, given which routes are its own and which trips at the ends of connections:
-- **Its part.** It has just the kept report's patterns of those routes, their trips, and the changes
-  whose stop they called at. It has just the connections whose end on one of its trips moved, with no
-  other end, and no gap or walk unless both ends are its own.
-- **The reply.** The handler sends an operator no report that hasn't been narrowed like that, and
-  works out no draft for it.
+Carrying the patterns and the connections' ends from one change to the next is only tested. So it
+isn't proved that a scheme as a whole turns no bus back, keeps a route's two directions apart or
+leaves time to walk every connection. Postgres checks the last of those on every commit.
+
+Of an operator's report:
+- **Its part.** It has just the patterns of the operator's routes, their trips, and the changes that
+  took a stop from those patterns. It has just the connections whose end on one of the operator's
+  trips moved. An end on another's trip is left out, along with the gap and the walk.
+- **The reply.** A request for a report never gets an operator more than such a part, and no draft
+  is worked out for it.
+
+Finding which routes and trips are the operator's, and which schemes it may read, is only tested.
 
 Of the whole server:
-- **Access.** Every route that can save requires a planner.
+- **Access.** Every request that can save requires a planner.
 
 ### Checked at run time
 Each plan first checks two things that its proofs rely on: that patterns and trips were read in
@@ -190,8 +196,9 @@ a trigger records whose routes it changed, which is what lets their operators re
   shows, and that a stop remembers merged bearings. src/stored.tests runs random networks through
   the server, and compares each preview, each reply and what's stored with the model.
 - What a scheme's changes add up to for patterns, which pattern each trip ends on, and where each
-  connection ends up. So is each change's `doubling_back`, `stop_code` and `stop_name`. Whole reports
-  of random schemes are compared with the model, both directly and through the server and its SQL.
+  connection ends up. The same goes for each change's `doubling_back`, `stop_code` and `stop_name`.
+  Whole reports of random schemes are compared with the model, both directly and through the server
+  and its SQL.
 - That a request's plan is for the stops that it names, and that a preview replies with that plan's
   report.
 - That a malformed scheme gets 400, and that a made one's report is read back as it was replied.
