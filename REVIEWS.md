@@ -64,3 +64,74 @@ README.md or NOTES.md allows each of these. Each was seen, and could hurt someon
 10. **A merge on long patterns is slow to save.** 100 patterns of 500 calls took 47 s, though the
     preview took 0.1 s, and 300 patterns of 60 calls took 7 s. By NOTES.md, other writes wait
     meanwhile, and most give up after 30 s.
+
+## 2027-01-07, a second review, of commit b64c8ef
+The code is the same as above, and this review looked where that one didn't. One more bug was found,
+and it takes a long change with others waiting. No wrong answer, leak or lost data was found.
+
+### What was tried
+All of it was over HTTP, on four cores, with the release build.
+- A city of 8,000 stops, 400 routes, 1,200 patterns, 30,000 trips and 20,000 connections. Writes took
+  2 to 22 ms as it grew. Every list was read to its end by a planner and by operators of three sizes.
+  Merges, removals and schemes of up to 50 changes were made on it, with reads and writes meanwhile.
+- Ten callers making 35,000 random requests to two copies of the server on one database. A copy was
+  killed 26 times, the database's connections were cut 13 times, and each failed write was retried
+  under its idempotency key. Afterward, the stops, trips, connections and made schemes were just those
+  that had been acknowledged. Times ran forward, every connection could be walked, and each
+  operator's lists had just its own part.
+- 240 schemes made by the build from before the ticket, some with their trips since deleted. They
+  were read after two new copies started at once, and again after `pg_dump` and `pg_restore`.
+- Odd text, numbers, times, positions, paging and bodies on the requests that aren't about schemes,
+  deleting what's in use, and a route with 400 patterns.
+
+### Bug: reads wait for a long change, and can get 504, once 13 writes are waiting for it
+**Input.** In the city above, a planner applies a scheme of 50 merges, which rewrites 649 patterns and
+16,225 trips and takes 34 s. A second later, 13 unused stops are each sent a `PUT /stops/:id` at once.
+A second after that, an operator asks for `GET /connections` and for an earlier scheme's report, and
+a planner asks for a removal's preview.
+
+For a smaller setup, give 100 routes one pattern each along the same 500 stops, with no trips. Merging
+two neighbors there took 41 to 72 s, and can stand in for the scheme.
+
+**Right answer.** 200 at once. NOTES.md says that changes wait behind a long one, but "Reads take no
+turn". With 12 writes waiting, each of these reads took at most 0.04 s.
+
+**What it did.** `GET /connections` hung for 30 s, and got 504 "the request took too long". So did
+`GET /connections/:id`, in the smaller setup. The report and the preview hung until the scheme was made.
+`GET /stops` kept answering at once. The log says that all the database connections were busy.
+
+| Long change | Writes waiting | Slowest `GET /connections` | Slowest report or preview |
+|-|-|-|-|
+| The merge, 72 s | 12 `POST /stops` | 0.03 s | 0.04 s |
+| The merge, 71 s | 13 `POST /stops` | 29 s, until the writes gave up | 29 s |
+| The merge, 41 s | 13 `PUT /stops/:id` | 504 after 30 s | 39 s |
+| The scheme, 34 s | 13 `PUT /stops/:id` | 504 after 30 s | 32 s |
+| A like scheme, 34 s | One client's retries | 21 s | 21 s |
+
+So it doesn't take 13 planners. In the last row, a single client sent one `PUT` with no idempotency
+key, and hung up and sent it again each second.
+
+### For the owner to decide
+None of these is in the list above. Each was seen, and could hurt someone, but isn't clearly against
+SPEC.md, README.md or NOTES.md.
+1. **A misspelled `into` in the query removes the stop.** `POST /stops/:id/removal?into=7` gets 400, by
+   rule 8. With `?Into=7`, `?into[]=7` or `?into_id=7` it got 200, and the call was dropped. Unknown
+   names in a query are ignored, though in a body they're refused. So
+   `POST /schemes/:id/apply?dry_run=true` made the scheme, and `GET /trips?route_id=1` listed every
+   route's trips. There's no undo.
+2. **A removal can turn a promised connection into a walk of any length.** One with a walk of 10 m and
+   65 minutes between the buses became a walk of 2,990 m, and was allowed. The report shows it as
+   moved. Only merges are held to 400 m.
+3. **A busy stop's merge loses its report if the reply is lost.** With 4,500 trips the report was
+   1.7 MB. A repeat under the same key got 409 `already_done`, and a single merge leaves no record.
+4. **A remembered bearing can't be seen or corrected.** A stop that faced 0° was merged into one that
+   faced 90°. Merging a 100° stop into that one was then refused as `opposite_directions`, even after
+   it had been turned to 100° too. If the 0° was a typing mistake, nothing shows it or clears it.
+5. **Removing the far stop of a spur leaves the bus standing.** A 08:00, B 08:10, X 08:20, B 08:30,
+   C 08:40 became a wait at B from 08:10 to 08:30.
+6. **The order of a scheme's changes decides whether a connection is too tight.** A feeder calls at
+   P, X and Q, 100 m apart, with a connection from X. "Remove X, merge P into a stop 390 m back" is
+   refused as `too_tight`. The other order is allowed, and ends with the same stops and times.
+7. **A planner who leaves can keep a way in.** One planner replaced a colleague's token and kept it.
+   After its own had been replaced, it still removed a stop as the colleague. No account can be
+   closed.
