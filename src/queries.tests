@@ -1,6 +1,8 @@
 // The names that each request takes in its query.
 import keys { KeyChecks }
-import server/scenarios { Reply, anonymous }
+import url
+import server/scenarios { Reply, TestClient, anonymous }
+import server/test_db
 import ./helpers { add_line, add_operator, add_scheme, add_stop, planner, removing, with_server }
 
 with scenarios
@@ -50,5 +52,138 @@ test "a slip in the query doesn't make or drop a scheme, or widen a list" {
     next = planner().get("/stops?limit=2").text_at("next")
     expect planner().get("/stops?limit=2&after={next}").int_at("items.0.id") == c
     expect anonymous().get("/healthz?x=1").status() == 200
+  })
+}
+
+// ## Every request
+
+// A request that works, so long as the ones before it have been sent.
+data Sample { method: Text, path: Text, body: Text = "", takes: List<Text> = [] }
+
+fn Sample.send(self, client: TestClient, query: Str) -> Reply {
+  client.call(@method, "{@path}{if @path.contains("?") { "&" } else { "?" }}{query}", @body)
+}
+
+fn listing(path: Str, filter: Text? = none) -> Sample {
+  var takes: List<Text> = ["after", "limit"]
+  if filter is some(name) { takes.push(name) }
+  Sample { method: "GET", path, takes }
+}
+
+// One of each request in README.md.
+fn add_samples(net: helpers.Interchange) -> List<Sample> {
+  helpers.Interchange { ann, a, b, c, d, x, y, route, pattern, feeder, onward, .. } = net
+  link = helpers.connect((feeder, b), (onward, x))
+  (unused, spare) = (helpers.add_route("3", ann), helpers.add_pattern(route, [a, d]))
+  trip = helpers.add_trip(spare, "{a} 09:00, {d} 09:03")
+  (draft, dropped) = (add_scheme([removing(d)]), add_scheme([removing(d)]))
+  retimed = "\{\"code\":\"T\",\"calls\":{planner().get("/trips/{trip}").json_at("calls")}\}"
+  shown = [
+    "/stops/{a}",
+    "/routes/{route}",
+    "/patterns/{pattern}",
+    "/trips/{trip}",
+    "/connections/{link}",
+    "/schemes/{draft}",
+    "/schemes/{draft}/report",
+    "/stops/{b}/removal-preview",
+  ]
+
+  writes: List<(Text, Text, Text)> = [
+    ("POST", "/accounts", `{"name":"Cy","role":"operator"}`),
+    ("POST", "/accounts/{net.bo.id}/token", ""),
+    ("POST", "/stops", helpers.stop_json("N", 0)),
+    ("PUT", "/stops/{y}", helpers.stop_json("Z", 3_000)),
+    ("POST", "/routes", helpers.route_json("4", ann.id)),
+    ("PUT", "/routes/{route}", helpers.route_json("5", ann.id)),
+    ("DELETE", "/routes/{unused}", ""),
+    ("POST", "/trips", helpers.trip_json(2, "{x} 09:00, {y} 09:03")),
+    ("PUT", "/trips/{trip}", retimed),
+    ("DELETE", "/trips/{trip}", ""),
+    ("POST", "/patterns", helpers.pattern_json(route, [a, y])),
+    ("DELETE", "/patterns/{spare}", ""),
+    ("POST", "/connections", helpers.connection_json((feeder, c), (onward, x))),
+    ("DELETE", "/connections/{link}", ""),
+    ("POST", "/schemes", helpers.scheme_json(helpers.changes_json([removing(d)]))),
+    ("DELETE", "/schemes/{dropped}", ""),
+    ("POST", "/schemes/{draft}/apply", ""),
+    ("POST", "/stops/{b}/merge", "\{\"into\":{c}\}"),
+    ("POST", "/stops/{add_stop("U", 0)}/removal", ""),
+  ]
+
+  reads: List<Sample> = [
+    listing("/accounts"),
+    listing("/stops"),
+    listing("/routes"),
+    listing("/schemes"),
+    listing("/patterns", "route_id"),
+    listing("/trips", "pattern_id"),
+    listing("/connections", "trip_id"),
+    Sample { method: "GET", path: "/stops/{b}/merge-preview?into={c}", takes: ["into"] },
+  ]
+
+  reads
+    + shown.map(path => Sample { method: "GET", path })
+    + writes.map(((method, path, body)) => Sample { method, path, body })
+}
+
+fn all_saved() -> List<List<Text?>> {
+  helpers.all_rows() + test_db.rows("""
+    select account::text from account
+    union all select route::text from route
+    union all select scheme::text from scheme
+    order by 1
+    """)
+}
+
+const names_in_use: List<Text> = ["after", "limit", "route_id", "pattern_id", "trip_id", "into"]
+
+test "each request refuses the names that only others take, once it knows who's calling" {
+  set_time_limit(2m)
+  with_server(() => {
+    net = helpers.add_interchange()
+    for sample in add_samples(net) {
+      before = all_saved()
+      for name in names_in_use.filter(it => not sample.takes.has(it)) {
+        for value in ["", "=", "=1"] {
+          expect_unknown(sample.send(planner(), "{name}{value}"), name)
+        }
+      }
+
+      expect sample.send(anonymous(), "x").status() == 401
+      is_forbidden = sample.send(net.ann.client, "").status() == 403
+      expect sample.send(net.ann.client, "x").status() == if is_forbidden { 403 } else { 400 }
+      expect all_saved() == before
+
+      // An empty value asks for the default.
+      own = sample.takes.filter(it => it != "into").map(it => "{it}=").join("&")
+      expect sample.send(planner(), own).status() < 300
+    }
+  })
+}
+
+test "no request takes any other name, even beside its own" (drawn: List<Text>, value: Text) {
+  set_time_limit(2m)
+  names = drawn.first_items(3).filter(it => not names_in_use.has(it))
+  with_server(() => {
+    samples = add_samples(helpers.add_interchange())
+    before = all_saved()
+    for name in names {
+      for sample in samples {
+        var query = sample.takes.map(it => "{it}=1").join("&")
+        url.add_param(edit query, name, value)
+        expect_unknown(sample.send(planner(), query), name)
+      }
+    }
+
+    expect all_saved() == before
+  })
+}
+
+test "a repeat with a slip in its query isn't sent the first reply" {
+  with_server(() => {
+    (retrying, id) = (planner().with_header("idempotency-key", "k"), add_stop("A", 0))
+    expect retrying.post("/stops/{id}/removal", "").status() == 200
+    expect_unknown(retrying.post("/stops/{id}/removal?Into=1", ""), "Into")
   })
 }
