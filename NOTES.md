@@ -1,11 +1,7 @@
 # Notes
 
 ## Open questions about the spec
-- Should an operator be shown all of a scheme that also changed another's lines? The ticket that let
-  it read schemes doesn't say to leave anything out, but rule 6 does. So it's shown only its part.
-- Should an operator keep a scheme once its route has passed to another, or been deleted? By rule 6
-  it doesn't, and the route's new operator reads the scheme instead. Nothing records who ran a route
-  when an earlier scheme was made.
+None.
 
 ## Rules that must always hold
 1. Times along a trip never run backward.
@@ -29,6 +25,7 @@
 15. From the moment that a scheme is made, an operator whose pattern it changed can read it, for as
     long as the route is its own.
 16. No operator is ever shown a draft.
+17. A request with a query name that it doesn't take changes nothing.
 
 ## Other rules
 - Two stops serve opposite directions if their bearings are more than 90° apart, or if some route
@@ -53,7 +50,9 @@
   of the changes can decide where it ends up, and whether it's too tight.
 - A draft names its stops by id, so a new stop with the same code doesn't stand in for a gone one.
 - A scheme's removal gets 400 even if its `into` is null. By rule 8, applying a scheme takes no body
-  but `{}`, and no `into` in its query.
+  but `{}`.
+- A query's names are judged after the 404 or 405 for a path or a method that doesn't exist, and
+  before an id or a body is looked at.
 - A retry of a scheme's apply, under the same idempotency key, gets its report even if the trips in
   it have since been deleted.
 - Any planner may read, apply or drop any draft. Two schemes may have the same name.
@@ -85,8 +84,9 @@
   of its patterns, its patterns and trips, and the connections whose end on one of its trips moved.
   As ever, it sees only its own end of a connection with another's line. If only the other end
   moved, the connection is left out.
-- An operator's part of a scheme follows the routes that it has now. Nothing else changes it, not
-  even deleting the patterns, trips and connections that it names.
+- An operator's part of a scheme follows the routes that it has now, so it passes on when a route is
+  handed over, and ends when the route is deleted. Nothing else changes it, not even deleting the
+  patterns, trips and connections that it names.
 - A report from before operators could read them doesn't say whose a trip was, unless the scheme
   changed it. If such a trip had been deleted by the upgrade, no operator sees its end of a connection.
 - Any planner can add an account and replace an account's token, which ends the last one. The

@@ -59,8 +59,11 @@ for planners.
 | /schemes/:id/report | GET | |
 | /schemes/:id/apply | POST | None, or `{}` |
 
-A removal with any other body gets 400, since it may have been meant as a merge. So does `into` in
-the query of a removal or of its preview, even with no value.
+A removal with any other body gets 400, since it may have been meant as a merge.
+
+In its query, a list takes `after`, `limit` and the filter that's shown above, and a merge's preview
+takes `into`. Any other name gets 400, even with no value, and is the reply's `field`. That holds for
+every request but /healthz, and a 401 or a 403 comes first.
 
 A list has up to 200 `items`. If it has a `next`, pass that as `?after=`. A write that's sent again
 with the same `idempotency-key` header isn't done twice, except that a token is always a new one.
@@ -202,8 +205,9 @@ a trigger records whose routes it changed, which is what lets their operators re
 - That a request's plan is for the stops that it names, and that a preview replies with that plan's
   report.
 - That a malformed scheme gets 400, and that a made one's report is read back as it was replied.
-- That a removal or a scheme's apply with a body other than `{}`, or with `into` in its query, is
-  refused.
+- That a removal or a scheme's apply with a body other than `{}` is refused.
+- That a request with a query name that it doesn't take gets 400 and changes nothing. Each request is
+  sent the names that only others take, and random ones.
 - That moving a stop, retiming a trip or promising a connection is refused just when a connection
   would be too tight.
 - That a change is saved whole or not at all. One merge, one removal and one scheme each get every

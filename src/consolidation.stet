@@ -28,17 +28,8 @@ fn preview_merge(planner: Planner, edit tx: Tx, id: Int, query: MergeQuery) -> R
   Report(make_plan(planner, edit tx, merging(id, query.into)))
 }
 
-// This is only read to be refused. As a list of texts, it has even a value that's empty.
-pub data RemovalQuery is http.Query { into: List<Text> = [] }
-
-pub fn RemovalQuery.refuse_into(self) {
-  if not @into.is_empty() {
-    fail error.with_field(error.bad_request("is only for a merge"), "into")
-  }
-}
-
-fn preview_removal(planner: Planner, edit tx: Tx, id: Int, query: RemovalQuery) -> Report {
-  Report(make_plan(planner, edit tx, removing(id, query)))
+fn preview_removal(planner: Planner, edit tx: Tx, id: Int) -> Report {
+  Report(make_plan(planner, edit tx, Change { stop_id: id }))
 }
 
 data MergeRequest is Json { into: Int }
@@ -56,12 +47,12 @@ pub fn is_plain(body: http.Body) -> Bool {
   true
 }
 
-fn remove(planner: Planner, edit tx: Tx, id: Int, query: RemovalQuery, body: http.Body) -> Report {
+fn remove(planner: Planner, edit tx: Tx, id: Int, body: http.Body) -> Report {
   if not is_plain(body) {
     fail error.bad_request("a removal takes no body, or an empty JSON object")
   }
 
-  carry_out(planner, edit tx, removing(id, query))
+  carry_out(planner, edit tx, Change { stop_id: id })
 }
 
 // The plan is made afresh in this transaction, since the network may have changed since a preview.
@@ -109,11 +100,6 @@ fn merging(stop_id: Int, into: Int) -> Change {
   }
 
   Change { stop_id, into }
-}
-
-fn removing(stop_id: Int, query: RemovalQuery) -> Change {
-  query.refuse_into()
-  Change { stop_id }
 }
 
 fn make_plan(planner: Planner, edit tx: Tx, change: Change) -> Plan {

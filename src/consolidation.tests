@@ -191,18 +191,18 @@ test "a removal takes no JSON but an empty object" (sample: json.Sample) {
   with_server(() => expect_removal(body == `{}`, path => planner().post(path, body)))
 }
 
-const queries_without_into: List<Text> = ["", "?", "?note=into", "?intone=1"]
+const empty_queries: List<Text> = ["", "?", "?&"]
 
-const queries_with_into: List<Text> = [
+const other_queries: List<Text> = [
   "?into=1", "?into=999", "?into=H1", "?into=", "?into", "?into=1&into=2", "?into=1&into=",
-  "?note=x&into=1", "?%69nto=1", "?into=%FF",
+  "?note=x&into=1", "?%69nto=1", "?into=%FF", "?note=into", "?intone=1", "?%FF", "?=1",
 ]
 
-test "a removal and its preview refuse `into` in the query, however it's written" {
+test "a removal and its preview refuse `into` or any other name in the query, however it's written" {
   with_server(() => {
     kept = stop_at(100, 0)
-    for query in queries_without_into + queries_with_into {
-      is_plain = queries_without_into.has(query)
+    for query in empty_queries + other_queries {
+      is_plain = empty_queries.has(query)
       for body in empty_bodies {
         expect_removal(is_plain, path => planner().post("{path}{query}", body))
       }

@@ -11,6 +11,7 @@ import server/db { Db, Tx }
 import server/http
 import ./access { Role }
 import ./accounts
+import ./admission { Admission }
 import ./connections
 import ./consolidation
 import ./database
@@ -72,6 +73,7 @@ pub fn main() {
         request => access.sign_in(request, admin_token),
         refusal.respond,
         add_routes,
+        order: Admission {},
       )
     }
   })

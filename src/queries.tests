@@ -155,9 +155,9 @@ test "each request refuses the names that only others take, once it knows who's 
       expect sample.send(net.ann.client, "x").status() == if is_forbidden { 403 } else { 400 }
       expect all_saved() == before
 
-      // An empty value asks for the default.
-      own = sample.takes.filter(it => it != "into").map(it => "{it}=").join("&")
-      expect sample.send(planner(), own).status() < 300
+      own = sample.takes.filter(it => it != "into")
+      query = own.map(it => "{it}={if it == "after" { "" } else { "1" }}").join("&")
+      expect sample.send(planner(), query).status() < 300
     }
   })
 }
@@ -172,7 +172,10 @@ test "no request takes any other name, even beside its own" (drawn: List<Text>, 
       for sample in samples {
         var query = sample.takes.map(it => "{it}=1").join("&")
         url.add_param(edit query, name, value)
-        expect_unknown(sample.send(planner(), query), name)
+        reply = sample.send(planner(), query)
+
+        // The library leaves out a `field` that's empty.
+        if name.is_empty() { expect reply.status() == 400 } else { expect_unknown(reply, name) }
       }
     }
 

@@ -8,7 +8,7 @@ import server/row
 import server/row_ids { Id }
 import server/verbs { Verbs }
 import ./access { Planner, Reader, SchemeRow, Schemes }
-import ./consolidation { RemovalQuery }
+import ./consolidation
 import ./fields { Name, Paging }
 import ./own_report
 import ./refusal
@@ -134,13 +134,7 @@ fn operators_report(reader: Reader, edit tx: Tx, id: Int) -> SchemeReport {
 }
 
 // A scheme may remove stops, so this request has to be as plain as a removal's.
-fn apply(
-  planner: Planner,
-  edit tx: Tx,
-  id: Int,
-  query: RemovalQuery,
-  body: http.Body,
-) -> SchemeReport {
+fn apply(planner: Planner, edit tx: Tx, id: Int, body: http.Body) -> SchemeReport {
   // What's saved is the one plan that was made, and only for a scheme that's still a draft.
   claim before storage.save_scheme(_, _, saved) { last make_plan returned made and made == saved }
   claim before make_plan(_, _, planned_for) {
@@ -168,7 +162,6 @@ fn apply(
     fail error.bad_request("applying a scheme takes no body, or an empty JSON object")
   }
 
-  query.refuse_into()
   draft = find_draft(planner, edit tx, id)
   signs = load_signs(planner, edit tx, draft)
   planned = make_plan(planner, edit tx, draft)
