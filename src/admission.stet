@@ -6,7 +6,11 @@ import ./queries
 pub data Admission {}
 
 pub Admission is http.Order<Caller> {
-  fn answer(self, edit arrived: http.Arrived<Caller>, steps: http.OrderSteps<Caller>) -> http.Response {
+  fn answer(
+    self,
+    edit arrived: http.Arrived<Caller>,
+    steps: http.OrderSteps<Caller>,
+  ) -> http.Response {
     arrived.require_path()
     route = arrived.require_route()
     arrived.require_caller()
