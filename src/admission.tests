@@ -93,3 +93,82 @@ test "reads don't wait while a client keeps hanging up and retrying behind a lon
     })
   })
 }
+
+// A stop's edit may wait for 5 minutes, and so the server counts it apart from a new stop.
+type Write = new_stop | edited_stop | abandoned_stop
+
+fn Town.write(self, kind: Write, code: Str) -> Reply {
+  body = stop_json(code, 0)
+  match kind {
+    :new_stop => planner().post("/stops", body)
+    :edited_stop => planner().put("/stops/{@unused[1]}", body)
+    :abandoned_stop => planner().with_timeout(200ms).post("/stops", body)
+  }
+}
+
+fn Town.expect_every_read_prompt(self) {
+  Interchange { ann, a, b, c, route, pattern, feeder, .. } = @net
+  shared_paths: List<Text> = [
+    "/stops",
+    "/stops/{a}",
+    "/routes",
+    "/routes/{route}",
+    "/patterns",
+    "/patterns/{pattern}",
+    "/trips",
+    "/trips/{feeder}",
+    "/connections",
+    "/connections/1",
+    "/schemes",
+    "/schemes/{@scheme}",
+    "/schemes/{@scheme}/report",
+    "/healthz",
+  ]
+
+  for_planners: List<Text> = [
+    "/stops/{b}/merge-preview?into={c}",
+    "/stops/{b}/removal-preview",
+    "/accounts",
+  ]
+  _ = tasks.map(shared_paths, path => expect_prompt(() => ann.client.get(path)))
+  _ = tasks.map(shared_paths + for_planners, path => expect_prompt(() => planner().get(path)))
+}
+
+// 600 is more than the requests that the server runs at once.
+test "every read is prompt however many writes wait, and each write is saved or gets 503" {
+  set_time_limit(2m)
+  (kind, count) = (each(Write.all), each(50, 51, 600))
+  with_server(() => {
+    town = add_town()
+    (replies, _) = tasks.all(
+      () => {
+        wait(3s)
+        tasks.map_index(count, i => town.write(kind, "W{i}"), max_tasks: count)
+      },
+      () => during_merge(town.net, () => {
+        wait(5s)
+        town.expect_every_read_prompt()
+
+        // Nor does a refusal wait.
+        start = Clock.now()
+        expect town.net.ann.client.post("/stops", stop_json("X", 0)).status() == 403
+        expect planner().post("/stops?x", stop_json("X", 0)).status() == 400
+        expect Clock.now() - start < 1s
+      }),
+    )
+
+    wait(1m)
+    saved = test_db.rows("select code from stop where code like 'W%'").map(row => row[0] else "")
+    if kind == :abandoned_stop {
+      expect saved.size == 50
+    } else {
+      accepted = List.filled_by(count, i => i).filter(i => replies[i].status() != 503)
+      expect accepted.size == 50 and accepted.all(i => replies[i].status() < 300)
+      expect saved.all(code => accepted.any(i => code == "W{i}"))
+      expect saved.size == if kind == :new_stop { 50 } else { 1 }
+    }
+
+    // Nothing is left holding a place.
+    _ = add_stop("Last", 0)
+  })
+}
