@@ -26,6 +26,7 @@ None.
     long as the route is its own.
 16. No operator is ever shown a draft.
 17. A request with a query name that it doesn't take changes nothing.
+18. No read waits for a write, however many are waiting.
 
 ## Other rules
 - Two stops serve opposite directions if their bearings are more than 90° apart, or if some route
@@ -59,8 +60,8 @@ None.
 - Codes are compared exactly, so "H1", "h1" and "H1 " are three codes.
 - There are no calendars. The service holds the timetable of one service day.
 - Changes are made one at a time, so they wait behind a long merge or removal. Most give up with 503
-  after 30 seconds, but a merge, a removal, applying a scheme or a stop's edit has 5 minutes. Reads
-  take no turn.
+  after 30 seconds, but a merge, a removal, applying a scheme or a stop's edit has 5 minutes. A write
+  whose client has hung up keeps its place, and is still made.
 - A merged or removed stop is deleted, and its code is free again. There's no undo. The stop that
   stays keeps its name and place.
 - A stop remembers the bearings of those that were merged into it, and they count in later merges.

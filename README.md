@@ -69,6 +69,10 @@ A list has up to 200 `items`. If it has a `next`, pass that as `?after=`. A writ
 with the same `idempotency-key` header isn't done twice, except that a token is always a new one.
 If the first reply was over 1 MiB, as a busy stop's report can be, the repeat gets 409 `already_done`.
 
+Writes are made one at a time. On each copy of the server, 50 can wait behind the one that's being
+made. Any more get 503 at once, and change nothing. Reads don't wait for them, since writes hold at
+most two of a copy's connections to the database. It has 16, and `SQL_POOL` should give it at least 5.
+
 A preview, a merge and a removal reply with the same report: `is_allowed`, the `refusals`, the
 `patterns` and `trips` that change, the `moved_connections`, those that are `too_tight`, and the
 ids of the patterns that would be `doubling_back`, lowest first. A refused change gets 409 with the
@@ -214,6 +218,8 @@ a trigger records whose routes it changed, which is what lets their operators re
   single fault that the simulator has, such as a crash or a lost reply, and are then retried.
 - That planners who act at once take turns, and so that a scheme is made at most once. There are nine
   simulated races, each run in only a dozen or so orders, and slow changes among quick ones.
+- That no read waits for a write. Every kind of read is tried while a merge is held up, with as many as
+  600 writes sent behind it. Of those, 50 are saved and the rest get 503.
 - That nobody sees a scheme half made. Six readers keep asking while one slow scheme is made.
 - Which schemes an operator can read, and so that it's shown no draft, which `changes` it sees outside
   a report, and finding which routes and trips are its own. Random schemes are compared with the

@@ -9,5 +9,6 @@ limits src/main.stet
   only src/access may use server/tables
   nobody may use db.unchecked
 
-  // Only a `change` route has its turn while it writes (see access.Planner).
+  // Only a route from `writes.add` waits in the queue, and has its turn while it writes.
   nobody may use db.transaction, db.execute, db.execute_one, db.execute_all
+  nobody may use verbs.Verbs.change, verbs.Verbs.change_after, verbs.Verbs.change_then

@@ -9,13 +9,14 @@ import server/row
 import server/verbs { Verbs }
 import ./access { Planner, Role }
 import ./fields { Name, Paging }
+import ./writes
 
 pub fn add_routes(edit router: http.Router<access.Caller>) {
   router.read("GET /accounts", list_accounts)
-  router.change("POST /accounts", add_account)
+  writes.add(edit router, "POST /accounts", add_account)
 
   // A token is never stored, so a retry can't be sent the same one. It gets a new one.
-  router.change("POST /accounts/:id/token", replace_token, key: :ignored)
+  writes.add(edit router, "POST /accounts/:id/token", replace_token, key: :ignored)
 }
 
 data Account is Json, Row { id: Int, name: Name, role: Role }

@@ -172,3 +172,36 @@ test "every read is prompt however many writes wait, and each write is saved or 
     _ = add_stop("Last", 0)
   })
 }
+
+test "a new stop gives up waiting after 30 seconds, and a stop's edit waits for longer" {
+  with_server(() => {
+    town = add_town()
+    (statuses, _) = tasks.all(
+      () => {
+        wait(3s)
+        tasks.map_index(
+          8,
+          i => town.write(if i < 4 { :new_stop } else { :edited_stop }, "W{i}").status(),
+        )
+      },
+      () => during_merge(town.net, () => wait(40s)),
+    )
+
+    expect statuses == [503, 503, 503, 503, 200, 200, 200, 200]
+    expect test_db.rows("select code from stop where code like 'W%'").size == 1
+  })
+}
+
+test "clients that are slow to send their bodies don't hold up a write" {
+  with_server(() => {
+    slow = planner().with_slow_body(10s)
+    _ = tasks.all(
+      () => tasks.map_index(4, i => slow.post("/stops", stop_json("S{i}", 0))),
+      () => {
+        wait(1s)
+        expect_prompt(() => helpers.remove_stop(add_stop("A", 0)))
+        expect planner().get("/stops").int_at("items.size") == 0
+      },
+    )
+  })
+}

@@ -13,12 +13,13 @@ import ./geometry
 import ./promise { Connection, End }
 import ./refusal
 import ./service_time { Seconds, Time }
+import ./writes
 
 pub fn add_routes(edit router: http.Router<access.Caller>) {
   router.query("GET /connections", list_connections)
   router.query("GET /connections/:id", show_connection)
-  router.change("POST /connections", create_connection)
-  router.change("DELETE /connections/:id", delete_connection)
+  writes.add(edit router, "POST /connections", create_connection)
+  writes.add(edit router, "DELETE /connections/:id", delete_connection)
 }
 
 data ConnectionRow is Row {

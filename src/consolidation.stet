@@ -12,13 +12,14 @@ import ./report { Report }
 import ./rewrite { Change }
 import ./stops
 import ./storage { load_network, save }
+import ./writes
 
 pub fn add_routes(edit router: http.Router<access.Caller>) {
   router.with(stops.whole_stop, group => {
     group.query("GET /stops/:id/merge-preview", preview_merge)
     group.query("GET /stops/:id/removal-preview", preview_removal)
-    group.change("POST /stops/:id/merge", merge)
-    group.change("POST /stops/:id/removal", remove)
+    writes.add(edit group, "POST /stops/:id/merge", merge)
+    writes.add(edit group, "POST /stops/:id/removal", remove)
   })
 }
 

@@ -9,6 +9,7 @@ import system
 import server/config
 import server/db { Db, Tx }
 import server/http
+import server/kept_replies
 import ./access { Role }
 import ./accounts
 import ./admission { Admission }
@@ -34,6 +35,7 @@ fn add_routes(edit router: http.Router<access.Caller>) {
   connections.add_routes(edit router)
   consolidation.add_routes(edit router)
   schemes.add_routes(edit router)
+  kept_replies.delete_when_expired(edit router)
   router.health("/healthz", () => true)
 }
 

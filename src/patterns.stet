@@ -9,12 +9,13 @@ import server/verbs { Verbs }
 import ./access { Calls, Patterns, Planner, Reader }
 import ./fields { Paging }
 import ./timetable { Direction, Pattern, max_calls, min_calls }
+import ./writes
 
 pub fn add_routes(edit router: http.Router<access.Caller>) {
   router.read("GET /patterns", list_patterns)
   router.read("GET /patterns/:id", show_pattern)
-  router.change("POST /patterns", create_pattern)
-  router.change("DELETE /patterns/:id", delete_pattern)
+  writes.add(edit router, "POST /patterns", create_pattern)
+  writes.add(edit router, "DELETE /patterns/:id", delete_pattern)
 }
 
 fn with_stops(patterns: sql.Rows<Patterns>, calls: sql.Rows<Calls>) -> sql.Rows<Pattern> {

@@ -9,13 +9,14 @@ import server/row_ids { Id }
 import server/verbs { Verbs }
 import ./access { Planner, Reader, Routes }
 import ./fields { Code, Name, Paging }
+import ./writes
 
 pub fn add_routes(edit router: http.Router<access.Caller>) {
   router.read("GET /routes", list_routes)
   router.read("GET /routes/:id", show_route)
-  router.change("POST /routes", create_route)
-  router.change("PUT /routes/:id", replace_route)
-  router.change("DELETE /routes/:id", delete_route)
+  writes.add(edit router, "POST /routes", create_route)
+  writes.add(edit router, "PUT /routes/:id", replace_route)
+  writes.add(edit router, "DELETE /routes/:id", delete_route)
 }
 
 data NewRoute is Json { code: Code, name: Name, operator_id: Int }

@@ -17,6 +17,7 @@ import ./scheme_plan { SchemePlan }
 import ./scheme_report { SchemeReport, Sign }
 import ./stops
 import ./storage
+import ./writes
 
 // A scheme holds the trips of up to 50 stops, before and after, and may report nearly all of each.
 const whole_street = http.Options { ..stops.whole_stop, memory: 1 << 30 }
@@ -24,11 +25,11 @@ const whole_street = http.Options { ..stops.whole_stop, memory: 1 << 30 }
 pub fn add_routes(edit router: http.Router<access.Caller>) {
   router.read("GET /schemes", list_schemes)
   router.read("GET /schemes/:id", show_scheme)
-  router.change("POST /schemes", create_scheme)
-  router.change("DELETE /schemes/:id", delete_scheme)
+  writes.add(edit router, "POST /schemes", create_scheme)
+  writes.add(edit router, "DELETE /schemes/:id", delete_scheme)
   router.with(whole_street, group => {
     group.query("GET /schemes/:id/report", show_report)
-    group.change("POST /schemes/:id/apply", apply)
+    writes.add(edit group, "POST /schemes/:id/apply", apply)
   })
 }
 

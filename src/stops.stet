@@ -10,6 +10,7 @@ import ./access { Planner, Reader, Stops }
 import ./connections
 import ./fields { Code, Name, Paging }
 import ./geometry { Bearing, Easting, Northing }
+import ./writes
 
 // For a request that goes through every trip at a stop, which may be many thousands.
 pub const whole_stop = http.Options { cpu: 10s, time_limit: 5m }
@@ -17,8 +18,8 @@ pub const whole_stop = http.Options { cpu: 10s, time_limit: 5m }
 pub fn add_routes(edit router: http.Router<access.Caller>) {
   router.read("GET /stops", list_stops)
   router.read("GET /stops/:id", show_stop)
-  router.change("POST /stops", create_stop)
-  router.with(whole_stop, group => group.change("PUT /stops/:id", replace_stop))
+  writes.add(edit router, "POST /stops", create_stop)
+  router.with(whole_stop, group => writes.add(edit group, "PUT /stops/:id", replace_stop))
 }
 
 data NewStop is Json {

@@ -13,14 +13,15 @@ import ./fields { Code, Paging }
 import ./patterns
 import ./service_time { Seconds, Time }
 import ./timetable { Call, Pattern, Schedule }
+import ./writes
 
 pub fn add_routes(edit router: http.Router<access.Caller>) {
   // A page may have 100,000 calls.
   router.with(http.Options { cpu: 2s }, group => group.read("GET /trips", list_trips))
   router.read("GET /trips/:id", show_trip)
-  router.change("POST /trips", create_trip)
-  router.change("PUT /trips/:id", replace_trip)
-  router.change("DELETE /trips/:id", delete_trip)
+  writes.add(edit router, "POST /trips", create_trip)
+  writes.add(edit router, "PUT /trips/:id", replace_trip)
+  writes.add(edit router, "DELETE /trips/:id", delete_trip)
 }
 
 // A trip's row, with its pattern's stops. The three lists have an item for each call.
