@@ -1,19 +1,28 @@
 """What the scripts share: the built server, and calls that build a network on it."""
+import concurrent.futures
 import contextlib
 import http.client
 import json
 import os
 import subprocess
+import threading
 import time
 
 TOKEN = "the planner's token for this script"
-client = http.client.HTTPConnection("127.0.0.1", int(os.environ["PORT"]), timeout=120)
+
+
+class PerThread(threading.local):
+    def __init__(self):
+        self.client = http.client.HTTPConnection("127.0.0.1", int(os.environ["PORT"]), timeout=300)
+
+
+own = PerThread()
 
 
 def send(method, path, body=None, expect=200, token=TOKEN):
     headers = {"authorization": f"Bearer {token}", "content-type": "application/json"}
-    client.request(method, path, None if body is None else json.dumps(body), headers)
-    reply = client.getresponse()
+    own.client.request(method, path, None if body is None else json.dumps(body), headers)
+    reply = own.client.getresponse()
     text = reply.read()
     assert reply.status == expect, (method, path, reply.status, text[:500])
     return json.loads(text) if text else None
@@ -25,6 +34,12 @@ def timed(method, path, body=None, expect=200, token=TOKEN):
     caller = "" if token == TOKEN else ", as an operator"
     print(f"{time.monotonic() - start:6.2f} s  {method} {path}{caller}", flush=True)
     return reply
+
+
+def at_once(*calls):
+    """Runs each on a connection of its own, and returns their results."""
+    with concurrent.futures.ThreadPoolExecutor(len(calls)) as pool:
+        return list(pool.map(lambda call: call(), calls))
 
 
 def create(path, **body):
@@ -62,7 +77,7 @@ def wait_until_up():
         try:
             return send("GET", "/stops")
         except OSError:
-            client.close()
+            own.client.close()
             time.sleep(0.1)
     raise SystemExit("the server didn't start")
 
