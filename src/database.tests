@@ -90,3 +90,70 @@ test "a made scheme is indexed by route, whether it was made before the upgrade 
         + ["scheme 3, route 1, stop 4", "scheme 3, route 1, trip 1", "scheme 3, route 3, trip 3"]
   })
 }
+
+data Shape { routes: Int, patterns_each: Int, calls: Int, trips_each: Int }
+
+// Every pattern calls at the first stops in turn, and ends at one of its own. Each trip connects
+// with the next.
+fn add_network(edit tx: Tx, shape: Shape) {
+  Shape { routes, patterns_each, calls, trips_each } = shape
+  tx.execute("insert into account (name, role) values ('O', 'operator')")
+  tx.execute("""
+    insert into stop (code, name, easting, northing, bearing)
+    select n, 'S', 0, 7000000, 0 from generate_series(1, {calls + routes * patterns_each + 1}::int) n
+    """)
+  tx.execute("""
+    insert into route (code, name, operator_id) select n, 'R', 2 from generate_series(1, {routes}::int) n
+    """)
+  tx.execute("""
+    insert into pattern (route_id, direction)
+    select id, 'outbound' from route, generate_series(1, {patterns_each}::int)
+    """)
+  tx.execute("""
+    insert into pattern_call
+    select id, n - 1, case when n = {calls} then n + id else n end
+    from pattern, generate_series(1, {calls}::int) n
+    """)
+  tx.execute("""
+    insert into trip (pattern_id, code, arrivals, departures)
+    select id, 'T', times, times
+    from pattern, generate_series(1, {trips_each}::int), array_fill(0::int8, array[{calls}::int]) times
+    """)
+  tx.execute("""
+    insert into connection (from_trip_id, from_position, to_trip_id, to_position, extra_walk_seconds)
+    select id - 1, 1, id, 1, 0 from trip where id > 1
+    """)
+}
+
+const shapes: List<Shape> = [
+  Shape { routes: 2, patterns_each: 1, calls: 500, trips_each: 0 },
+  Shape { routes: 1, patterns_each: 200, calls: 5, trips_each: 0 },
+  Shape { routes: 200, patterns_each: 1, calls: 10, trips_each: 2 },
+  Shape { routes: 2, patterns_each: 2, calls: 200, trips_each: 20 },
+]
+
+// Each shape is large in a way of its own, so that work which grows faster than the calls do shows
+// up. Postgres plans differently until it has analyzed a table.
+test "the database reads a few rows for each call that's rewritten, whatever the network's shape" {
+  set_time_limit(5m)
+  (shape, is_analyzed) = (shapes[each(0..shapes.size)], each(false, true))
+  helpers.with_server(() => {
+    with db.Pool = db.new_pool(), Db = test_db.of_scene() {
+      db.transaction(tx => add_network(edit tx, shape))
+      if is_analyzed {
+        _ = db.execute("analyze stop, route, pattern, pattern_call, trip, connection")
+      }
+
+      patterns = shape.routes * shape.patterns_each
+      checked = db.transaction(tx => {
+        before = rows_read(edit tx)
+        tx.must_change("update pattern_call set stop_id = stop_id + 1")
+        tx.execute("update trip set departures[{shape.calls}::int] = 60")
+        tx.execute("set constraints all immediate")
+        rows_read(edit tx) - before
+      })
+
+      expect checked < 15 * patterns * shape.calls * (1 + shape.trips_each)
+    }
+  })
+}
