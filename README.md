@@ -220,6 +220,8 @@ a trigger records whose routes it changed, which is what lets their operators re
   simulated races, each run in only a dozen or so orders, and slow changes among quick ones.
 - That no read waits for a write. Every kind of read is tried while a merge is held up, with as many as
   600 writes sent behind it. Of those, 50 are saved and the rest get 503.
+- That saving a change takes time in step with the calls that it rewrites. The rows that Postgres's
+  checks read are counted on networks of four shapes.
 - That nobody sees a scheme half made. Six readers keep asking while one slow scheme is made.
 - Which schemes an operator can read, and so that it's shown no draft, which `changes` it sees outside
   a report, and finding which routes and trips are its own. Random schemes are compared with the
@@ -234,10 +236,9 @@ a trigger records whose routes it changed, which is what lets their operators re
   ids, which show how many rows others have.
 
 test/busy_stop.py runs the built server on a busy interchange. With 10,000 trips and as many
-connections at one stop, a preview takes a second or two. A merge or a removal has taken from 9 to 53
-seconds, depending on the machine. Saving a merge that rewrites 100 patterns of 500 calls has taken 60
-to 85 seconds, and refusing one takes under a second. A request has 256 MiB, which was enough for
-5,000 trips of 500 calls at one stop, but not for 7,000.
+connections at one stop, a preview takes a second or two. A merge or a removal takes about 8
+seconds. test/long_patterns.py rewrites 100 patterns of 500 calls, which takes about 2. A request has
+256 MiB, which was enough for 5,000 trips of 500 calls at one stop, but not for 7,000.
 
 test/busy_street.py runs a scheme of 20 changes on 2,000 trips of 60 calls. It's previewed in about a
 second, and made in 3 to 5. slow/largest_schemes.py runs 50 changes on 10,000 trips of 60 calls, and

@@ -246,5 +246,140 @@ pub Migrations is db.Schema {
         select index_scheme(scheme) from scheme where report is not null
         """,
     ),
+    // `db_rules.always` does its work for each call that's written, and may then read the whole
+    // pattern or route. So a statement that writes calls now updates their patterns, once each, and
+    // the three rules below are checked on that. The update also sets the pattern's hash.
+    db.step(
+      "hash_pattern_stops",
+      """
+        alter table pattern add column stops_hash bytea;
+
+        create function hash_stops() returns trigger language plpgsql set enable_seqscan = off as $$
+          begin
+            new.stops_hash := (
+              select sha256(array_send(array_agg(stop_id order by position)))
+              from pattern_call where pattern_id = new.id);
+            return new;
+          end $$;
+        create trigger stops_are_hashed before insert or update on pattern
+          for each row execute function hash_stops();
+
+        create function touch_patterns() returns trigger language plpgsql set enable_seqscan = off as $$
+          declare ids bigint[];
+          begin
+            if tg_op <> 'INSERT' then ids := array(select distinct pattern_id from old_calls); end if;
+            if tg_op <> 'DELETE' then ids := ids || array(select distinct pattern_id from new_calls); end if;
+            update pattern set stops_hash = null where id = any(ids);
+            return null;
+          end $$;
+        create trigger added_calls_touch_patterns after insert on pattern_call
+          referencing new table as new_calls execute function touch_patterns();
+        create trigger changed_calls_touch_patterns after update on pattern_call
+          referencing old table as old_calls new table as new_calls execute function touch_patterns();
+        create trigger deleted_calls_touch_patterns after delete on pattern_call
+          referencing old table as old_calls execute function touch_patterns();
+
+        update pattern set stops_hash = null
+        """,
+    ),
+    db.step(
+      "check_distinct_patterns_by_hash",
+      """
+        alter table pattern add constraint route_has_distinct_patterns
+          unique (route_id, direction, stops_hash) deferrable initially deferred
+        """,
+    ),
+    db_rules.drop("route_has_distinct_patterns"),
+    // 23R01 is the code of a broken rule in db_rules too, and gets 500.
+    db.step(
+      "check_repeats_by_pattern",
+      """
+        create function check_repeats() returns trigger language plpgsql set enable_seqscan = off as $$
+          begin
+            perform from (
+                select stop_id = lag(stop_id) over (order by position) as is_repeat
+                from pattern_call where pattern_id = new.id) calls
+            where is_repeat;
+            if found then
+              raise using errcode = '23R01', constraint = tg_name,
+                message = 'the transaction would break the rule ' || tg_name;
+            end if;
+            return null;
+          end $$;
+        create constraint trigger pattern_has_no_repeat after update on pattern
+          deferrable initially deferred for each row execute function check_repeats()
+        """,
+    ),
+    db_rules.drop("pattern_has_no_repeat"),
+    // The settings and limits have Postgres look each row up by its key, whatever it guesses of the
+    // tables' sizes. Transactions that overlap take turns by updating walk_check, so that each sees
+    // the other's writes.
+    db.step(
+      "check_walks_by_pattern",
+      """
+        create table walk_check (turns bigint not null);
+        insert into walk_check values (0);
+
+        create function timed_call(trip_id bigint, at integer)
+          returns table (arrival bigint, departure bigint, easting bigint, northing bigint)
+          language sql stable as $$
+            select t.arrivals[at + 1], t.departures[at + 1], s.easting, s.northing
+            from trip t, lateral (
+              select * from stop
+              where id = (select stop_id from pattern_call where pattern_id = t.pattern_id and position = at)
+              limit 1) s
+            where t.id = trip_id limit 1
+          $$;
+
+        create function check_walks() returns trigger language plpgsql
+          set enable_seqscan = off set jit = off set plan_cache_mode = force_generic_plan as $$
+          declare
+            pattern_ids bigint[];
+            trip_ids bigint[];
+            connection_ids bigint[];
+          begin
+            update walk_check set turns = turns + 1 where xmin <> pg_current_xact_id()::xid;
+
+            case tg_table_name
+              when 'stop' then pattern_ids := array(select pattern_id from pattern_call where stop_id = new.id);
+              when 'pattern' then pattern_ids := array[new.id];
+              when 'trip' then trip_ids := array[new.id];
+              when 'connection' then connection_ids := array[new.id];
+            end case;
+            if pattern_ids is not null then
+              trip_ids := array(select id from trip where pattern_id = any(pattern_ids));
+            end if;
+            if trip_ids is not null then
+              connection_ids := array(
+                select id from connection where from_trip_id = any(trip_ids)
+                union select id from connection where to_trip_id = any(trip_ids));
+            end if;
+
+            perform from connection c
+            left join lateral timed_call(c.from_trip_id, c.from_position) off_call on true
+            left join lateral timed_call(c.to_trip_id, c.to_position) on_call on true
+            where c.id = any(connection_ids) and (
+              on_call.departure - off_call.arrival >= c.extra_walk_seconds + sqrt(
+                (off_call.easting - on_call.easting) ^ 2 + (off_call.northing - on_call.northing) ^ 2)
+              ) is not true;
+            if found then
+              raise using errcode = '23R01', constraint = tg_name,
+                message = 'the transaction would break the rule ' || tg_name;
+            end if;
+            return null;
+          end $$;
+
+        create constraint trigger connection_can_be_walked after update on stop
+          deferrable initially deferred for each row
+          when ((old.easting, old.northing) <> (new.easting, new.northing)) execute function check_walks();
+        create constraint trigger connection_can_be_walked after update on pattern
+          deferrable initially deferred for each row execute function check_walks();
+        create constraint trigger connection_can_be_walked after update on trip
+          deferrable initially deferred for each row execute function check_walks();
+        create constraint trigger connection_can_be_walked after insert or update on connection
+          deferrable initially deferred for each row execute function check_walks()
+        """,
+    ),
+    db_rules.drop("connection_can_be_walked"),
   ]
 }

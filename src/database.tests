@@ -33,18 +33,18 @@ fn rows_read(edit tx: Tx) -> Int {
     """))
 }
 
-fn expect_few_rows_checked(statement: sql.Statement) {
+fn rows_checked(statement: sql.Statement) -> Int {
   with db.Pool = db.new_pool(), Db = test_db.of_scene() {
-    checked = db.transaction(tx => {
-      tx.must_change(statement)
+    db.transaction(tx => {
       before = rows_read(edit tx)
+      tx.must_change(statement)
       tx.execute("set constraints all immediate")
       rows_read(edit tx) - before
     })
-
-    expect 0 < checked < 500
   }
 }
+
+fn expect_few_rows_checked(statement: sql.Statement) { expect 0 < rows_checked(statement) < 500 }
 
 test "the database's rules only check the rows that a write can affect" {
   set_time_limit(2m)
@@ -53,7 +53,7 @@ test "the database's rules only check the rows that a write can affect" {
       "update pattern_call set stop_id = 9 where pattern_id = 5 and position = 1"
     )
     expect_few_rows_checked("update stop set easting = 1 where id = 5")
-    expect_few_rows_checked("insert into route (code, name, operator_id) values ('R', 'R', 2)")
+    expect rows_checked("insert into route (code, name, operator_id) values ('R', 'R', 2)") == 0
     expect_few_rows_checked("update pattern set direction = 'inbound' where id = 5")
     expect_few_rows_checked("update trip set arrivals[2] = 59, departures[2] = 61 where id = 5")
     expect_few_rows_checked("update connection set extra_walk_seconds = 1 where id = 5")
@@ -94,13 +94,13 @@ test "a made scheme is indexed by route, whether it was made before the upgrade 
 data Shape { routes: Int, patterns_each: Int, calls: Int, trips_each: Int }
 
 // Every pattern calls at the first stops in turn, and ends at one of its own. Each trip connects
-// with the next.
+// with the next. With fewer stops, Postgres would check a call's foreign key by reading them all.
 fn add_network(edit tx: Tx, shape: Shape) {
   Shape { routes, patterns_each, calls, trips_each } = shape
   tx.execute("insert into account (name, role) values ('O', 'operator')")
   tx.execute("""
     insert into stop (code, name, easting, northing, bearing)
-    select n, 'S', 0, 7000000, 0 from generate_series(1, {calls + routes * patterns_each + 1}::int) n
+    select n, 'S', 0, 7000000, 0 from generate_series(1, 2000) n
     """)
   tx.execute("""
     insert into route (code, name, operator_id) select n, 'R', 2 from generate_series(1, {routes}::int) n

@@ -315,7 +315,7 @@ fn expect_broken(rule: Str, statement: sql.Statement) {
       tx.execute(statement)
       copy "it was saved"
     }) catch e {
-      if e.cause is :constraint(name) { copy name } else { "{e}" }
+      if e.cause is :constraint(name) | :duplicate(name) { copy name } else { "{e}" }
     }
 
     expect complaint.contains(rule)
@@ -348,6 +348,8 @@ test "the database itself refuses a write that breaks a rule" {
       "update pattern_call set stop_id = {net.a} where pattern_id = {unused}",
     )
 
+    expect_broken("pattern_has_no_repeat", "insert into pattern_call values ({unused}, 2, {net.d})")
+
     // Each of these would make a pattern identical to `unused`.
     twins = "route_has_distinct_patterns"
     expect_broken(
@@ -356,6 +358,10 @@ test "the database itself refuses a write that breaks a rule" {
     )
     expect_broken(twins, "delete from pattern_call where pattern_id = {longer} and position = 2")
     expect_broken(twins, "update pattern set direction = 'outbound' where id = {inbound}")
+    expect_broken(
+      twins,
+      "update pattern set direction = 'outbound', stops_hash = null where id = {inbound}",
+    )
     expect_broken(twins, "update pattern set route_id = {net.route} where id = {other_route}")
 
     expect_broken("made_scheme_is_final", "update scheme set report = '[]'")
@@ -369,7 +375,61 @@ test "the database itself refuses a write that breaks a rule" {
       walk,
       "update trip set arrivals[2] = arrivals[2] + 1, departures[2] = departures[2] + 1",
     )
+    expect_broken(walk, "update stop set easting = easting + 1 where id = {net.b}")
+    expect_broken(
+      walk,
+      "update trip set arrivals[1] = 0, departures[1] = 0 where id = {net.onward}",
+    )
+    expect_broken(walk, "update pattern_call set stop_id = {net.a} where stop_id = {net.x}")
+    expect_broken(walk, "update pattern_call set stop_id = {net.y} where stop_id = {net.b}")
+    expect_broken(walk, "update connection set extra_walk_seconds = 81")
+    expect_broken(walk, "update connection set from_position = 4")
+    expect_broken(walk, "update connection set to_position = -1")
+    expect_broken(walk, "insert into connection values (9, {net.feeder}, 2, {net.onward}, 0, 11)")
     expect all_rows() == before
+  })
+}
+
+// Each statement is allowed alone, and both are sent before either is committed.
+fn expect_one_saved(first: sql.Statement, second: sql.Statement) {
+  with db.Pool = db.new_pool(), Db = test_db.of_scene() {
+    are_saved = tasks.map_index(2, i => {
+      db.transaction_no_retry(tx => {
+        _ = tx.execute_and_count(if i == 0 { first } else { second })
+        wait(100ms)
+        tx.execute("set constraints all immediate")
+        _ = tx.one<Int>("select 1")
+        wait(100ms)
+        true
+      }) catch _ {
+        false
+      }
+    })
+
+    expect are_saved.count(it => it) == 1
+  }
+}
+
+test "the database keeps its rules when other programs' writes overlap" {
+  with_server(() => {
+    net = add_interchange()
+    _ = connect((net.feeder, net.b), (net.onward, net.x), extra: 79)
+    expect_one_saved(
+      "update stop set easting = easting + 1 where id = {net.b}",
+      "update connection set extra_walk_seconds = 80",
+    )
+
+    (one, other) = (add_pattern(net.route, [net.a, net.b]), add_pattern(net.route, [net.a, net.c]))
+    expect_one_saved(
+      "update pattern_call set stop_id = {net.d} where pattern_id = {one} and position = 1",
+      "update pattern_call set stop_id = {net.d} where pattern_id = {other} and position = 1",
+    )
+
+    last = add_pattern(net.route, [net.x, net.y])
+    expect_one_saved(
+      "update pattern_call set stop_id = {net.a} where pattern_id = {last} and position = 0",
+      "update pattern_call set stop_id = {net.a} where pattern_id = {last} and position = 1",
+    )
   })
 }
 

@@ -76,7 +76,7 @@ fn create_pattern(planner: Planner, edit tx: Tx, new: NewPattern) -> Created<Pat
 
 data CallRow is Row { pattern_id: Int, position: Int, stop_id: Int }
 
-pub fn insert_calls(planner: Planner, edit tx: Tx, pattern_id: Int, stop_ids: [Int]) {
+fn insert_calls(planner: Planner, edit tx: Tx, pattern_id: Int, stop_ids: [Int]) {
   rows = List.filled_by(stop_ids.size, position => CallRow {
     pattern_id,
     position,

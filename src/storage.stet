@@ -88,8 +88,7 @@ fn save_rewrites(
   for pattern in pattern_changes {
     id = pattern.before.id
     if pattern.united_into is none {
-      tx.must_change("delete from {access.calls(planner)} where pattern_id = {id}")
-      patterns.insert_calls(planner, edit tx, id, pattern.stop_ids)
+      save_calls(planner, edit tx, pattern)
     } else {
       tx.must_change("delete from {access.patterns(planner)} where id = {id}")
     }
@@ -107,6 +106,20 @@ fn save_rewrites(
       where id = {before.id}
       """)
   }
+}
+
+// The database's rules cost far less for a call that only gets another stop than for one that's
+// deleted and added again. No change makes a pattern longer.
+fn save_calls(planner: Planner, edit tx: Tx, pattern: PatternChange) {
+  (calls, id, stop_ids) = (access.calls(planner), pattern.before.id, pattern.stop_ids)
+  if stop_ids.size < pattern.before.stop_ids.size {
+    tx.must_change("delete from {calls} where pattern_id = {id} and position >= {stop_ids.size}")
+  }
+
+  _ = tx.execute_and_count("""
+    update {calls} set stop_id = ({stop_ids}::int8[])[position + 1]
+    where pattern_id = {id} and stop_id <> ({stop_ids}::int8[])[position + 1]
+    """)
 }
 
 // A foreign key refuses this if any call is still at the stop.
