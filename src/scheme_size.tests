@@ -51,3 +51,61 @@ test "a scheme that's too large to make isn't previewed as allowed, and stays a 
     expect planner().delete("/schemes/{id}").status() == 204
   })
 }
+
+// The size that a refusal gives.
+fn size_of(id: Int) -> Int {
+  refused = planner().get("/schemes/{id}/report")
+  expect refused.status() == 409 and apply_scheme(id).body == refused.body
+  refused.text_at("error").words().filter_map(word => word.trim_chars(",").to_int())[0]
+}
+
+// All of its calls are at the same time.
+fn add_trip(pattern: Int, stop_ids: [Int], time: Str) -> Int {
+  helpers.add_trip(pattern, stop_ids.map(id => "{id} {time}").join(", "))
+}
+
+test "a scheme's size counts just what README.md says" {
+  set_time_limit(5m)
+  with_large_network(() => {
+    (unused, elsewhere) = (helpers.add_stop("U", 0), helpers.add_operator("South"))
+    id = add_scheme([removing(2), helpers.merging(126, 127), removing(unused)])
+    var size = 4_000 * (500 + 20)
+    expect size_of(id) == size
+
+    // Nothing counts on a route that calls at no stop that goes, even if it's at one that stays.
+    route = helpers.add_route("S", elsewhere)
+    apart = add_trip(helpers.add_pattern(route, [3, 127]), [3, 127], "09:00")
+    expect size_of(id) == size
+
+    // A pattern that's rewritten counts once, however often it calls at those stops.
+    loop_stops: List<Int> = [2, 3, 126, 2]
+    looping = helpers.add_pattern(1, loop_stops)
+    size += 4 + 20
+    expect size_of(id) == size
+
+    // Its trips count in its place.
+    first = add_trip(looping, loop_stops, "07:00")
+    expect size_of(id) == size
+    _ = add_trip(looping, loop_stops, "07:10")
+    size += 4 + 20
+    expect size_of(id) == size
+
+    // The route's other patterns count, and their trips don't.
+    sibling = helpers.add_pattern(1, [3, 4, 5], "inbound")
+    others = ["07:00", "07:10"].map(time => add_trip(sibling, [3, 4, 5], time))
+    size += 3 + 20
+    expect size_of(id) == size
+
+    // A connection counts once, whether one end is on a trip that's rewritten or both are.
+    _ = helpers.connect((others[0], 3), (apart, 3))
+    expect size_of(id) == size
+    for (from, to) in [(first, apart), (others[0], 101), (first, 101)] {
+      _ = helpers.connect((from, 3), (to, 3))
+      size += 20
+      expect size_of(id) == size
+    }
+
+    // A scheme elsewhere in the same network is as small as ever.
+    expect apply_scheme(add_scheme([removing(unused)])).status() == 200
+  })
+}

@@ -65,10 +65,10 @@ def calls(stop_ids, start):
     return [dict(stop_id=id, arrival=at, departure=at) for id, at in zip(stop_ids, times)]
 
 
-def add_route(operator, stop_ids, starts):
+def add_route(operator, stop_ids, starts, trip_code="T"):
     route = create("/routes", code="R", name="Route", operator_id=operator)
     pattern = create("/patterns", route_id=route, direction="outbound", stop_ids=stop_ids)
-    trips = [create("/trips", pattern_id=pattern, code="T", calls=calls(stop_ids, at)) for at in starts]
+    trips = [create("/trips", pattern_id=pattern, code=trip_code, calls=calls(stop_ids, at)) for at in starts]
     return pattern, trips
 
 
