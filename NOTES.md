@@ -27,6 +27,7 @@ None.
 16. No operator is ever shown a draft.
 17. A request with a query name that it doesn't take changes nothing.
 18. No read waits for a write, however many are waiting.
+19. A scheme that's previewed as allowed never fails for its size.
 
 ## Other rules
 - Two stops serve opposite directions if their bearings are more than 90° apart, or if some route
@@ -49,6 +50,8 @@ None.
   says what it did, which after a colleague's edit may be more than was previewed.
 - In a scheme, each change moves a connection without looking ahead to the later ones. So the order
   of the changes can decide where it ends up, and whether it's too tight.
+- A draft's size is measured afresh for each report and apply, and counts changes that would be
+  refused. One that's too large can still be posted, and is refused for nothing else.
 - A draft names its stops by id, so a new stop with the same code doesn't stand in for a gone one.
 - A scheme's removal gets 400 even if its `into` is null. By rule 8, applying a scheme takes no body
   but `{}`.
@@ -60,8 +63,8 @@ None.
 - Codes are compared exactly, so "H1", "h1" and "H1 " are three codes.
 - There are no calendars. The service holds the timetable of one service day.
 - Changes are made one at a time, so they wait behind a long merge or removal. Most give up with 503
-  after 30 seconds, but a merge, a removal, applying a scheme or a stop's edit has 5 minutes. A write
-  whose client has hung up keeps its place, and is still made.
+  after 30 seconds, but a merge, a removal or a stop's edit has 5 minutes, and applying a scheme has
+  30. A write whose client has hung up keeps its place, and is still made.
 - A merged or removed stop is deleted, and its code is free again. There's no undo. The stop that
   stays keeps its name and place.
 - A stop remembers the bearings of those that were merged into it, and they count in later merges.

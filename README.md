@@ -110,6 +110,15 @@ Applying a scheme works it out again. A refused one gets 409 as a merge does, an
 Otherwise all of it is saved, the reply is its report, and its `status` becomes `made`. From then on
 its report stays as it was replied, and applying or deleting it gets 409 `already_made`.
 
+A scheme's *size* may be at most **1,200,000**. Take the trips that call at a stop that goes, and add up:
+- for each of those trips, its calls plus 20
+- for each connection from or to one of them, 20
+- for each pattern that has none of them, on a route that calls at such a stop, its calls plus 20
+
+So 2,000 trips of 500 calls come to 1,040,000, and 10,000 of 60 to 800,000, however many changes there
+are. For a larger draft, both the report and the apply get 409 `too_large`, with its size in the
+message and no report. It stays a draft, and has to be split. A made scheme is read whatever its size.
+
 An operator lists and reads the made schemes that changed a pattern of one of its routes. Any other
 gets 404, as does every draft. The replies have the same forms, with only its own part:
 - `changes` has those that took a stop from one of its patterns.
@@ -208,6 +217,8 @@ a trigger records whose routes it changed, which is what lets their operators re
   and its SQL.
 - That a request's plan is for the stops that it names, and that a preview replies with that plan's
   report.
+- A scheme's size, and that one within the limit can be made and read. Five schemes are made that are
+  exactly at it, through long or short trips, long or short patterns, and connections.
 - That a malformed scheme gets 400, and that a made one's report is read back as it was replied.
 - That a removal or a scheme's apply with a body other than `{}` is refused.
 - That a request with a query name that it doesn't take gets 400 and changes nothing. Each request is
@@ -243,7 +254,6 @@ seconds. test/long_patterns.py rewrites 100 patterns of 500 calls, which takes a
 test/busy_street.py runs a scheme of 20 changes on 2,000 trips of 60 calls. It's previewed in about a
 second, and made in 3 to 5. slow/largest_schemes.py runs 50 changes on 10,000 trips of 60 calls, and
 on 2,000 of 500. Each is previewed in 3 to 9 seconds, and made in 15 to 35. A scheme's report and
-apply have 1 GiB. With 50 changes spread along 5,000 trips of 500 calls, the preview works, but the
-report is too large to keep. Applying it gets 500 and saves nothing, so it has to be split.
+apply have 1 GiB.
 An operator whose part is all of a 228 MB report reads it in about as long as a planner does, 3 to 4
 seconds. The first start after the upgrade reads each kept report once, at about 100 MB a second.

@@ -15,12 +15,13 @@ import ./refusal
 import ./scheme { Entries, Entry }
 import ./scheme_plan { SchemePlan }
 import ./scheme_report { SchemeReport, Sign }
-import ./stops
+import ./scheme_size
 import ./storage
 import ./writes
 
 // A scheme holds the trips of up to 50 stops, before and after, and may report nearly all of each.
-const whole_street = http.Options { ..stops.whole_stop, memory: 1 << 30 }
+// The largest takes about a minute, and these limits leave room for a machine that's far slower.
+const whole_street = http.Options { cpu: 60s, time_limit: 30m, memory: 1 << 30 }
 
 pub fn add_routes(edit router: http.Router<access.Caller>) {
   router.read("GET /schemes", list_schemes)
@@ -185,6 +186,7 @@ fn keep_report(planner: Planner, edit tx: Tx, id: Int, report: SchemeReport) {
 
 fn make_plan(planner: Planner, edit tx: Tx, draft: Scheme) -> SchemePlan {
   changes = draft.changes.value.map(entry => entry.change())
+  scheme_size.refuse_if_too_large(planner, edit tx, changes)
   network = storage.load_network(planner, edit tx, changes)
 
   // Postgres ends a transaction that's idle for 3 s, and a large scheme takes longer than that. The
