@@ -89,7 +89,7 @@ def running_server():
         server = subprocess.Popen([os.environ["PROGRAM"]], env=environment, stdout=log, stderr=log)
     try:
         wait_until_up()
-        yield
+        yield server
     except BaseException:
         print("".join(open("server.log").readlines()[-10:]))
         raise
