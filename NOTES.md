@@ -65,6 +65,8 @@ None.
 - Changes are made one at a time, so they wait behind a long merge or removal. Most give up with 503
   after 30 seconds, but a merge, a removal or a stop's edit has 5 minutes, and applying a scheme has
   30. A write whose client has hung up keeps its place, and is still made.
+- A copy of the server that hangs in the middle of a write, or loses its network then, holds up the
+  other copies' writes for as long as 5 minutes. It can't be told from one on a busy machine.
 - A merged or removed stop is deleted, and its code is free again. There's no undo. The stop that
   stays keeps its name and place.
 - A stop remembers the bearings of those that were merged into it, and they count in later merges.

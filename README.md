@@ -233,6 +233,8 @@ a trigger records whose routes it changed, which is what lets their operators re
   600 writes sent behind it. Of those, 50 are saved and the rest get 503.
 - That saving a change takes time in step with the calls that it rewrites. The rows that Postgres's
   checks read are counted on networks of four shapes.
+- That a busy machine makes requests slower, and doesn't make them fail. A scheme near the limit is
+  made and read while every core is busy, and the server is stopped for up to 12 seconds among others.
 - That nobody sees a scheme half made. Six readers keep asking while one slow scheme is made.
 - Which schemes an operator can read, and so that it's shown no draft, which `changes` it sees outside
   a report, and finding which routes and trips are its own. Random schemes are compared with the

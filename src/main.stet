@@ -62,6 +62,9 @@ pub fn main() {
   // Changes take turns, across all copies of the server (see access.Planner). If they were
   // serializable instead, a long merge would keep losing to short writes.
   var opened = db.open_from_settings(db.all_read_committed())
+
+  // On a busy machine, a large report can take far longer than the usual 3 s between statements.
+  opened.idle_transaction_timeout = 5m
   opened.migrate<database.Migrations>()
 
   // Up to four cores serve requests. They share what's created above, and the database's

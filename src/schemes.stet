@@ -189,8 +189,7 @@ fn make_plan(planner: Planner, edit tx: Tx, draft: Scheme) -> SchemePlan {
   scheme_size.refuse_if_too_large(planner, edit tx, changes)
   network = storage.load_network(planner, edit tx, changes)
 
-  // Postgres ends a transaction that's idle for 3 s, and a large scheme takes longer than that. The
-  // wait for this statement also lets other requests run.
+  // A large scheme takes seconds, and the wait for this statement lets other requests run.
   SchemePlan(network, changes, pause: () => { _ = tx.one<Int>("select 1") })
 }
 
