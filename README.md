@@ -234,7 +234,8 @@ a trigger records whose routes it changed, which is what lets their operators re
 - That saving a change takes time in step with the calls that it rewrites. The rows that Postgres's
   checks read are counted on networks of four shapes.
 - That a busy machine makes requests slower, and doesn't make them fail. A scheme near the limit is
-  made and read while every core is busy, and the server is stopped for up to 12 seconds among others.
+  made and read while every core is busy, and the server is stopped for up to 12 seconds in the middle
+  of reads and writes.
 - That nobody sees a scheme half made. Six readers keep asking while one slow scheme is made.
 - Which schemes an operator can read, and so that it's shown no draft, which `changes` it sees outside
   a report, and finding which routes and trips are its own. Random schemes are compared with the
@@ -254,8 +255,11 @@ seconds. test/long_patterns.py rewrites 100 patterns of 500 calls, which takes a
 256 MiB, which was enough for 5,000 trips of 500 calls at one stop, but not for 7,000.
 
 test/busy_street.py runs a scheme of 20 changes on 2,000 trips of 60 calls. It's previewed in about a
-second, and made in 3 to 5. slow/largest_schemes.py runs 50 changes on 10,000 trips of 60 calls, and
-on 2,000 of 500. Each is previewed in 3 to 9 seconds, and made in 15 to 35. A scheme's report and
-apply have 1 GiB.
+second, and made in about 3. slow/largest_schemes.py runs 50 changes on 10,000 trips of 60 calls, and
+on 2,000 of 500. Each is previewed in about 4 seconds, and made in about 15. The schemes in
+slow/schemes_at_the_limit.py are previewed in up to 8 seconds, and made in 15 to 80, the slowest having
+50,000 patterns. A scheme's report and apply have 1 GiB. A server with only one core answers nothing
+else while it writes out a report, which for the largest takes just over a second.
+
 An operator whose part is all of a 228 MB report reads it in about as long as a planner does, 3 to 4
 seconds. The first start after the upgrade reads each kept report once, at about 100 MB a second.

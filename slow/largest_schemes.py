@@ -1,5 +1,5 @@
 #!/usr/bin/env python3
-"""Runs schemes of 50 changes, each of which takes longer to work out than a transaction may be idle.
+"""Runs schemes of 50 changes on the two largest streets that the limit on size has to admit.
 
 It takes a few minutes. After `stet build`, run it on a new database:
 
