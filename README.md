@@ -119,14 +119,19 @@ So 2,000 trips of 500 calls come to 1,040,000, and 10,000 of 60 to 800,000, howe
 are. For a larger draft, both the report and the apply get 409 `too_large`, with its size in the
 message and no report. It stays a draft, and has to be split. A made scheme is read whatever its size.
 
-An operator lists and reads the made schemes that changed a pattern of one of its routes. Any other
-gets 404, as does every draft. The replies have the same forms, with only its own part:
+### What an operator sees
+An operator is one account, and a route names its operator. It lists and reads its own routes, their
+patterns and trips, the stops that those call at, and the connections from or to its trips. Anything
+else gets 404. Wherever it's shown a connection with another operator's line, that line's end is left
+out, along with the gap and the walk.
+
+It also lists and reads the made schemes that changed a pattern of one of its routes, and never a
+draft. The replies have the same forms as a planner's, with only its own part:
+- `name` is shown whole, as the planner wrote it.
 - `changes` has those that took a stop from one of its patterns.
 - `patterns` and `trips` have those of its routes.
-- `moved_connections` has those whose end on one of its trips moved. An end on another operator's
-  line is left out, along with the gap and the walk.
-
-The scheme's `name` is shown as the planner wrote it, to every operator whose line it changed.
+- `moved_connections` has those whose end on one of its trips moved. If only the other end moved, the
+  connection is left out.
 
 ## What's proved, and what isn't
 A change reads part of the network, works out a *plan*, reports it and saves it. The proofs begin
