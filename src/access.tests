@@ -1,30 +1,16 @@
 // What an operator may read of schemes.
 import keys { KeyChecks }
 import server/scenarios { Reply, TestClient, kill, start }
-import server/test_db
 import ./connections
 import ./helpers {
-  Operator, add_operator, add_pattern, add_route, add_scheme, add_trip, apply_scheme, changes_json,
-  merging, planner, removing, route_json, scheme_json, with_server, calls_at, connect, ids_at,
+  Line, Operator, Street, add_line, add_operator, add_pattern, add_scheme, add_stop, add_street,
+  apply_scheme, calls_at, changes_json, client_of, connect, ids_at, merging, planner, remove_stop,
+  removing, report_of, route_json, scheme_json, texts, with_old_schemes, with_server,
 }
 import ./rewrite { Change }
 
 with scenarios
 with Keys, KeyChecks = helpers.test_keys()
-
-fn lettered(code: Str, east: Int, north: Int = 0) -> Int {
-  helpers.create("/stops", helpers.stop_json(code, east, 90, north))
-}
-
-data Line { route: Int, pattern: Int, trip: Int }
-
-// Adds a route with one pattern and one trip, which leaves so many minutes past eight.
-fn add_line(code: Str, operator: Operator, stop_ids: [Int], minute: Int = 0) -> Line {
-  route = add_route(code, operator)
-  pattern = add_pattern(route, stop_ids)
-  calls = List.filled_by(stop_ids.size, i => "{stop_ids[i]} 08:{(minute + i).zero_pad(2)}")
-  Line { route, pattern, trip: add_trip(pattern, calls.join(", "), code) }
-}
 
 // North's 55 calls at A to F, and South's 71 at P, Q and R.
 data Town {
@@ -45,11 +31,10 @@ data Town {
 
 fn add_town() -> Town {
   (north, south) = (add_operator("North"), add_operator("South"))
-  (a, b, c) = (lettered("A", 0), lettered("B", 100), lettered("C", 200))
-  (d, e, f) = (lettered("D", 300), lettered("E", 400), lettered("F", 900))
-  (p, q, r) = (lettered("P", 0, 2000), lettered("Q", 100, 2000), lettered("R", 900, 2000))
-  line_55 = add_line("55", north, [a, b, c, d, e, f])
-  line_71 = add_line("71", south, [p, q, r])
+  Street { a, b, c, d, e, f } = add_street()
+  (p, q, r) = (add_stop("P", 0, 2000), add_stop("Q", 100, 2000), add_stop("R", 900, 2000))
+  line_55 = add_line([a, b, c, d, e, f], code: "55", operator: north)
+  line_71 = add_line([p, q, r], code: "71", operator: south)
   Town { north, south, a, b, c, d, e, f, p, q, r, line_55, line_71 }
 }
 
@@ -79,12 +64,6 @@ fn expect_hidden(client: TestClient, id: Int) {
     (hidden, missing) = (client.get("/schemes/{id}{suffix}"), client.get("/schemes/9999{suffix}"))
     expect hidden.status() == 404 and hidden.body == missing.body
   }
-}
-
-fn report_of(client: TestClient, id: Int) -> Reply {
-  reply = client.get("/schemes/{id}/report")
-  expect reply.status() == 200
-  reply
 }
 
 // One field of each item of a report's list.
@@ -134,7 +113,7 @@ test "each operator lists only the schemes that changed its own lines" {
     expect listed(south) == []
     expect_hidden(south, first)
 
-    (second, third) = (make([removing(town.q)]), make([removing(lettered("Z", 0))]))
+    (second, third) = (make([removing(town.q)]), make([removing(add_stop("Z", 0))]))
     expect listed(north) == [first] and listed(south) == [second]
     expect listed(planner()) == [first, second, third]
     for id in [second, third] { expect_hidden(north, id) }
@@ -214,7 +193,7 @@ test "a pattern with no trips counts, even if it's united into another" {
   with_server(() => {
     town = add_town()
     Town { a, b, c, d, e, f, .. } = town
-    (north, x) = (town.north.client, lettered("X", 100, 20))
+    (north, x) = (town.north.client, add_stop("X", 100, 20))
     second = add_pattern(town.line_55.route, [a, x, b, c, d, e, f])
     id = make([removing(x)])
     expect listed(north) == [id]
@@ -224,7 +203,7 @@ test "a pattern with no trips counts, even if it's united into another" {
     expect ids_at(report, "patterns.0.after") == [a, b, c, d, e, f]
     expect report.int_at("patterns.0.united_into") == town.line_55.pattern
 
-    expect helpers.remove_stop(d).status() == 200
+    expect remove_stop(d).status() == 200
     expect planner().delete("/trips/{town.line_55.trip}").status() == 204
     kill()
     start([])
@@ -238,7 +217,8 @@ test "an operator sees all of a connection between two of its own lines" {
   with_server(() => {
     town = add_town()
     (north, b, c) = (town.north.client, town.b, town.c)
-    line_56 = add_line("56", town.north, [b, lettered("G", 100, 900)], minute: 5)
+    line_56 =
+      add_line([b, add_stop("G", 100, 900)], start: "08:05", code: "56", operator: town.north)
     _ = connect((town.line_55.trip, b), (line_56.trip, b))
     id = make([merging(b, c)])
     expect listed(north) == [id]
@@ -258,7 +238,7 @@ test "an operator sees only its own end of a connection with another's line, and
   with_server(() => {
     town = add_town()
     Town { b, c, d, p, .. } = town
-    line_72 = add_line("72", town.south, [b, p], minute: 9)
+    line_72 = add_line([b, p], start: "08:09", code: "72", operator: town.south)
     (both_move, one_moves) = (
       connect((town.line_55.trip, b), (line_72.trip, b)),
       connect((town.line_55.trip, d), (line_72.trip, b)),
@@ -284,8 +264,10 @@ test "an operator sees only its own end of a connection with another's line, and
 test "an end on a line that the scheme left alone stays its operator's, even once that's deleted" {
   with_server(() => {
     town = add_town()
-    (north, b, c, g) = (town.north.client, town.b, town.c, lettered("G", 150))
-    onward = [town.north, town.south].map(it => add_line("56", it, [g, town.p], minute: 9))
+    (north, b, c, g) = (town.north.client, town.b, town.c, add_stop("G", 150))
+    onward = [town.north, town.south].map(
+      it => add_line([g, town.p], start: "08:09", code: "56", operator: it)
+    )
     links = onward.map(line => connect((town.line_55.trip, b), (line.trip, g)))
     id = make([merging(b, c)])
     expect_hidden(town.south.client, id)
@@ -316,8 +298,8 @@ test "an end on a line that the scheme left alone stays its operator's, even onc
 test "of a scheme on several operators' lines, each sees the changes to its own" {
   with_server(() => {
     town = add_town()
-    (x, unused) = (lettered("X", 210), lettered("Z", 0))
-    _ = add_line("72", town.south, [town.p, x, town.b])
+    (x, unused) = (add_stop("X", 210), add_stop("Z", 0))
+    _ = add_line([town.p, x, town.b], code: "72", operator: town.south)
     (of_both, of_north) = (merging(town.b, town.c), removing(town.e))
 
     // X is merged into a stop of North's, but that does nothing to North's line.
@@ -335,13 +317,13 @@ test "of a scheme on several operators' lines, each sees the changes to its own"
 // ## Schemes from before the upgrade
 
 test "an operator reads the schemes that an older build made" {
-  helpers.with_old_schemes(() => {
-    (north, south) = (helpers.sign_in("North", 2), helpers.sign_in("South", 3))
+  with_old_schemes(() => {
+    (north, south) = (client_of("North", 2), client_of("South", 3))
     expect listed(north) == [1] and listed(south) == [2]
     expect_shown(north, 1, [merging(2, 3), removing(5)])
     for id in [2, 3] { expect_hidden(north, id) }
 
-    kept = test_db.rows("select report from scheme order by id").map(row => row[0])
+    kept = texts("select report from scheme where report is not null order by id")
     for id in [1, 2] { expect report_of(planner(), id).body == kept[id - 1] }
     expect report_of(north, 1).body == kept[0]
 

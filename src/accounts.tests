@@ -7,7 +7,10 @@ import server/test_db
 import ./access { Role }
 import ./database
 import ./main
-import ./helpers { create, planner, with_server, with_token }
+import ./helpers {
+  add_interchange, all_rows, connection_json, create, pattern_json, planner, route_json, stop_json,
+  trip_json, with_server, with_token,
+}
 
 with scenarios
 with Keys, KeyChecks = helpers.test_keys()
@@ -53,11 +56,17 @@ test "only an account's latest token signs in" (replaced: [AccountId; 4]) {
   })
 }
 
-// Sends a new planner's request slowly, and replaces its token before all of it has arrived.
+fn rows_without_account(id: Int) -> List<Text> {
+  all_rows().filter(row => not row.starts_with("account ({id},"))
+}
+
+// Sends a new planner's request slowly, and replaces its token before all of it has arrived. The
+// request has to be refused, and nothing but that planner's token may change.
 fn expect_cut_off(send: fn(TestClient, Int) -> Reply) {
   id = create("/accounts", `{"name":"Eve","role":"planner"}`)
   path = "/accounts/{id}/token"
   thief = with_token("thief", planner().post(path, "").text_at("token"))
+  before = rows_without_account(id)
   (late, replaced) = tasks.all(
     () => send(thief.with_slow_body(600ms), id),
     () => {
@@ -66,7 +75,7 @@ fn expect_cut_off(send: fn(TestClient, Int) -> Reply) {
     },
   )
 
-  expect late.status() == 401
+  expect late.status() == 401 and rows_without_account(id) == before
   expect with_token("eve", replaced.text_at("token")).get("/routes").status() == 200
 }
 
@@ -76,25 +85,22 @@ test "a token that's been replaced can't get itself another, even if it had alre
 
 test "nothing is saved with a token once it's been replaced" {
   with_server(() => {
-    net = helpers.add_interchange()
+    net = add_interchange()
     calls = "{net.a} 09:00, {net.b} 09:01, {net.c} 09:02, {net.d} 09:03"
     writes: List<(Text, Text, Text)> = [
       ("POST", "/accounts", `{"name":"Mallory","role":"planner"}`),
-      ("PUT", "/stops/{net.a}", helpers.stop_json("A", 1)),
-      ("PUT", "/routes/{net.route}", helpers.route_json("1", net.bo.id)),
-      ("POST", "/patterns", helpers.pattern_json(net.route, [net.a, net.d])),
-      ("POST", "/trips", helpers.trip_json(net.pattern, calls)),
+      ("PUT", "/stops/{net.a}", stop_json("A", 1)),
+      ("PUT", "/routes/{net.route}", route_json("1", net.bo.id)),
+      ("POST", "/patterns", pattern_json(net.route, [net.a, net.d])),
+      ("POST", "/trips", trip_json(net.pattern, calls)),
       ("DELETE", "/trips/{net.feeder}", `{}`),
-      ("POST", "/connections", helpers.connection_json((net.feeder, net.b), (net.onward, net.x))),
+      ("POST", "/connections", connection_json((net.feeder, net.b), (net.onward, net.x))),
       ("POST", "/stops/{net.b}/merge", json.object().put("into", net.c).finish()),
       ("POST", "/stops/{net.b}/removal", `{}`),
     ]
 
-    before = helpers.all_rows()
     for (method, path, body) in writes {
       expect_cut_off((thief, _) => thief.call(method, path, body))
     }
-
-    expect helpers.all_rows() == before
   })
 }

@@ -5,8 +5,8 @@ import server/db { Db }
 import server/scenarios { Reply, wait }
 import server/test_db
 import ./helpers {
-  Interchange, add_interchange, add_scheme, add_stop, apply_scheme, merge_stop, planner, removing,
-  stop_json, with_server,
+  Interchange, add_interchange, add_scheme, add_stop, apply_scheme, connect, merge_stop, planner,
+  remove_stop, removing, stop_json, texts, with_server,
 }
 
 with scenarios
@@ -36,14 +36,14 @@ fn during_merge(net: Interchange, scene: fn()) {
 }
 
 // An interchange, with a small scheme made on Ann's line, and some stops that nothing calls at.
-data Town { net: Interchange, scheme: Int, unused: List<Int> }
+data Stocked { net: Interchange, scheme: Int, unused: List<Int> }
 
-fn add_town() -> Town {
+fn add_stocked() -> Stocked {
   net = add_interchange()
-  _ = helpers.connect((net.feeder, net.b), (net.onward, net.x))
+  _ = connect((net.feeder, net.b), (net.onward, net.x))
   scheme = add_scheme([removing(net.d)])
   expect apply_scheme(scheme).status() == 200
-  Town { net, scheme, unused: List.filled_by(40, i => add_stop("U{i}", 0)) }
+  Stocked { net, scheme, unused: List.filled_by(40, i => add_stop("U{i}", 0)) }
 }
 
 fn expect_prompt(read: fn() -> Reply) {
@@ -52,7 +52,7 @@ fn expect_prompt(read: fn() -> Reply) {
   expect Clock.now() - start < 1s
 }
 
-fn Town.expect_prompt_reads(self) {
+fn Stocked.expect_prompt_reads(self) {
   expect_prompt(() => @net.ann.client.get("/connections"))
   expect_prompt(() => @net.ann.client.get("/schemes/{@scheme}/report"))
   expect_prompt(() => planner().get("/stops/{@unused[0]}/removal-preview"))
@@ -60,22 +60,22 @@ fn Town.expect_prompt_reads(self) {
 
 test "reads don't wait while 40 stops are renamed behind a long change" {
   with_server(() => {
-    town = add_town()
+    stocked = add_stocked()
     (statuses, _) = tasks.all(
       () => {
         wait(3s)
         tasks.map_index(40, i => {
-          planner().put("/stops/{town.unused[i]}", stop_json("R{i}", 0)).status()
+          planner().put("/stops/{stocked.unused[i]}", stop_json("R{i}", 0)).status()
         })
       },
-      () => during_merge(town.net, () => {
+      () => during_merge(stocked.net, () => {
         wait(5s)
-        town.expect_prompt_reads()
+        stocked.expect_prompt_reads()
       }),
     )
 
     expect statuses.all(status => status == 200)
-    for i, id in town.unused {
+    for i, id in stocked.unused {
       expect planner().get("/stops/{id}").text_at("code") == "R{i}"
     }
   })
@@ -83,13 +83,13 @@ test "reads don't wait while 40 stops are renamed behind a long change" {
 
 test "reads don't wait while a client keeps hanging up and retrying behind a long change" {
   with_server(() => {
-    town = add_town()
-    during_merge(town.net, () => {
+    stocked = add_stocked()
+    during_merge(stocked.net, () => {
       for _ in 0..40 {
-        _ = planner().with_timeout(200ms).put("/stops/{town.unused[0]}", stop_json("R", 0))
+        _ = planner().with_timeout(200ms).put("/stops/{stocked.unused[0]}", stop_json("R", 0))
       }
 
-      town.expect_prompt_reads()
+      stocked.expect_prompt_reads()
     })
   })
 }
@@ -97,7 +97,7 @@ test "reads don't wait while a client keeps hanging up and retrying behind a lon
 // A stop's edit may wait for 5 minutes, and so the server counts it apart from a new stop.
 type Write = new_stop | edited_stop | abandoned_stop
 
-fn Town.write(self, kind: Write, code: Str) -> Reply {
+fn Stocked.write(self, kind: Write, code: Str) -> Reply {
   body = stop_json(code, 0)
   match kind {
     :new_stop => planner().post("/stops", body)
@@ -106,7 +106,7 @@ fn Town.write(self, kind: Write, code: Str) -> Reply {
   }
 }
 
-fn Town.expect_every_read_prompt(self) {
+fn Stocked.expect_every_read_prompt(self) {
   Interchange { ann, a, b, c, route, pattern, feeder, .. } = @net
   shared_paths: List<Text> = [
     "/stops",
@@ -139,26 +139,26 @@ test "every read is prompt however many writes wait, and each write is saved or 
   set_time_limit(2m)
   (kind, count) = (each(Write.all), each(50, 51, 600))
   with_server(() => {
-    town = add_town()
+    stocked = add_stocked()
     (replies, _) = tasks.all(
       () => {
         wait(3s)
-        tasks.map_index(count, i => town.write(kind, "W{i}"), max_tasks: count)
+        tasks.map_index(count, i => stocked.write(kind, "W{i}"), max_tasks: count)
       },
-      () => during_merge(town.net, () => {
+      () => during_merge(stocked.net, () => {
         wait(5s)
-        town.expect_every_read_prompt()
+        stocked.expect_every_read_prompt()
 
         // Nor does a refusal wait.
         start = Clock.now()
-        expect town.net.ann.client.post("/stops", stop_json("X", 0)).status() == 403
+        expect stocked.net.ann.client.post("/stops", stop_json("X", 0)).status() == 403
         expect planner().post("/stops?x", stop_json("X", 0)).status() == 400
         expect Clock.now() - start < 1s
       }),
     )
 
     wait(1m)
-    saved = test_db.rows("select code from stop where code like 'W%'").map(row => row[0] else "")
+    saved = texts("select code from stop where code like 'W%'")
     if kind == :abandoned_stop {
       expect saved.size == 50
     } else {
@@ -175,20 +175,20 @@ test "every read is prompt however many writes wait, and each write is saved or 
 
 test "a new stop gives up waiting after 30 seconds, and a stop's edit waits for longer" {
   with_server(() => {
-    town = add_town()
+    stocked = add_stocked()
     (statuses, _) = tasks.all(
       () => {
         wait(3s)
         tasks.map_index(
           8,
-          i => town.write(if i < 4 { :new_stop } else { :edited_stop }, "W{i}").status(),
+          i => stocked.write(if i < 4 { :new_stop } else { :edited_stop }, "W{i}").status(),
         )
       },
-      () => during_merge(town.net, () => wait(40s)),
+      () => during_merge(stocked.net, () => wait(40s)),
     )
 
     expect statuses == [503, 503, 503, 503, 200, 200, 200, 200]
-    expect test_db.rows("select code from stop where code like 'W%'").size == 1
+    expect texts("select code from stop where code like 'W%'").size == 1
   })
 }
 
@@ -199,7 +199,7 @@ test "clients that are slow to send their bodies don't hold up a write" {
       () => tasks.map_index(4, i => slow.post("/stops", stop_json("S{i}", 0))),
       () => {
         wait(1s)
-        expect_prompt(() => helpers.remove_stop(add_stop("A", 0)))
+        expect_prompt(() => remove_stop(add_stop("A", 0)))
         expect planner().get("/stops").int_at("items.size") == 0
       },
     )

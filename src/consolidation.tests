@@ -2,8 +2,8 @@ import json
 import keys { KeyChecks }
 import server/scenarios { Reply }
 import ./helpers {
-  add_interchange, merge_stop, remove_stop, all_rows, add_pattern, add_stop, add_trip, calls_of,
-  connect, planner, with_server, Line, add_line, calls_at, ids_at, stop_at,
+  Line, add_interchange, add_line, add_pattern, add_stop, add_trip, all_rows, calls_at, calls_of,
+  connect, ids_at, merge_stop, planner, remove_stop, with_server,
 }
 
 with scenarios
@@ -121,7 +121,7 @@ test "a refused change says why, and changes nothing" {
 test "opposite stops aren't merged by way of others" {
   with_server(() => {
     [north, also_north, east, south] = [0, 1, 90, 179].map(
-      bearing => add_stop("S{bearing}", 0, bearing)
+      bearing => add_stop("S{bearing}", 0, bearing: bearing)
     ) else panic("there are four")
     expect merge_stop(north, also_north).status() == 200
     expect merge_stop(also_north, east).status() == 200
@@ -134,7 +134,7 @@ test "opposite stops aren't merged by way of others" {
 
 test "a removal that names a stop to merge into is refused" {
   with_server(() => {
-    (a, b, c) = (stop_at(0, 0), stop_at(100, 0), stop_at(200, 0))
+    (a, b, c) = (add_stop("A", 0), add_stop("B", 100), add_stop("C", 200))
     line = add_line([a, b, c])
     path = "/stops/{b}/removal"
     expect planner().post(path, json.object().put("into", c).finish()).status() == 400
@@ -150,7 +150,7 @@ test "a removal that names a stop to merge into is refused" {
 
 // A removal is made just if it's plain, and any other gets 400 and changes nothing.
 fn expect_removal(is_plain: Bool, send: fn(Str) -> Reply) {
-  id = stop_at(0, 0)
+  id = add_stop("A", 0)
   before = all_rows()
   expect send("/stops/{id}/removal").status() == if is_plain { 200 } else { 400 }
   if not is_plain {
@@ -200,7 +200,7 @@ const other_queries: List<Text> = [
 
 test "a removal and its preview refuse `into` or any other name in the query, however it's written" {
   with_server(() => {
-    kept = stop_at(100, 0)
+    kept = add_stop("B", 100)
     for query in empty_queries + other_queries {
       is_plain = empty_queries.has(query)
       for body in empty_bodies {
@@ -215,8 +215,8 @@ test "a removal and its preview refuse `into` or any other name in the query, ho
 
 test "stops are merged at 400 m, and no farther" {
   with_server(() => {
-    (a, b, c) = (stop_at(0, 0), stop_at(500, 0), stop_at(1000, 0))
-    (d, e) = (stop_at(740, 320), stop_at(900, 1))
+    (a, b, c) = (add_stop("A", 0), add_stop("B", 500), add_stop("C", 1000))
+    (d, e) = (add_stop("D", 740, 320), add_stop("E", 900, 1))
     line = add_line([a, b, c])
     before = all_rows()
 
@@ -236,7 +236,8 @@ test "stops are merged at 400 m, and no farther" {
 
 test "distant stops aren't merged, even if no pattern calls at them" {
   with_server(() => {
-    (a, b, c) = (stop_at(0, 0), stop_at(0, 700_000), stop_at(0, 700_000, bearing: 270))
+    (a, b, c) =
+      (add_stop("A", 0), add_stop("B", 0, 700_000), add_stop("C", 0, 700_000, bearing: 270))
     far = merge_stop(a, b)
     expect far.status() == 409 and far.text_at("code") == "too_far"
     both = merge_stop(a, c)
@@ -258,8 +259,8 @@ fn expect_doubles_back(stop: Int, into: Int, lines: [Line]) {
 
 test "a merge that turns a bus back is refused, until the stop in between is gone" {
   with_server(() => {
-    (a, b, c) = (stop_at(0, 0), stop_at(100, 0), stop_at(200, 0))
-    (d, e) = (stop_at(300, 0), stop_at(900, 0))
+    (a, b, c) = (add_stop("A", 0), add_stop("B", 100), add_stop("C", 200))
+    (d, e) = (add_stop("D", 300), add_stop("E", 900))
     line = add_line([a, b, c, d, e])
     _ = add_line([a, b, d, e])
     expect_doubles_back(b, d, [line])
@@ -273,7 +274,7 @@ test "a merge that turns a bus back is refused, until the stop in between is gon
 
 test "a loop is real if it goes more than 400 m from the stop that stays" {
   with_server(() => {
-    (a, x, y, b) = (stop_at(0, 0), stop_at(200, 0), stop_at(401, 0), stop_at(1, 0))
+    (a, x, y, b) = (add_stop("A", 0), add_stop("X", 200), add_stop("Y", 401), add_stop("B", 1))
     line = add_line([a, x, y, b])
     expect_doubles_back(a, b, [line])
     expect merge_stop(b, a).status() == 200
@@ -283,7 +284,7 @@ test "a loop is real if it goes more than 400 m from the stop that stays" {
 
 test "a short loop that a line already has doesn't stop a merge" {
   with_server(() => {
-    (a, x, b, c) = (stop_at(0, 0), stop_at(0, 100), stop_at(50, 0), stop_at(900, 0))
+    (a, x, b, c) = (add_stop("A", 0), add_stop("X", 0, 100), add_stop("B", 50), add_stop("C", 900))
     line = add_line([a, x, a, b, c])
     merged = merge_stop(a, b)
     expect merged.status() == 200 and ids_at(merged, "doubling_back") == []
@@ -293,8 +294,8 @@ test "a short loop that a line already has doesn't stop a merge" {
 
 test "a refusal lists every rule that would be broken, and the first is its code" {
   with_server(() => {
-    (a, b, c) = (stop_at(0, 0), stop_at(250, 0), stop_at(500, 0))
-    (f, g) = (stop_at(0, 900), stop_at(0, 30))
+    (a, b, c) = (add_stop("A", 0), add_stop("B", 250), add_stop("C", 500))
+    (f, g) = (add_stop("F", 0, 900), add_stop("G", 0, 30))
     (line, feeder) = (add_line([a, b, c]), add_line([f, g], start: "07:58"))
     id = connect((feeder.trip, g), (line.trip, a))
 

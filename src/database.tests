@@ -1,17 +1,16 @@
 import keys { KeyChecks }
 import sql
-import server/db { Db, Schema, Tx }
+import server/db { Db, Tx }
 import server/row
 import server/scenarios
 import server/test_db
-import ./helpers
-import ./main
+import ./helpers { apply_scheme, connect, texts, with_old_schemes, with_rows, with_server }
 
 with scenarios
 with Keys, KeyChecks = helpers.test_keys()
 
 // A thousand routes, each with a pattern of two stops, and a trip that connects with the next.
-const large_network: Sql = """
+const thousand_routes: Sql = """
   insert into account (name, role) values ('O', 'operator');
   insert into stop (code, name, easting, northing, bearing)
     select n, 'S', 0, 7000000, 0 from generate_series(1, 1001) n;
@@ -48,7 +47,7 @@ fn expect_few_rows_checked(statement: sql.Statement) { expect 0 < rows_checked(s
 
 test "the database's rules only check the rows that a write can affect" {
   set_time_limit(2m)
-  test_db.run(main.main, Migrations.steps, inserts: [large_network], () => {
+  with_rows(thousand_routes, () => {
     expect_few_rows_checked(
       "update pattern_call set stop_id = 9 where pattern_id = 5 and position = 1"
     )
@@ -61,17 +60,16 @@ test "the database's rules only check the rows that a write can affect" {
 }
 
 fn scheme_index() -> List<Text> {
-  rows = test_db.rows("""
+  texts("""
     select format('scheme %s, route %s, stop %s', scheme_id, route_id, stop_id) from scheme_stop
     union all
     select format('scheme %s, route %s, trip %s', scheme_id, route_id, trip_id) from scheme_trip
     order by 1
     """)
-  rows.map(row => row[0] else panic("it's never null"))
 }
 
 test "a made scheme is indexed by route, whether it was made before the upgrade or after" {
-  helpers.with_old_schemes(() => {
+  with_old_schemes(() => {
     upgraded: List<Text> = [
       "scheme 1, route 1, stop 2",
       "scheme 1, route 1, stop 5",
@@ -83,8 +81,8 @@ test "a made scheme is indexed by route, whether it was made before the upgrade 
     expect scheme_index() == upgraded
 
     // The draft removes stop 4 from trip 1.
-    _ = helpers.connect((1, 4), (3, 9))
-    expect helpers.apply_scheme(3).status() == 200
+    _ = connect((1, 4), (3, 9))
+    expect apply_scheme(3).status() == 200
     expect scheme_index()
       == upgraded
         + ["scheme 3, route 1, stop 4", "scheme 3, route 1, trip 1", "scheme 3, route 3, trip 3"]
@@ -137,7 +135,7 @@ const shapes: List<Shape> = [
 test "the database reads a few rows for each call that's rewritten, whatever the network's shape" {
   set_time_limit(5m)
   (shape, is_analyzed) = (shapes[each(0..shapes.size)], each(false, true))
-  helpers.with_server(() => {
+  with_server(() => {
     with db.Pool = db.new_pool(), Db = test_db.of_scene() {
       db.transaction(tx => add_network(edit tx, shape))
       if is_analyzed {

@@ -21,6 +21,11 @@ pub fn test_keys() -> FakeKeys {
 // Runs the real server beside an empty database, on a simulated network and clock.
 pub fn with_server(scene: fn()) { test_db.run(main.main, database.Migrations.steps, scene) }
 
+// The same, on a database that starts with these rows.
+pub fn with_rows(inserts: Sql, scene: fn()) {
+  test_db.run(main.main, database.Migrations.steps, inserts: [inserts], scene)
+}
+
 const old_schemes: Sql = embed "old_schemes.sql"
 
 // The same, beside a database from before operators could read schemes. The server runs the
@@ -46,15 +51,15 @@ pub data Operator { id: Int, client: TestClient }
 
 pub fn add_operator(name: Str) -> Operator {
   id = create("/accounts", json.object().put("name", name).put("role", "operator").finish())
-  Operator { id, client: sign_in(name, id) }
+  Operator { id, client: client_of(name, id) }
 }
 
-pub fn sign_in(name: Str, account_id: Int) -> TestClient {
+pub fn client_of(name: Str, account_id: Int) -> TestClient {
   with_token(name, planner().post("/accounts/{account_id}/token", "").text_at("token"))
 }
 
-// The stop stands `east` meters along one street, and `north` meters off it.
-pub fn stop_json(code: Str, east: Int, bearing: Int = 90, north: Int = 0) -> Text {
+// The stop stands so many meters east and north of one corner.
+pub fn stop_json(code: Str, east: Int, north: Int = 0, bearing: Int = 90) -> Text {
   json.object()
     .put("code", code)
     .put("name", "{code} street")
@@ -64,8 +69,22 @@ pub fn stop_json(code: Str, east: Int, bearing: Int = 90, north: Int = 0) -> Tex
     .finish()
 }
 
-pub fn add_stop(code: Str, east: Int, bearing: Int = 90) -> Int {
-  create("/stops", stop_json(code, east, bearing))
+pub fn add_stop(code: Str, east: Int, north: Int = 0, bearing: Int = 90) -> Int {
+  create("/stops", stop_json(code, east, north, bearing))
+}
+
+// Five stops that are 100 m apart, and a sixth that's 500 m farther on.
+pub data Street { a: Int, b: Int, c: Int, d: Int, e: Int, f: Int }
+
+pub fn add_street() -> Street {
+  Street {
+    a: add_stop("A", 0),
+    b: add_stop("B", 100),
+    c: add_stop("C", 200),
+    d: add_stop("D", 300),
+    e: add_stop("E", 400),
+    f: add_stop("F", 900),
+  }
 }
 
 pub fn route_json(code: Str, operator_id: Int) -> Text {
@@ -185,22 +204,24 @@ pub fn add_interchange() -> Interchange {
   Interchange { ann, bo, a, b, c, d, x, y, route, pattern, feeder, onward }
 }
 
-// The stop stands so many meters east and north of one corner.
-pub fn stop_at(east: Int, north: Int, bearing: Int = 90) -> Int {
-  create("/stops", stop_json("{east} {north} {bearing}", east, bearing, north))
-}
+pub data Line { route: Int, pattern: Int, trip: Int }
 
-pub data Line { pattern: Int, trip: Int }
-
-// Adds a route with one pattern and one trip, whose calls are a minute apart.
-pub fn add_line(stop_ids: [Int], start: Str = "08:00") -> Line {
-  pattern = add_pattern(add_route("1", add_operator("ann")), stop_ids)
+// Adds a route with one pattern and one trip, whose calls are a minute apart. The route and the
+// trip both have the code. Unless an operator is given, it has a new one.
+pub fn add_line(
+  stop_ids: [Int],
+  start: Str = "08:00",
+  code: Str = "1",
+  operator: Operator? = none,
+) -> Line {
+  route = add_route(code, operator else add_operator("ann"))
+  pattern = add_pattern(route, stop_ids)
   calls = List.filled_by(stop_ids.size, i => {
     time = Time { seconds: parse_time(start).seconds + 60 * i }
     Call { stop_id: stop_ids[i], arrival: time, departure: time }
   })
 
-  Line { pattern, trip: add_trip(pattern, show_calls(calls)) }
+  Line { route, pattern, trip: add_trip(pattern, show_calls(calls), code) }
 }
 
 pub fn Line.stop_ids(self) -> List<Int> {
@@ -241,14 +262,35 @@ pub fn add_scheme(changes: [Change]) -> Int {
 
 pub fn apply_scheme(id: Int) -> Reply { planner().post("/schemes/{id}/apply", "") }
 
+pub fn report_of(client: TestClient, scheme_id: Int) -> Reply {
+  reply = client.get("/schemes/{scheme_id}/report")
+  expect reply.status() == 200
+  reply
+}
+
 // The whole network, as it's stored.
-pub fn all_rows() -> List<List<Text?>> {
-  test_db.rows("""
+pub fn network_rows() -> List<Text> {
+  texts("""
     select 'stop ' || stop::text from stop
+    union all select 'route ' || route::text from route
     union all select 'pattern ' || pattern::text from pattern
     union all select 'call ' || pattern_call::text from pattern_call
     union all select 'trip ' || trip::text from trip
     union all select 'connection ' || connection::text from connection
     order by 1
     """)
+}
+
+// All that a request can save, which is the network, the accounts and the schemes.
+pub fn all_rows() -> List<Text> {
+  network_rows() + texts("""
+    select 'account ' || account::text from account
+    union all select 'scheme ' || scheme::text from scheme
+    order by 1
+    """)
+}
+
+// The one column of each of a query's rows.
+pub fn texts(query: Sql) -> List<Text> {
+  test_db.rows(query).map(row => row[0] else panic("the query has a null"))
 }

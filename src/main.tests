@@ -8,10 +8,10 @@ import server/scenarios { anonymous, set_peer, wait }
 import server/test_db
 import server/two_worlds
 import ./helpers {
-  add_interchange, add_operator, add_pattern, add_route, add_stop, add_trip, all_rows, calls_of,
-  connect, connection_json, merge_stop, pattern_json, planner, remove_stop, retime, route_json,
-  stop_json, trip_json, with_server, add_scheme, apply_scheme, merging, removing, changes_json,
-  scheme_json,
+  add_interchange, add_operator, add_pattern, add_route, add_scheme, add_stop, add_trip, all_rows,
+  apply_scheme, changes_json, connect, connection_json, create, merge_stop, merging, network_rows,
+  pattern_json, planner, remove_stop, removing, retime, route_json, scheme_json, stop_json,
+  trip_json, with_server,
 }
 
 with scenarios
@@ -78,7 +78,8 @@ test "a merge and a retiming at once don't leave a connection too tight" {
 
 test "two merges at once don't join opposite stops by way of a third" {
   with_server(() => {
-    (north, east, south) = (add_stop("N", 0, 0), add_stop("E", 0, 90), add_stop("S", 0, 180))
+    (north, east, south) =
+      (add_stop("N", 0, bearing: 0), add_stop("E", 0), add_stop("S", 0, bearing: 180))
     expect_one_refused(
       () => merge_stop(north, east).status(),
       () => merge_stop(south, east).status(),
@@ -136,14 +137,14 @@ test "a scheme that's applied and deleted at once is either kept or never made" 
   with_server(() => {
     net = add_interchange()
     id = add_scheme([merging(net.b, net.c), removing(net.a)])
-    before = all_rows()
+    before = network_rows()
     statuses = simulate(only: [], () => tasks.map_index(2, i => {
       if i == 0 { apply_scheme(id).status() } else { planner().delete("/schemes/{id}").status() }
     }))
 
     is_kept = planner().get("/schemes/{id}").status() == 200
     expect statuses == if is_kept { [200, 409] } else { [404, 204] }
-    expect is_kept == (all_rows() != before)
+    expect is_kept == (network_rows() != before)
   })
 }
 
@@ -482,7 +483,7 @@ fn set_up_reader(name: Str) -> Customer {
     thinned = add_stop("{name} thinned {i}", 0)
     _ = add_pattern(route, [ends.int_at("items.0.id"), thinned, ends.int_at("items.1.id")])
     body = scheme_json(changes_json([removing(thinned)]), name)
-    expect apply_scheme(helpers.create("/schemes", body)).status() == 200
+    expect apply_scheme(create("/schemes", body)).status() == 200
   }
 
   _ = client.get("/schemes?after={client.get("/schemes?limit=1").text_at("next")}")

@@ -2,8 +2,11 @@
 import keys { KeyChecks }
 import url
 import server/scenarios { Reply, TestClient, anonymous }
-import server/test_db
-import ./helpers { add_line, add_operator, add_scheme, add_stop, planner, removing, with_server }
+import ./helpers {
+  Interchange, Street, add_interchange, add_line, add_operator, add_pattern, add_route, add_scheme,
+  add_stop, add_street, add_trip, all_rows, changes_json, connect, connection_json, pattern_json,
+  planner, removing, route_json, scheme_json, stop_json, trip_json, with_server,
+}
 
 with scenarios
 with Keys, KeyChecks = helpers.test_keys()
@@ -12,13 +15,9 @@ fn expect_unknown(reply: Reply, name: Str) {
   expect reply.status() == 400 and reply.text_at("field") == name
 }
 
-fn add_street() -> [Int; 4] {
-  [add_stop("A", 0), add_stop("B", 100), add_stop("C", 200), add_stop("D", 300)]
-}
-
 test "a slip in the query doesn't remove or merge a stop" {
   with_server(() => {
-    [a, b, c, d] = add_street()
+    Street { a, b, c, d, .. } = add_street()
     (line, path) = (add_line([a, b, c, d]), "/stops/{b}/removal")
     for name in ["Into", "into[]", "into_id"] {
       expect_unknown(planner().post("{path}?{name}={c}", ""), name)
@@ -39,7 +38,7 @@ test "a slip in the query doesn't remove or merge a stop" {
 
 test "a slip in the query doesn't make or drop a scheme, or widen a list" {
   with_server(() => {
-    [a, b, c, d] = add_street()
+    Street { a, b, c, d, .. } = add_street()
     _ = add_line([a, b, c, d])
     path = "/schemes/{add_scheme([removing(c)])}"
     expect_unknown(planner().post("{path}/apply?dry_run=true", ""), "dry_run")
@@ -71,11 +70,11 @@ fn listing(path: Str, filter: Text? = none) -> Sample {
 }
 
 // One of each request in README.md.
-fn add_samples(net: helpers.Interchange) -> List<Sample> {
-  helpers.Interchange { ann, a, b, c, d, x, y, route, pattern, feeder, onward, .. } = net
-  link = helpers.connect((feeder, b), (onward, x))
-  (unused, spare) = (helpers.add_route("3", ann), helpers.add_pattern(route, [a, d]))
-  trip = helpers.add_trip(spare, "{a} 09:00, {d} 09:03")
+fn add_samples(net: Interchange) -> List<Sample> {
+  Interchange { ann, a, b, c, d, x, y, route, pattern, feeder, onward, .. } = net
+  link = connect((feeder, b), (onward, x))
+  (unused, spare) = (add_route("3", ann), add_pattern(route, [a, d]))
+  trip = add_trip(spare, "{a} 09:00, {d} 09:03")
   (draft, dropped) = (add_scheme([removing(d)]), add_scheme([removing(d)]))
   retimed = "\{\"code\":\"T\",\"calls\":{planner().get("/trips/{trip}").json_at("calls")}\}"
   shown = [
@@ -92,19 +91,19 @@ fn add_samples(net: helpers.Interchange) -> List<Sample> {
   writes: List<(Text, Text, Text)> = [
     ("POST", "/accounts", `{"name":"Cy","role":"operator"}`),
     ("POST", "/accounts/{net.bo.id}/token", ""),
-    ("POST", "/stops", helpers.stop_json("N", 0)),
-    ("PUT", "/stops/{y}", helpers.stop_json("Z", 3_000)),
-    ("POST", "/routes", helpers.route_json("4", ann.id)),
-    ("PUT", "/routes/{route}", helpers.route_json("5", ann.id)),
+    ("POST", "/stops", stop_json("N", 0)),
+    ("PUT", "/stops/{y}", stop_json("Z", 3_000)),
+    ("POST", "/routes", route_json("4", ann.id)),
+    ("PUT", "/routes/{route}", route_json("5", ann.id)),
     ("DELETE", "/routes/{unused}", ""),
-    ("POST", "/trips", helpers.trip_json(2, "{x} 09:00, {y} 09:03")),
+    ("POST", "/trips", trip_json(2, "{x} 09:00, {y} 09:03")),
     ("PUT", "/trips/{trip}", retimed),
     ("DELETE", "/trips/{trip}", ""),
-    ("POST", "/patterns", helpers.pattern_json(route, [a, y])),
+    ("POST", "/patterns", pattern_json(route, [a, y])),
     ("DELETE", "/patterns/{spare}", ""),
-    ("POST", "/connections", helpers.connection_json((feeder, c), (onward, x))),
+    ("POST", "/connections", connection_json((feeder, c), (onward, x))),
     ("DELETE", "/connections/{link}", ""),
-    ("POST", "/schemes", helpers.scheme_json(helpers.changes_json([removing(d)]))),
+    ("POST", "/schemes", scheme_json(changes_json([removing(d)]))),
     ("DELETE", "/schemes/{dropped}", ""),
     ("POST", "/schemes/{draft}/apply", ""),
     ("POST", "/stops/{b}/merge", "\{\"into\":{c}\}"),
@@ -127,23 +126,14 @@ fn add_samples(net: helpers.Interchange) -> List<Sample> {
     + writes.map(((method, path, body)) => Sample { method, path, body })
 }
 
-fn all_saved() -> List<List<Text?>> {
-  helpers.all_rows() + test_db.rows("""
-    select account::text from account
-    union all select route::text from route
-    union all select scheme::text from scheme
-    order by 1
-    """)
-}
-
 const names_in_use: List<Text> = ["after", "limit", "route_id", "pattern_id", "trip_id", "into"]
 
 test "each request refuses the names that only others take, once it knows who's calling" {
   set_time_limit(2m)
   with_server(() => {
-    net = helpers.add_interchange()
+    net = add_interchange()
     for sample in add_samples(net) {
-      before = all_saved()
+      before = all_rows()
       for name in names_in_use.filter(it => not sample.takes.has(it)) {
         for value in ["", "=", "=1"] {
           expect_unknown(sample.send(planner(), "{name}{value}"), name)
@@ -153,7 +143,7 @@ test "each request refuses the names that only others take, once it knows who's 
       expect sample.send(anonymous(), "x").status() == 401
       is_forbidden = sample.send(net.ann.client, "").status() == 403
       expect sample.send(net.ann.client, "x").status() == if is_forbidden { 403 } else { 400 }
-      expect all_saved() == before
+      expect all_rows() == before
 
       own = sample.takes.filter(it => it != "into")
       query = own.map(it => "{it}={if it == "after" { "" } else { "1" }}").join("&")
@@ -166,8 +156,8 @@ test "no request takes any other name, even beside its own" (drawn: List<Text>, 
   set_time_limit(2m)
   names = drawn.first_items(3).filter(it => not names_in_use.has(it))
   with_server(() => {
-    samples = add_samples(helpers.add_interchange())
-    before = all_saved()
+    samples = add_samples(add_interchange())
+    before = all_rows()
     for name in names {
       for sample in samples {
         var query = sample.takes.map(it => "{it}=1").join("&")
@@ -179,7 +169,7 @@ test "no request takes any other name, even beside its own" (drawn: List<Text>, 
       }
     }
 
-    expect all_saved() == before
+    expect all_rows() == before
   })
 }
 

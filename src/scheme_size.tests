@@ -1,18 +1,17 @@
-// The limit on a scheme's size. slow/largest_schemes.py makes schemes that are right at it.
+// The limit on a scheme's size. slow/schemes_at_the_limit.py makes schemes that are right at it.
 import keys { KeyChecks }
 import sql
-import server/db { Schema }
 import server/scenarios
-import server/test_db
-import ./database
-import ./helpers { add_scheme, apply_scheme, planner, removing }
-import ./main
+import ./helpers {
+  add_operator, add_pattern, add_route, add_scheme, add_stop, add_trip, apply_scheme, connect,
+  merging, planner, removing, texts, with_rows,
+}
 
 with scenarios
 with Keys, KeyChecks = helpers.test_keys()
 
 // 40 routes, each with one pattern along the same 500 stops and 100 trips.
-const large_network: Sql = """
+const oversized_street: Sql = """
   insert into account (name, role) values ('North', 'operator');
   insert into stop (code, name, easting, northing, bearing)
     select n, 'S', 50 * n, 7000000, 90 from generate_series(1, 500) n;
@@ -25,12 +24,8 @@ const large_network: Sql = """
     from pattern, generate_series(1, 100), array_fill(28800::int8, array[500]) times order by id
   """
 
-fn with_large_network(scene: fn()) {
-  test_db.run(main.main, database.Migrations.steps, inserts: [large_network], scene)
-}
-
-fn totals() -> List<List<Text?>> {
-  test_db.rows("""
+fn totals() -> List<Text> {
+  texts("""
     select count(*) from stop
     union all select count(*) from pattern_call
     union all select sum(cardinality(arrivals)) from trip
@@ -39,7 +34,7 @@ fn totals() -> List<List<Text?>> {
 
 test "a scheme that's too large to make isn't previewed as allowed, and stays a draft" {
   set_time_limit(5m)
-  with_large_network(() => {
+  with_rows(oversized_street, () => {
     id = add_scheme([2, 126, 250, 374, 499].map(removing))
     before = totals()
     for reply in [planner().get("/schemes/{id}/report"), apply_scheme(id)] {
@@ -60,47 +55,47 @@ fn size_of(id: Int) -> Int {
 }
 
 // All of its calls are at the same time.
-fn add_trip(pattern: Int, stop_ids: [Int], time: Str) -> Int {
-  helpers.add_trip(pattern, stop_ids.map(id => "{id} {time}").join(", "))
+fn add_instant_trip(pattern: Int, stop_ids: [Int], time: Str) -> Int {
+  add_trip(pattern, stop_ids.map(id => "{id} {time}").join(", "))
 }
 
 test "a scheme's size counts just what README.md says" {
   set_time_limit(5m)
-  with_large_network(() => {
-    (unused, elsewhere) = (helpers.add_stop("U", 0), helpers.add_operator("South"))
-    id = add_scheme([removing(2), helpers.merging(126, 127), removing(unused)])
+  with_rows(oversized_street, () => {
+    (unused, elsewhere) = (add_stop("U", 0), add_operator("South"))
+    id = add_scheme([removing(2), merging(126, 127), removing(unused)])
     var size = 4_000 * (500 + 20)
     expect size_of(id) == size
 
     // Nothing counts on a route that calls at no stop that goes, even if it's at one that stays.
-    route = helpers.add_route("S", elsewhere)
-    apart = add_trip(helpers.add_pattern(route, [3, 127]), [3, 127], "09:00")
+    route = add_route("S", elsewhere)
+    apart = add_instant_trip(add_pattern(route, [3, 127]), [3, 127], "09:00")
     expect size_of(id) == size
 
     // A pattern that's rewritten counts once, however often it calls at those stops.
     loop_stops: List<Int> = [2, 3, 126, 2]
-    looping = helpers.add_pattern(1, loop_stops)
+    looping = add_pattern(1, loop_stops)
     size += 4 + 20
     expect size_of(id) == size
 
     // Its trips count in its place.
-    first = add_trip(looping, loop_stops, "07:00")
+    first = add_instant_trip(looping, loop_stops, "07:00")
     expect size_of(id) == size
-    _ = add_trip(looping, loop_stops, "07:10")
+    _ = add_instant_trip(looping, loop_stops, "07:10")
     size += 4 + 20
     expect size_of(id) == size
 
     // The route's other patterns count, and their trips don't.
-    sibling = helpers.add_pattern(1, [3, 4, 5], "inbound")
-    others = ["07:00", "07:10"].map(time => add_trip(sibling, [3, 4, 5], time))
+    sibling = add_pattern(1, [3, 4, 5], "inbound")
+    others = ["07:00", "07:10"].map(time => add_instant_trip(sibling, [3, 4, 5], time))
     size += 3 + 20
     expect size_of(id) == size
 
     // A connection counts once, whether one end is on a trip that's rewritten or both are.
-    _ = helpers.connect((others[0], 3), (apart, 3))
+    _ = connect((others[0], 3), (apart, 3))
     expect size_of(id) == size
     for (from, to) in [(first, apart), (others[0], 101), (first, 101)] {
-      _ = helpers.connect((from, 3), (to, 3))
+      _ = connect((from, 3), (to, 3))
       size += 20
       expect size_of(id) == size
     }

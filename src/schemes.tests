@@ -1,52 +1,30 @@
 import keys { KeyChecks }
 import server/scenarios { Reply, kill, start }
 import ./helpers {
-  Line, add_line, add_scheme, all_rows, changes_json, merge_stop, merging, planner, remove_stop,
-  removing, scheme_json, stop_at, with_server, add_pattern, add_trip, calls_at, connect, ids_at,
-  apply_scheme, calls_of,
+  Street, add_line, add_operator, add_pattern, add_route, add_scheme, add_stop, add_street,
+  add_trip, all_rows, apply_scheme, calls_at, calls_of, changes_json, connect, create, ids_at,
+  merge_stop, merging, network_rows, planner, remove_stop, removing, report_of, scheme_json,
+  stop_json, with_server,
 }
 import ./rewrite { Change }
 
 with scenarios
 with Keys, KeyChecks = helpers.test_keys()
 
-fn lettered(code: Str, east: Int, north: Int = 0, bearing: Int = 90) -> Int {
-  helpers.create("/stops", helpers.stop_json(code, east, bearing, north))
-}
-
-data Street { a: Int, b: Int, c: Int, d: Int, e: Int, f: Int }
-
-fn add_street() -> Street {
-  Street {
-    a: lettered("A", 0),
-    b: lettered("B", 100),
-    c: lettered("C", 200),
-    d: lettered("D", 300),
-    e: lettered("E", 400),
-    f: lettered("F", 900),
-  }
-}
-
-fn report_of(id: Int) -> Reply {
-  reply = planner().get("/schemes/{id}/report")
-  expect reply.status() == 200
-  reply
-}
-
 fn status_of(id: Int) -> Text { planner().get("/schemes/{id}").text_at("status") }
 
 fn expect_made(id: Int) {
-  preview = report_of(id)
+  preview = report_of(planner(), id)
   made = apply_scheme(id)
   expect made.status() == 200 and made.body == preview.body
-  expect status_of(id) == "made" and report_of(id).body == made.body
+  expect status_of(id) == "made" and report_of(planner(), id).body == made.body
 }
 
 fn expect_refused(id: Int, code: Str) {
   before = all_rows()
   refused = apply_scheme(id)
   expect refused.status() == 409 and refused.text_at("code") == code
-  expect refused.json_at("details") == report_of(id).body
+  expect refused.json_at("details") == report_of(planner(), id).body
   expect status_of(id) == "draft" and all_rows() == before
 }
 
@@ -56,7 +34,7 @@ test "a draft is saved, listed and dropped, and changes nothing" {
   with_server(() => {
     Street { a, b, c, d, e, f } = add_street()
     _ = add_line([a, b, c, d, e, f])
-    before = all_rows()
+    before = network_rows()
     changes = changes_json([merging(b, c), removing(e)])
 
     posted = planner().post("/schemes", scheme_json(changes, name: "Hämeentie"))
@@ -75,7 +53,7 @@ test "a draft is saved, listed and dropped, and changes nothing" {
     expect planner().get("/schemes/{id}").status() == 404
     expect planner().delete("/schemes/{id}").status() == 404
     expect planner().get("/schemes").int_at("items.size") == 1
-    expect all_rows() == before
+    expect network_rows() == before
   })
 }
 
@@ -84,7 +62,7 @@ test "a draft doesn't reserve its stops" {
     Street { a, b, c, e, .. } = add_street()
     changes = [merging(b, c), removing(e)]
     id = add_scheme(changes)
-    expect planner().put("/stops/{b}", helpers.stop_json("B", 110)).status() == 200
+    expect planner().put("/stops/{b}", stop_json("B", 110)).status() == 200
     expect merge_stop(c, a).status() == 200 and remove_stop(e).status() == 200
     expect planner().get("/schemes/{id}").json_at("changes") == changes_json(changes)
   })
@@ -93,7 +71,7 @@ test "a draft doesn't reserve its stops" {
 test "a malformed or clashing scheme gets 400, and isn't saved" {
   with_server(() => {
     Street { b, c, d, .. } = add_street()
-    further = List.filled_by(51, i => removing(stop_at(i, 100)))
+    further = List.filled_by(51, i => removing(add_stop("S{i}", i, 100)))
     malformed = [
       `{"stop_id":B}`,
       `{"stop_id":B,"into":C}`,
@@ -129,7 +107,7 @@ test "a malformed or clashing scheme gets 400, and isn't saved" {
 
     expect planner().get("/schemes").int_at("items.size") == 0
     _ = add_scheme([merging(b, c), merging(d, c)])
-    _ = helpers.create("/schemes", scheme_json(changes_json(further[..50]), "ä".repeat(100)))
+    _ = create("/schemes", scheme_json(changes_json(further[..50]), "ä".repeat(100)))
   })
 }
 
@@ -141,7 +119,7 @@ test "a scheme lists each pattern and trip once, from its first difference to it
     line = add_line([a, b, c, d, e, f])
     id = add_scheme([merging(b, c), removing(e)])
 
-    report = report_of(id)
+    report = report_of(planner(), id)
     expect report.json_at("is_allowed") == "true" and report.json_at("refusals") == "[]"
     expect report.json_at("changes.0").replace("{b}", "b").replace("{c}", "c")
       == `{"kind":"merge","stop_id":b,"into":c,"refusals":[],"doubling_back":[],"stop_code":"B","stop_name":"B street"}`
@@ -165,7 +143,7 @@ test "the changes are taken in order, and the rest as if a refused one weren't t
     line = add_line([a, b, c, d, e, f])
     id = add_scheme([merging(b, d), merging(c, d)])
 
-    report = report_of(id)
+    report = report_of(planner(), id)
     expect report.json_at("is_allowed") == "false"
     expect report.json_at("refusals") == `["doubles_back"]`
     expect report.json_at("changes.0.refusals") == `["doubles_back"]`
@@ -184,7 +162,7 @@ test "the changes are taken in order, and the rest as if a refused one weren't t
 data Transfer { b: Int, c: Int, p: Int, q: Int, connection: Int }
 
 fn add_transfer(c: Int, p: Int, q: Int) -> Transfer {
-  (a, b, r) = (lettered("A", -900), lettered("B", 0), lettered("R", 0, 900))
+  (a, b, r) = (add_stop("A", -900), add_stop("B", 0), add_stop("R", 0, 900))
   (feeder, onward) = (add_line([a, b]), add_line([p, r], start: "08:03"))
   Transfer { b, c, p, q, connection: connect((feeder.trip, b), (onward.trip, p)) }
 }
@@ -205,11 +183,11 @@ fn walk_at(reply: Reply, path: Str) -> List<Int> {
 
 test "changes that pass alone can be too tight together" {
   with_server(() => {
-    net = add_transfer(c: lettered("C", 100), p: lettered("P", 0), q: lettered("Q", -100))
+    net = add_transfer(c: add_stop("C", 100), p: add_stop("P", 0), q: add_stop("Q", -100))
     expect net.single_refusals() == ["[]", "[]"]
     id = add_scheme(net.changes())
 
-    report = report_of(id)
+    report = report_of(planner(), id)
     expect report.json_at("refusals") == `["too_tight"]`
     for i in 0..2 { expect report.json_at("changes.{i}.refusals") == "[]" }
     expect report.int_at("too_tight.size") == 1
@@ -224,11 +202,11 @@ test "changes that pass alone can be too tight together" {
 
 test "an interchange can move, though either half alone is too tight" {
   with_server(() => {
-    net = add_transfer(c: lettered("C", 200), p: lettered("P", 0, 30), q: lettered("Q", 200, 30))
+    net = add_transfer(c: add_stop("C", 200), p: add_stop("P", 0, 30), q: add_stop("Q", 200, 30))
     expect net.single_refusals() == [`["too_tight"]`, `["too_tight"]`]
     id = add_scheme(net.changes())
 
-    report = report_of(id)
+    report = report_of(planner(), id)
     expect report.json_at("is_allowed") == "true" and report.int_at("moved_connections.size") == 1
     expect walk_at(report, "moved_connections.0.before") == [net.b, net.p, 120, 30]
     expect walk_at(report, "moved_connections.0.after") == [net.c, net.q, 120, 30]
@@ -241,12 +219,16 @@ test "an interchange can move, though either half alone is too tight" {
 
 test "a change meets the calls and the bearings that the earlier ones leave" {
   with_server(() => {
-    (a, b, c) = (lettered("A", 0), lettered("B", 100), lettered("C", 200))
-    (p, q, r) = (lettered("P", 0, 50, 0), lettered("Q", 10, 50, 90), lettered("R", 20, 50, 180))
+    (a, b, c) = (add_stop("A", 0), add_stop("B", 100), add_stop("C", 200))
+    (p, q, r) = (
+      add_stop("P", 0, 50, bearing: 0),
+      add_stop("Q", 10, 50, bearing: 90),
+      add_stop("R", 20, 50, bearing: 180),
+    )
     _ = add_line([a, b, c])
     id = add_scheme([removing(a), removing(b), merging(p, q), merging(r, q)])
 
-    report = report_of(id)
+    report = report_of(planner(), id)
     expect List.filled_by(4, i => report.json_at("changes.{i}.refusals"))
       == ["[]", `["too_few_calls"]`, "[]", `["opposite_directions"]`]
     expect ids_at(report, "patterns.0.after") == [b, c]
@@ -259,7 +241,7 @@ test "a change meets the calls and the bearings that the earlier ones leave" {
 test "a pattern is united into the one that has its trips at the end" {
   with_server(() => {
     Street { a, b, c, d, e, f } = add_street()
-    route = helpers.add_route("1", helpers.add_operator("ann"))
+    route = add_route("1", add_operator("ann"))
     (by_b, by_c) = (add_pattern(route, [a, b, d, e, f]), add_pattern(route, [a, c, d, e, f]))
     direct = add_pattern(route, [a, d, f])
     trips = [
@@ -273,7 +255,7 @@ test "a pattern is united into the one that has its trips at the end" {
     expect planner().get("/patterns").int_at("items.size") == 1
     expect planner().get("/patterns").int_at("items.0.id") == direct
 
-    report = report_of(id)
+    report = report_of(planner(), id)
     expect report.int_at("patterns.size") == 2 and report.int_at("trips.size") == 2
     for i, pattern in [by_b, by_c] {
       expect report.int_at("patterns.{i}.id") == pattern
@@ -293,10 +275,10 @@ test "a change whose stop has gone is refused, even if another has taken its cod
     changes = [merging(b, c), removing(e)]
     (id, also_gone) = (add_scheme(changes), add_scheme([merging(c, f)]))
     expect remove_stop(c).status() == 200
-    _ = lettered("C", 200)
+    _ = add_stop("C", 200)
     expect planner().get("/schemes/{id}").json_at("changes") == changes_json(changes)
 
-    report = report_of(id)
+    report = report_of(planner(), id)
     expect report.json_at("refusals") == `["stop_gone"]`
     expect report.json_at("changes.0.refusals") == `["stop_gone"]`
     expect report.text_at("changes.0.stop_code") == "B"
@@ -305,7 +287,10 @@ test "a change whose stop has gone is refused, even if another has taken its cod
     expect_refused(id, "stop_gone")
 
     // This merge would have been too far as well.
-    expect report_of(also_gone).json_at("changes.0").replace("{c}", "c").replace("{f}", "f")
+    expect report_of(planner(), also_gone)
+        .json_at("changes.0")
+        .replace("{c}", "c")
+        .replace("{f}", "f")
       == `{"kind":"merge","stop_id":c,"into":f,"refusals":["stop_gone"],"doubling_back":[]}`
 
     expect planner().delete("/schemes/{id}").status() == 204
@@ -319,10 +304,10 @@ test "a change whose stop has gone is refused, even if another has taken its cod
 
 test "a stop remembers the bearing of each that a scheme merges into it" {
   with_server(() => {
-    stays = lettered("Q", 0)
-    expect_made(add_scheme([45, 135].map(it => merging(lettered("S{it}", 0, 0, it), stays))))
+    stays = add_stop("Q", 0)
+    expect_made(add_scheme([45, 135].map(it => merging(add_stop("S{it}", 0, bearing: it), stays))))
     for bearing in [0, 180] {
-      other = lettered("S{bearing}", 0, 0, bearing)
+      other = add_stop("S{bearing}", 0, bearing: bearing)
       expect merge_stop(other, stays).text_at("code") == "opposite_directions"
     }
   })
@@ -360,7 +345,7 @@ test "a made scheme is kept, and its report outlasts what it names" {
     expect planner().delete("/trips/{line.trip}").status() == 204
     kill()
     start([])
-    expect report_of(id).body == made.body
+    expect report_of(planner(), id).body == made.body
     expect retrying.post("/schemes/{id}/apply", "").body == made.body
 
     changes = changes_json([merging(b, c), removing(e)])

@@ -4,15 +4,16 @@ import keys { KeyChecks }
 import random { Rng }
 import sim { FaultKind }
 import sql
-import server/db { Schema }
 import server/scenarios { Reply, TestClient }
 import server/test_db
 import ./connections
-import ./database
 import ./drawn { first_route_id, pick }
 import ./geometry { Bearing }
-import ./helpers { Operator, add_operator, add_route, create, planner }
-import ./main
+import ./helpers {
+  Interchange, Operator, Street, add_interchange, add_operator, add_pattern, add_route, add_scheme,
+  add_trip, apply_scheme, changes_json, connect, create, merging, planner, removing, retime,
+  route_json, show_calls, with_rows, with_server,
+}
 import ./model { Link, Spot, Stop, Trip, World }
 import ./rewrite { Change }
 import ./timetable { Pattern }
@@ -26,10 +27,10 @@ fn with_drawn_ids(scene: fn()) {
     select setval('stop_id_seq', 100), setval('route_id_seq', 200), setval('pattern_id_seq', 300),
       setval('trip_id_seq', 400), setval('connection_id_seq', 500)
     """
-  test_db.run(main.main, database.Migrations.steps, inserts: [sequences], scene)
+  with_rows(sequences, scene)
 }
 
-fn stop_json(stop: Stop) -> Text {
+fn drawn_stop_json(stop: Stop) -> Text {
   json.object()
     .put("code", "S{stop.id}")
     .put("name", "Street")
@@ -50,13 +51,13 @@ fn new_end(world: World, spot: Spot) -> NewEnd {
 fn add_world(world: World) -> List<Operator> {
   operators = List.filled_by(drawn.route_count, i => add_operator("operator {i}"))
   for i, operator in operators { expect add_route("{i}", operator) == first_route_id + i }
-  for stop in world.stops { expect create("/stops", stop_json(stop)) == stop.id }
+  for stop in world.stops { expect create("/stops", drawn_stop_json(stop)) == stop.id }
   for it in world.patterns {
-    expect helpers.add_pattern(it.route_id, it.stop_ids, it.direction.name) == it.id
+    expect add_pattern(it.route_id, it.stop_ids, it.direction.name) == it.id
   }
 
   for it in world.trips {
-    expect helpers.add_trip(it.pattern_id, helpers.show_calls(it.calls), it.code) == it.id
+    expect add_trip(it.pattern_id, show_calls(it.calls), it.code) == it.id
   }
 
   for link in world.links {
@@ -140,7 +141,7 @@ fn move_stop(edit rng: Rng, world: World) -> World {
   var after = copy world
   edit stop = after.stops[rng.below(world.stops.size)]
   stop = Stop { ..drawn.stop(edit rng, stop.id), merged_bearings: stop.merged_bearings }
-  reply = planner().put("/stops/{stop.id}", stop_json(stop))
+  reply = planner().put("/stops/{stop.id}", drawn_stop_json(stop))
   edited(world, after, reply)
 }
 
@@ -149,7 +150,7 @@ fn retime_trip(edit rng: Rng, world: World) -> World {
   edit trip = after.trips[rng.below(world.trips.size)]
   trip.calls = drawn.calls(edit rng, trip.calls.map(call => call.stop_id))
   trip.code = "T"
-  reply = helpers.retime(trip.id, helpers.show_calls(trip.calls))
+  reply = retime(trip.id, show_calls(trip.calls))
   edited(world, after, reply)
 }
 
@@ -215,7 +216,7 @@ fn make_scheme(world: World, id: Int, changes: [Change]) -> World {
   expected = json.encode(report)
   expect planner().get("/schemes/{id}/report").body == expected
 
-  reply = helpers.apply_scheme(id)
+  reply = apply_scheme(id)
   if report.refusals.first() is some(reason) {
     expect reply.status() == 409 and reply.text_at("code") == reason.name
     expect reply.json_at("details") == expected
@@ -235,8 +236,7 @@ fn expect_own_schemes(client: TestClient, route_ids: [Int], ids: [Int], made: [M
     (shown, report) = (client.get("/schemes/{id}"), client.get("/schemes/{id}/report"))
     own = made.first_where(it => it.id == id and it.before.own_changes(it.changes, route_ids) != [])
     if own is some(it) {
-      expect shown.json_at("changes")
-        == helpers.changes_json(it.before.own_changes(it.changes, route_ids))
+      expect shown.json_at("changes") == changes_json(it.before.own_changes(it.changes, route_ids))
       expect report.body == json.encode(it.before.own_report(it.changes, route_ids))
       items.push(shown.body)
     } else {
@@ -258,7 +258,7 @@ test "each scheme on a drawn network stores just what the model and its report s
 
   with_drawn_ids(() => {
     operators = add_world(world)
-    ids = schemes.map(changes => helpers.add_scheme(changes))
+    ids = schemes.map(changes => add_scheme(changes))
     var records = Map<Int, Text>(), made = List<Made>()
     for i, changes in schemes {
       report = world.scheme_report(changes)
@@ -278,7 +278,7 @@ test "each scheme on a drawn network stores just what the model and its report s
 
     // The second operator's route passes to the first.
     (heir, passed) = (operators[0], first_route_id + 1)
-    expect planner().put("/routes/{passed}", helpers.route_json("1", heir.id)).status() == 200
+    expect planner().put("/routes/{passed}", route_json("1", heir.id)).status() == 200
     expect_own_schemes(heir.client, [first_route_id, passed], ids, made)
     expect_own_schemes(operators[1].client, [], ids, made)
   })
@@ -286,17 +286,22 @@ test "each scheme on a drawn network stores just what the model and its report s
 
 // ## Failures
 
-// Either change unites one pattern, rewrites another, and moves a trip and a connection.
+// Taking B away from this unites one pattern, rewrites another, and moves a trip and a connection.
+fn add_tangled_interchange() -> Interchange {
+  net = add_interchange()
+  _ = add_pattern(net.route, [net.a, net.c, net.d])
+  _ = add_pattern(net.route, [net.d, net.b, net.a])
+  _ = connect((net.feeder, net.b), (net.onward, net.x))
+  net
+}
+
 fn expect_whole_or_nothing(
   is_merge: Bool,
   only: [FaultKind] = FaultKind.all,
   except: [FaultKind] = [],
 ) {
-  helpers.with_server(() => {
-    net = helpers.add_interchange()
-    _ = helpers.add_pattern(net.route, [net.a, net.c, net.d])
-    _ = helpers.add_pattern(net.route, [net.d, net.b, net.a])
-    _ = helpers.connect((net.feeder, net.b), (net.onward, net.x))
+  with_server(() => {
+    net = add_tangled_interchange()
     change = Change { stop_id: net.b, into: if is_merge { net.c } else { none } }
     before = stored_world()
     client = planner().with_header("idempotency-key", "k")
@@ -336,13 +341,10 @@ test "a removal is saved whole or not at all, whatever else fails" {
 
 // The scheme unites one pattern, rewrites two others, and moves two trips and a connection.
 fn expect_scheme_whole_or_nothing(only: [FaultKind] = FaultKind.all, except: [FaultKind] = []) {
-  helpers.with_server(() => {
-    net = helpers.add_interchange()
-    _ = helpers.add_pattern(net.route, [net.a, net.c, net.d])
-    _ = helpers.add_pattern(net.route, [net.d, net.b, net.a])
-    _ = helpers.connect((net.feeder, net.b), (net.onward, net.x))
-    changes = [helpers.removing(net.b), helpers.merging(net.x, net.c)]
-    path = "/schemes/{helpers.add_scheme(changes)}"
+  with_server(() => {
+    net = add_tangled_interchange()
+    changes = [removing(net.b), merging(net.x, net.c)]
+    path = "/schemes/{add_scheme(changes)}"
     (before, preview) = (stored_world(), planner().get("{path}/report"))
     after = before.after_scheme(changes)
     client = planner().with_header("idempotency-key", "k")
