@@ -1,335 +1,148 @@
-// What an operator may read of schemes.
+// Every request, from every caller. These tests find the requests by themselves, including any
+// that's added later. The tests of each kind of row say what an operator reads of it.
 import keys { KeyChecks }
-import server/scenarios { Reply, TestClient, kill, start }
-import ./connections
+import server/access_test { Customer }
+import server/request_search
+import server/scenarios { anonymous }
+import server/two_worlds
 import ./helpers {
-  Line, Operator, Street, add_line, add_operator, add_pattern, add_scheme, add_stop, add_street,
-  apply_scheme, calls_at, changes_json, client_of, connect, ids_at, merging, planner, remove_stop,
-  removing, report_of, route_json, scheme_json, texts, with_old_schemes, with_server,
+  add_interchange, add_operator, add_pattern, add_route, add_scheme, add_stop, add_trip,
+  apply_scheme, changes_json, connect, connection_json, create, merge_stop, merging, pattern_json,
+  planner, remove_stop, removing, retime, route_json, scheme_json, stop_json, trip_json,
+  with_server,
 }
-import ./rewrite { Change }
 
 with scenarios
 with Keys, KeyChecks = helpers.test_keys()
 
-// North's 55 calls at A to F, and South's 71 at P, Q and R.
-data Town {
-  north: Operator,
-  south: Operator,
-  a: Int,
-  b: Int,
-  c: Int,
-  d: Int,
-  e: Int,
-  f: Int,
-  p: Int,
-  q: Int,
-  r: Int,
-  line_55: Line,
-  line_71: Line,
-}
+// An operator with two routes of its own that connect, and stops that can be merged and removed.
+fn set_up_operator(name: Str) -> Customer {
+  operator = add_operator(name)
+  ids = List.filled_by(6, i => add_stop("{name} {i}", i * 10))
+  [a, b, c, d, e, spare] = ids else panic("there are six")
+  route = add_route("{name} 1", operator)
+  feeder = add_trip(
+    add_pattern(route, [a, b, c, d, e]),
+    "{a} 08:00, {b} 08:01, {c} 08:02, {d} 08:03, {e} 08:04",
+    name,
+  )
+  onward = add_trip(
+    add_pattern(add_route("{name} 2", operator), [c, a], "inbound"),
+    "{c} 08:09, {a} 08:10",
+    name,
+  )
+  for stop in [b, c] { _ = connect((feeder, stop), (onward, c)) }
+  expect planner().get("/stops/{spare}/merge-preview?into={a}").status() == 200
+  expect merge_stop(spare, a).status() == 200
+  expect remove_stop(add_stop("{name} unused", 0)).status() == 200
+  _ = add_scheme([merging(d, e), removing(b)])
+  _ = add_scheme([removing(d)])
+  expect apply_scheme(add_scheme([removing(add_stop("{name} thinned", 0))])).status() == 200
+  expect retime(onward, "{c} 08:08, {a} 08:10").status() == 200
+  for list in ["/stops", "/routes", "/patterns", "/trips", "/connections"] {
+    _ = operator.client.get("{list}?after={operator.client.get("{list}?limit=1").text_at("next")}")
+  }
 
-fn add_town() -> Town {
-  (north, south) = (add_operator("North"), add_operator("South"))
-  Street { a, b, c, d, e, f } = add_street()
-  (p, q, r) = (add_stop("P", 0, 2000), add_stop("Q", 100, 2000), add_stop("R", 900, 2000))
-  line_55 = add_line([a, b, c, d, e, f], code: "55", operator: north)
-  line_71 = add_line([p, q, r], code: "71", operator: south)
-  Town { north, south, a, b, c, d, e, f, p, q, r, line_55, line_71 }
-}
-
-fn Town.thinning(self) -> List<Change> { [merging(@b, @c), removing(@e)] }
-
-fn make(changes: [Change]) -> Int {
-  id = add_scheme(changes)
-  expect apply_scheme(id).status() == 200
-  id
-}
-
-fn listed(client: TestClient) -> List<Int> {
-  page = client.get("/schemes")
-  List.filled_by(page.int_at("items.size"), i => page.int_at("items.{i}.id"))
-}
-
-// The client lists the scheme, and reads it by its id, with just these changes.
-fn expect_shown(client: TestClient, id: Int, changes: [Change]) {
-  shown = "\{\"id\":{id},\"name\":\"Main street\",\"changes\":{changes_json(changes)},\"status\":\"made\"\}"
-  expect client.get("/schemes/{id}").body == shown
-  expect client.get("/schemes").contains(shown)
-}
-
-fn expect_hidden(client: TestClient, id: Int) {
-  expect not listed(client).has(id)
-  for suffix in ["", "/report"] {
-    (hidden, missing) = (client.get("/schemes/{id}{suffix}"), client.get("/schemes/9999{suffix}"))
-    expect hidden.status() == 404 and hidden.body == missing.body
+  Customer {
+    people: [operator.client],
+    staff: [planner()],
+    staff_only: [
+      "POST PUT DELETE /*", "/accounts/*", "/stops/:id/merge-preview", "/stops/:id/removal-preview",
+    ],
   }
 }
 
-// One field of each item of a report's list.
-fn fields(report: Reply, list: Str, field: Str) -> List<Text> {
-  List.filled_by(report.int_at("{list}.size"), i => report.text_at("{list}.{i}.{field}"))
+// The same, with two pages of schemes to read. The search below is far slower with these.
+fn set_up_reader(name: Str) -> Customer {
+  customer = set_up_operator(name)
+  client = customer.people[0]
+  route = client.get("/routes").int_at("items.0.id")
+  ends = client.get("/stops")
+  for i in 0..2 {
+    thinned = add_stop("{name} thinned {i}", 0)
+    _ = add_pattern(route, [ends.int_at("items.0.id"), thinned, ends.int_at("items.1.id")])
+    body = scheme_json(changes_json([removing(thinned)]), name)
+    expect apply_scheme(create("/schemes", body)).status() == 200
+  }
+
+  _ = client.get("/schemes?after={client.get("/schemes?limit=1").text_at("next")}")
+  customer
 }
 
-// The ends of a connection that are shown, and its gap and its walk if they are.
-fn connection_at(report: Reply, path: Str) -> Text {
-  view = json.decode<connections.View>(report.json_at(path))
-  var parts = List<Text>()
-  if view.from is some(end) { parts.push("from {end.stop_id} {end.time}") }
-  if view.to is some(end) { parts.push("to {end.stop_id} {end.time}") }
-  if view.gap_seconds is some(seconds) { parts.push("gap {seconds}") }
-  if view.walk_seconds is some(seconds) { parts.push("walk {seconds}") }
-  parts.join(", ")
+test "an operator reads only its own lines, and changes nothing" {
+  set_time_limit(10m)
+  access_test.run(with_server, set_up_reader)
 }
 
-// ## Which schemes
+// Something that a planner does to Bo's lines alone.
+type Secret =
+  | new_route
+  | new_pattern
+  | new_trip
+  | new_connection
+  | retiming
+  | moved_stop
+  | merge
+  | scheme
 
-test "an operator reads a scheme that changes its line once it's made, and not before" {
-  with_server(() => {
-    town = add_town()
-    (north, id) = (town.north.client, add_scheme(town.thinning()))
-    expect listed(north) == []
-    expect_hidden(north, id)
+// Ann's feeder connects with Bo's trip, and Bo's second line calls at one of her stops. No reply to
+// her may differ by a byte, so this also covers counts, pages and refusals.
+test "an operator can't tell what happens to another's lines, even one that it connects with" {
+  set_time_limit(10m)
+  secret = each(Secret.all)
+  two_worlds.run(with_server, worlds => {
+    net = add_interchange()
+    _ = connect((net.feeder, net.b), (net.onward, net.x))
+    (route, near) = (add_route("3", net.bo), add_stop("Z", 390))
+    pattern = add_pattern(route, [net.d, net.y])
+    trip = add_trip(pattern, "{net.d} 07:00, {net.y} 07:10")
 
-    expect apply_scheme(id).status() == 200
-    expect listed(north) == [id]
-    expect_shown(north, id, town.thinning())
+    _ = worlds.secretly(owner: net.bo.client, outsiders: [net.ann.client, anonymous()], () => {
+      reply = match secret {
+        :new_route => planner().post("/routes", route_json("4", net.bo.id))
+        :new_pattern => planner().post("/patterns", pattern_json(route, [net.a, near]))
+        :new_trip => planner().post("/trips", trip_json(pattern, "{net.d} 09:00, {net.y} 09:10"))
+        :new_connection =>
+          planner().post("/connections", connection_json((trip, net.d), (net.onward, net.x)))
+        :retiming => retime(net.onward, "{net.x} 08:06, {net.y} 08:15")
+        :moved_stop => planner().put("/stops/{net.x}", stop_json("X", 410))
+        :merge => merge_stop(net.x, near)
+        :scheme => apply_scheme(add_scheme([merging(net.x, near)]))
+      }
 
-    Town { a, b, c, d, e, f, .. } = town
-    report = report_of(north, id)
-    expect fields(report, "changes", "stop_code") == ["B", "E"]
-    expect ids_at(report, "patterns.0.after") == [a, c, d, f]
-    expect calls_at(report, "trips.0.before") == "{b} 08:01, {c} 08:02, {d} 08:03, {e} 08:04"
-    expect calls_at(report, "trips.0.after") == "{c} 08:02, {d} 08:03"
-    expect report.body == report_of(planner(), id).body
+      expect reply.status() < 300
+      reply
+    })
   })
 }
 
-test "each operator lists only the schemes that changed its own lines" {
-  with_server(() => {
-    town = add_town()
-    (north, south) = (town.north.client, town.south.client)
-    first = make(town.thinning())
-    expect listed(south) == []
-    expect_hidden(south, first)
-
-    (second, third) = (make([removing(town.q)]), make([removing(add_stop("Z", 0))]))
-    expect listed(north) == [first] and listed(south) == [second]
-    expect listed(planner()) == [first, second, third]
-    for id in [second, third] { expect_hidden(north, id) }
-  })
-}
-
-test "a scheme that was refused is still a hidden draft" {
-  with_server(() => {
-    town = add_town()
-    id = add_scheme([removing(town.e), merging(town.b, town.d)])
-    expect apply_scheme(id).status() == 409
-    expect_hidden(town.north.client, id)
-  })
-}
-
-test "an operator can't post, delete or apply a scheme" {
-  with_server(() => {
-    town = add_town()
-    (north, made, draft) =
-      (town.north.client, make(town.thinning()), add_scheme([removing(town.d)]))
-    expect north.post("/schemes", scheme_json(changes_json([removing(town.d)]))).status() == 403
-    for id in [made, draft] {
-      expect north.delete("/schemes/{id}").status() == 403
-      expect north.post("/schemes/{id}/apply", "").status() == 403
-    }
-
-    expect planner().get("/schemes/{draft}").text_at("status") == "draft"
-  })
-}
-
-test "hidden schemes take no room on an operator's page" {
-  set_time_limit(2m)
-  with_server(() => {
-    town = add_town()
-    for _ in 0..250 { _ = add_scheme([removing(town.d)]) }
-    id = make(town.thinning())
-    shown = planner().get("/schemes/{id}").body
-    expect town.north.client.get("/schemes").body == "\{\"items\":[{shown}]\}"
-  })
-}
-
-test "an operator's list pages by id, whichever scheme was made first" {
-  with_server(() => {
-    town = add_town()
-    north = town.north.client
-    ids = [town.b, town.q, town.d].map(stop => add_scheme([removing(stop)]))
-    for id in reverse ids { expect apply_scheme(id).status() == 200 }
-    _ = add_scheme([removing(town.e)])
-
-    page = north.get("/schemes?limit=1")
-    expect page.json_at("items") == "[{north.get("/schemes/{ids[0]}").body}]"
-    expect north.get("/schemes?limit=1&after={page.text_at("next")}").body
-      == "\{\"items\":[{north.get("/schemes/{ids[2]}").body}]\}"
-  })
-}
-
-test "a scheme goes with its route to another operator, and outlasts all but the route" {
-  with_server(() => {
-    town = add_town()
-    (north, south, line) = (town.north.client, town.south.client, town.line_55)
-    id = make(town.thinning())
-    expect planner().put("/routes/{line.route}", route_json("55", town.south.id)).status() == 200
-    expect_hidden(north, id)
-
-    expect planner().delete("/trips/{line.trip}").status() == 204
-    expect planner().delete("/patterns/{line.pattern}").status() == 204
-    expect_shown(south, id, town.thinning())
-    expect report_of(south, id).body == report_of(planner(), id).body
-
-    expect planner().delete("/routes/{line.route}").status() == 204
-    expect_hidden(south, id)
-    expect_shown(planner(), id, town.thinning())
-  })
-}
-
-test "a pattern with no trips counts, even if it's united into another" {
-  with_server(() => {
-    town = add_town()
-    Town { a, b, c, d, e, f, .. } = town
-    (north, x) = (town.north.client, add_stop("X", 100, 20))
-    second = add_pattern(town.line_55.route, [a, x, b, c, d, e, f])
-    id = make([removing(x)])
-    expect listed(north) == [id]
-
-    (list, report) = (north.get("/schemes"), report_of(north, id))
-    expect report.json_at("trips") == "[]" and fields(report, "patterns", "id") == ["{second}"]
-    expect ids_at(report, "patterns.0.after") == [a, b, c, d, e, f]
-    expect report.int_at("patterns.0.united_into") == town.line_55.pattern
-
-    expect remove_stop(d).status() == 200
-    expect planner().delete("/trips/{town.line_55.trip}").status() == 204
-    kill()
-    start([])
-    expect north.get("/schemes").body == list.body and report_of(north, id).body == report.body
-  })
-}
-
-// ## Its own part
-
-test "an operator sees all of a connection between two of its own lines" {
-  with_server(() => {
-    town = add_town()
-    (north, b, c) = (town.north.client, town.b, town.c)
-    line_56 =
-      add_line([b, add_stop("G", 100, 900)], start: "08:05", code: "56", operator: town.north)
-    _ = connect((town.line_55.trip, b), (line_56.trip, b))
-    id = make([merging(b, c)])
-    expect listed(north) == [id]
-
-    report = report_of(north, id)
-    expect fields(report, "patterns", "id") == ["{town.line_55.pattern}", "{line_56.pattern}"]
-    expect fields(report, "trips", "code") == ["55", "56"]
-    expect report.int_at("moved_connections.size") == 1
-    expect connection_at(report, "moved_connections.0.before")
-      == "from {b} 08:01:00, to {b} 08:05:00, gap 240, walk 0"
-    expect connection_at(report, "moved_connections.0.after")
-      == "from {c} 08:02:00, to {c} 08:05:00, gap 180, walk 0"
-  })
-}
-
-test "an operator sees only its own end of a connection with another's line, and only if it moved" {
-  with_server(() => {
-    town = add_town()
-    Town { b, c, d, p, .. } = town
-    line_72 = add_line([b, p], start: "08:09", code: "72", operator: town.south)
-    (both_move, one_moves) = (
-      connect((town.line_55.trip, b), (line_72.trip, b)),
-      connect((town.line_55.trip, d), (line_72.trip, b)),
+// The scheme also merges Bo's end of their connection, or else it doesn't.
+test "an operator can't tell what a scheme that it reads did to another's lines" {
+  set_time_limit(10m)
+  does_own_end_move = each(false, true)
+  two_worlds.run(with_server, worlds => {
+    net = add_interchange()
+    _ = connect((net.feeder, net.b), (net.onward, net.x))
+    own = if does_own_end_move { merging(net.b, net.c) } else { removing(net.d) }
+    other = merging(net.x, add_stop("Z", 410))
+    _ = worlds.secretly_either(
+      owner: net.bo.client,
+      outsiders: [net.ann.client],
+      () => apply_scheme(add_scheme([other, own])),
+      () => apply_scheme(add_scheme([own])),
     )
 
-    id = make([merging(b, c)])
-    north = report_of(town.north.client, id)
-    expect fields(north, "patterns", "id") == ["{town.line_55.pattern}"]
-    expect fields(north, "trips", "code") == ["55"]
-    expect fields(north, "moved_connections", "after.id") == ["{both_move}"]
-    expect connection_at(north, "moved_connections.0.before") == "from {b} 08:01:00"
-    expect connection_at(north, "moved_connections.0.after") == "from {c} 08:02:00"
-
-    south = report_of(town.south.client, id)
-    expect fields(south, "trips", "code") == ["72"]
-    expect fields(south, "moved_connections", "after.id") == ["{both_move}", "{one_moves}"]
-    expect connection_at(south, "moved_connections.1.before") == "to {b} 08:09:00"
-    expect south.json_at("moved_connections.1.after")
-      == town.south.client.get("/connections/{one_moves}").body
+    expect net.ann.client.get("/schemes/1/report").status() == 200
+    worlds.also_get(["/schemes/1", "/schemes/1/report"])
   })
 }
 
-test "an end on a line that the scheme left alone stays its operator's, even once that's deleted" {
-  with_server(() => {
-    town = add_town()
-    (north, b, c, g) = (town.north.client, town.b, town.c, add_stop("G", 150))
-    onward = [town.north, town.south].map(
-      it => add_line([g, town.p], start: "08:09", code: "56", operator: it)
-    )
-    links = onward.map(line => connect((town.line_55.trip, b), (line.trip, g)))
-    id = make([merging(b, c)])
-    expect_hidden(town.south.client, id)
-
-    report = report_of(north, id)
-    expect connection_at(report, "moved_connections.0.after")
-      == "from {c} 08:02:00, to {g} 08:09:00, gap 420, walk 50"
-    expect connection_at(report, "moved_connections.1.after") == "from {c} 08:02:00"
-
-    for link in links {
-      expect planner().delete("/connections/{link}").status() == 204
-    }
-
-    for line in onward + [town.line_55] {
-      expect planner().delete("/trips/{line.trip}").status() == 204
-      expect planner().delete("/patterns/{line.pattern}").status() == 204
-    }
-
-    expect report_of(north, id).body == report.body
-
-    // Once the route has passed to South, so has that end.
-    expect planner().put("/routes/{onward[0].route}", route_json("56", town.south.id)).status()
-      == 200
-    expect connection_at(report_of(north, id), "moved_connections.0.after") == "from {c} 08:02:00"
-  })
+test "no sequence of a planner's requests gets a 500" (seed: request_search.Seed) {
+  set_time_limit(10m)
+  request_search.run(with_server, seed, set_up_planner, requests: 200)
 }
 
-test "of a scheme on several operators' lines, each sees the changes to its own" {
-  with_server(() => {
-    town = add_town()
-    (x, unused) = (add_stop("X", 210), add_stop("Z", 0))
-    _ = add_line([town.p, x, town.b], code: "72", operator: town.south)
-    (of_both, of_north) = (merging(town.b, town.c), removing(town.e))
-
-    // X is merged into a stop of North's, but that does nothing to North's line.
-    (into_c, of_south) = (merging(x, town.c), removing(town.q))
-    changes = [of_north, into_c, removing(unused), of_both, of_south]
-    id = make(changes)
-    expect_shown(town.north.client, id, [of_north, of_both])
-    expect_shown(town.south.client, id, [into_c, of_both, of_south])
-    expect_shown(planner(), id, changes)
-    expect fields(report_of(town.north.client, id), "changes", "stop_code") == ["E", "B"]
-    expect fields(report_of(town.south.client, id), "changes", "stop_code") == ["X", "B", "Q"]
-  })
-}
-
-// ## Schemes from before the upgrade
-
-test "an operator reads the schemes that an older build made" {
-  with_old_schemes(() => {
-    (north, south) = (client_of("North", 2), client_of("South", 3))
-    expect listed(north) == [1] and listed(south) == [2]
-    expect_shown(north, 1, [merging(2, 3), removing(5)])
-    for id in [2, 3] { expect_hidden(north, id) }
-
-    kept = texts("select report from scheme where report is not null order by id")
-    for id in [1, 2] { expect report_of(planner(), id).body == kept[id - 1] }
-    expect report_of(north, 1).body == kept[0]
-
-    // The second is with a trip that was deleted before the upgrade, and the third is with North's.
-    report = report_of(south, 2)
-    expect List.filled_by(3, i => connection_at(report, "moved_connections.{i}.after"))
-      == ["from 9 08:02:00, to 9 09:00:00, gap 3480, walk 0", "from 9 08:02:00", "from 9 08:02:00"]
-  })
+fn set_up_planner(name: Str) -> Customer {
+  _ = set_up_operator(name)
+  Customer { people: [planner()] }
 }

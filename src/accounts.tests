@@ -1,19 +1,31 @@
+// Accounts and their tokens.
 import json
 import keys { KeyChecks }
 import tasks
 import server/db { Schema }
-import server/scenarios { Reply, TestClient, wait }
+import server/scenarios { Reply, TestClient, anonymous, wait }
 import server/test_db
 import ./access { Role }
 import ./database
 import ./main
 import ./helpers {
-  add_interchange, all_rows, connection_json, create, pattern_json, planner, route_json, stop_json,
-  trip_json, with_server, with_token,
+  add_interchange, add_operator, all_rows, connection_json, create, pattern_json, planner,
+  route_json, stop_json, trip_json, with_server, with_token,
 }
 
 with scenarios
 with Keys, KeyChecks = helpers.test_keys()
+
+test "only planners hand out tokens, and a new token ends the last one" {
+  with_server(() => {
+    operator = add_operator("ann")
+    path = "/accounts/{operator.id}/token"
+    expect anonymous().post(path, "").status() == 401
+    expect operator.client.post(path, "").status() == 403
+    expect planner().post(path, "").status() == 201
+    expect operator.client.post(path, "").status() == 401
+  })
+}
 
 test "the admin's token is a setting, so a request can't replace it" {
   with_server(() => {

@@ -3,7 +3,7 @@ import keys { KeyChecks }
 import server/scenarios { Reply }
 import ./helpers {
   Line, add_interchange, add_line, add_pattern, add_stop, add_trip, all_rows, calls_at, calls_of,
-  connect, ids_at, merge_stop, planner, remove_stop, with_server,
+  connect, empty_bodies, expect_removal, ids_at, merge_stop, planner, remove_stop, with_server,
 }
 
 with scenarios
@@ -148,18 +148,6 @@ test "a removal that names a stop to merge into is refused" {
   })
 }
 
-// A removal is made just if it's plain, and any other gets 400 and changes nothing.
-fn expect_removal(is_plain: Bool, send: fn(Str) -> Reply) {
-  id = add_stop("A", 0)
-  before = all_rows()
-  expect send("/stops/{id}/removal").status() == if is_plain { 200 } else { 400 }
-  if not is_plain {
-    expect all_rows() == before and remove_stop(id).status() == 200
-  }
-}
-
-const empty_bodies: List<Text> = ["", `{}`, " \{ \}\n"]
-
 const other_bodies: List<Text> = [
   `{"into":1}`,
   `{"into":null}`,
@@ -191,27 +179,7 @@ test "a removal takes no JSON but an empty object" (sample: json.Sample) {
   with_server(() => expect_removal(body == `{}`, path => planner().post(path, body)))
 }
 
-const empty_queries: List<Text> = ["", "?", "?&"]
-
-const other_queries: List<Text> = [
-  "?into=1", "?into=999", "?into=H1", "?into=", "?into", "?into=1&into=2", "?into=1&into=",
-  "?note=x&into=1", "?%69nto=1", "?into=%FF", "?note=into", "?intone=1", "?%FF", "?=1",
-]
-
-test "a removal and its preview refuse `into` or any other name in the query, however it's written" {
-  with_server(() => {
-    kept = add_stop("B", 100)
-    for query in empty_queries + other_queries {
-      is_plain = empty_queries.has(query)
-      for body in empty_bodies {
-        expect_removal(is_plain, path => planner().post("{path}{query}", body))
-      }
-
-      expect planner().get("/stops/{kept}/removal-preview{query}").status()
-        == if is_plain { 200 } else { 400 }
-    }
-  })
-}
+// ## Distance and doubling back
 
 test "stops are merged at 400 m, and no farther" {
   with_server(() => {

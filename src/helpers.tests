@@ -240,6 +240,18 @@ pub fn merge_stop(id: Int, into: Int) -> Reply {
 
 pub fn remove_stop(id: Int) -> Reply { planner().post("/stops/{id}/removal", "") }
 
+// A removal is made just if it's plain, and any other gets 400 and changes nothing.
+pub fn expect_removal(is_plain: Bool, send: fn(Str) -> Reply) {
+  id = add_stop("A", 0)
+  before = all_rows()
+  expect send("/stops/{id}/removal").status() == if is_plain { 200 } else { 400 }
+  if not is_plain {
+    expect all_rows() == before and remove_stop(id).status() == 200
+  }
+}
+
+pub const empty_bodies: List<Text> = ["", `{}`, " \{ \}\n"]
+
 pub fn merging(stop_id: Int, into: Int) -> Change { Change { stop_id, into } }
 pub fn removing(stop_id: Int) -> Change { Change { stop_id } }
 

@@ -4,8 +4,9 @@ import url
 import server/scenarios { Reply, TestClient, anonymous }
 import ./helpers {
   Interchange, Street, add_interchange, add_line, add_operator, add_pattern, add_route, add_scheme,
-  add_stop, add_street, add_trip, all_rows, changes_json, connect, connection_json, pattern_json,
-  planner, removing, route_json, scheme_json, stop_json, trip_json, with_server,
+  add_stop, add_street, add_trip, all_rows, changes_json, connect, connection_json, empty_bodies,
+  expect_removal, pattern_json, planner, removing, route_json, scheme_json, stop_json, trip_json,
+  with_server,
 }
 
 with scenarios
@@ -33,6 +34,28 @@ test "a slip in the query doesn't remove or merge a stop" {
 
     expect planner().post(path, "").status() == 200
     expect line.stop_ids() == [a, c, d]
+  })
+}
+
+const empty_queries: List<Text> = ["", "?", "?&"]
+
+const other_queries: List<Text> = [
+  "?into=1", "?into=999", "?into=H1", "?into=", "?into", "?into=1&into=2", "?into=1&into=",
+  "?note=x&into=1", "?%69nto=1", "?into=%FF", "?note=into", "?intone=1", "?%FF", "?=1",
+]
+
+test "a removal and its preview refuse `into` or any other name in the query, however it's written" {
+  with_server(() => {
+    kept = add_stop("B", 100)
+    for query in empty_queries + other_queries {
+      is_plain = empty_queries.has(query)
+      for body in empty_bodies {
+        expect_removal(is_plain, path => planner().post("{path}{query}", body))
+      }
+
+      expect planner().get("/stops/{kept}/removal-preview{query}").status()
+        == if is_plain { 200 } else { 400 }
+    }
   })
 }
 

@@ -1,9 +1,10 @@
 import keys { KeyChecks }
-import server/scenarios { Reply, kill, start }
+import tasks
+import server/scenarios { Reply, kill, set_peer, start }
 import ./helpers {
-  Street, add_line, add_operator, add_pattern, add_route, add_scheme, add_stop, add_street,
-  add_trip, all_rows, apply_scheme, calls_at, calls_of, changes_json, connect, create, ids_at,
-  merge_stop, merging, network_rows, planner, remove_stop, removing, report_of, scheme_json,
+  Street, add_interchange, add_line, add_operator, add_pattern, add_route, add_scheme, add_stop,
+  add_street, add_trip, all_rows, apply_scheme, calls_at, calls_of, changes_json, connect, create,
+  ids_at, merge_stop, merging, network_rows, planner, remove_stop, removing, report_of, scheme_json,
   stop_json, with_server,
 }
 import ./rewrite { Change }
@@ -323,6 +324,43 @@ test "a scheme isn't made by a request that has a body, or names a stop to merge
     expect planner().post("{path}?into={c}", "").status() == 400
     expect status_of(id) == "draft"
     expect planner().post(path, `{}`).status() == 200
+  })
+}
+
+// A slow database makes the scheme take seconds, as one on a busy street does.
+test "nobody sees a scheme half made" {
+  set_time_limit(5m)
+  with_server(() => {
+    net = add_interchange()
+    _ = connect((net.feeder, net.b), (net.onward, net.x))
+    id = add_scheme([merging(net.b, net.c), removing(net.a)])
+    other = add_scheme([merging(net.x, net.c), removing(net.d)])
+    paths: List<Text> = [
+      "/stops",
+      "/patterns",
+      "/trips",
+      "/connections",
+      "/schemes/{id}/report",
+      "/schemes/{other}/report",
+    ]
+
+    before = paths.map(path => planner().get(path).body)
+    set_peer("sql", :slow(200ms))
+    (made, seen) = tasks.all(
+      () => apply_scheme(id),
+      () => tasks.map_index(paths.size, i => {
+        var bodies = Set<Text>()
+        until = Clock.now() + 15s
+        while Clock.now() < until { bodies.add(planner().get(paths[i]).body) }
+        bodies
+      }),
+    )
+
+    // Each reader was there both before and after, and saw nothing else.
+    expect made.status() == 200
+    for i, path in paths {
+      expect seen[i] == Set.of([copy before[i], planner().get(path).body])
+    }
   })
 }
 

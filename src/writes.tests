@@ -1,16 +1,104 @@
-// Writes that wait for a long change, and the reads that mustn't.
+// Writes take turns, and reads don't wait for them.
 import keys { KeyChecks }
 import tasks
 import server/db { Db }
-import server/scenarios { Reply, wait }
+import server/scenarios { Reply, set_peer, wait }
 import server/test_db
 import ./helpers {
-  Interchange, add_interchange, add_scheme, add_stop, apply_scheme, connect, merge_stop, planner,
-  remove_stop, removing, stop_json, texts, with_server,
+  Interchange, add_interchange, add_pattern, add_scheme, add_stop, apply_scheme, connect,
+  connection_json, merge_stop, merging, planner, remove_stop, removing, retime, stop_json, texts,
+  trip_json, with_server,
 }
 
 with scenarios
 with Keys, KeyChecks = helpers.test_keys()
+
+// ## A long change among short ones
+// A slow database makes a change take seconds, as one at a busy stop does.
+
+test "a slow merge is made while another planner keeps retiming one of its trips" {
+  with_server(() => {
+    net = add_interchange()
+    set_peer("sql", :slow(200ms))
+    (merged, _) = tasks.all(
+      () => merge_stop(net.b, net.c),
+      () => {
+        for i in 0..60 {
+          calls = "{net.a} 07:{i.zero_pad(2)}, {net.b} 08:02, {net.c} 08:03, {net.d} 08:04"
+          if retime(net.feeder, calls).status() != 200 { break }
+        }
+      },
+    )
+
+    expect merged.status() == 200
+  })
+}
+
+type LongChange = merge | removal | scheme | moved_stop
+type QuickEdit = new_stop | new_trip | new_connection | renamed_stop
+
+test "no change fails because another planner keeps working" {
+  set_time_limit(5m)
+  (change, other) = (each(LongChange.all), each(QuickEdit.all))
+  with_server(() => {
+    net = add_interchange()
+    pattern = add_pattern(net.route, [net.a, net.c, net.d])
+    trip = trip_json(pattern, "{net.a} 09:00, {net.c} 09:02, {net.d} 09:04")
+    set_peer("sql", :slow(200ms))
+    (changed, _) = tasks.all(
+      () => match change {
+        :merge => merge_stop(net.b, net.c)
+        :removal => remove_stop(net.b)
+        :scheme => apply_scheme(add_scheme([merging(net.b, net.c)]))
+        :moved_stop => planner().put("/stops/{net.c}", stop_json("C", 530))
+      },
+      () => {
+        for i in 0..25 {
+          reply = match other {
+            :new_stop => planner().post("/stops", stop_json("N{i}", 0))
+            :new_trip => planner().post("/trips", trip)
+            :new_connection => planner()
+              .post("/connections", connection_json((net.feeder, net.c), (net.onward, net.x)))
+            :renamed_stop => planner().put("/stops/{net.c}", stop_json("C{i}", 540))
+          }
+
+          expect reply.status() < 300
+        }
+      },
+    )
+
+    expect changed.status() == 200
+  })
+}
+
+test "reads and previews don't wait for a change" {
+  with_server(() => {
+    net = add_interchange()
+    set_peer("sql", :slow(200ms))
+    (_, statuses) = tasks.all(
+      () => {
+        // The removal is last in the queue, so a read that waited its turn would find no stop.
+        _ = tasks.all(
+          () => tasks.map_index(6, i => add_stop("N{i}", 0)),
+          () => {
+            wait(1s)
+            expect remove_stop(net.b).status() == 200
+          },
+        )
+      },
+      () => {
+        wait(2s)
+        [net.ann.client.get("/stops/{net.b}"), planner().get("/stops/{net.b}/removal-preview")].map(
+          it => it.status()
+        )
+      },
+    )
+
+    expect statuses == [200, 200]
+  })
+}
+
+// ## Behind a change that's held up
 
 // Runs `scene` in the middle of a merge. That can't end first, since the test has locked its stop.
 fn during_merge(net: Interchange, scene: fn()) {
