@@ -5,7 +5,7 @@ import server/db { Db }
 import server/scenarios { Reply, set_peer, wait }
 import server/test_db
 import ./helpers {
-  Interchange, add_interchange, add_pattern, add_scheme, add_stop, apply_scheme, connect,
+  Interchange, add_interchange, add_line, add_pattern, add_scheme, add_stop, apply_scheme, connect,
   connection_json, merge_stop, merging, planner, remove_stop, removing, retime, stop_json, texts,
   trip_json, with_server,
 }
@@ -71,33 +71,6 @@ test "no change fails because another planner keeps working" {
   })
 }
 
-test "reads and previews don't wait for a change" {
-  with_server(() => {
-    net = add_interchange()
-    set_peer("sql", :slow(200ms))
-    (_, statuses) = tasks.all(
-      () => {
-        // The removal is last in the queue, so a read that waited its turn would find no stop.
-        _ = tasks.all(
-          () => tasks.map_index(6, i => add_stop("N{i}", 0)),
-          () => {
-            wait(1s)
-            expect remove_stop(net.b).status() == 200
-          },
-        )
-      },
-      () => {
-        wait(2s)
-        [net.ann.client.get("/stops/{net.b}"), planner().get("/stops/{net.b}/removal-preview")].map(
-          it => it.status()
-        )
-      },
-    )
-
-    expect statuses == [200, 200]
-  })
-}
-
 // ## Behind a change that's held up
 
 // Runs `scene` in the middle of a merge. That can't end first, since the test has locked its stop.
@@ -146,23 +119,32 @@ fn Stocked.expect_prompt_reads(self) {
   expect_prompt(() => planner().get("/stops/{@unused[0]}/removal-preview"))
 }
 
-test "reads don't wait while 40 stops are renamed behind a long change" {
+test "reads don't wait while 40 stops are renamed and one is removed behind a long change" {
   with_server(() => {
     stocked = add_stocked()
-    (statuses, _) = tasks.all(
+    going = add_stop("Going", 0)
+    _ = add_line([stocked.net.a, going, stocked.net.y], operator: stocked.net.ann)
+    ((statuses, removed), _) = tasks.all(
       () => {
         wait(3s)
-        tasks.map_index(40, i => {
-          planner().put("/stops/{stocked.unused[i]}", stop_json("R{i}", 0)).status()
-        })
+        tasks.all(
+          () => tasks.map_index(40, i => {
+            planner().put("/stops/{stocked.unused[i]}", stop_json("R{i}", 0)).status()
+          }),
+          () => remove_stop(going),
+        )
       },
       () => during_merge(stocked.net, () => {
         wait(5s)
         stocked.expect_prompt_reads()
+
+        // A read that waited its turn would find no stop.
+        expect_prompt(() => stocked.net.ann.client.get("/stops/{going}"))
+        expect_prompt(() => planner().get("/stops/{going}/removal-preview"))
       }),
     )
 
-    expect statuses.all(status => status == 200)
+    expect statuses.all(status => status == 200) and removed.status() == 200
     for i, id in stocked.unused {
       expect planner().get("/stops/{id}").text_at("code") == "R{i}"
     }
