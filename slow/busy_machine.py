@@ -12,7 +12,8 @@ import subprocess
 import sys
 
 sys.path.append(str(pathlib.Path(__file__).parent.parent / "test"))
-from harness import add_route, at_once, create, running_server, send, stop, timed
+from harness import (
+    add_draft, add_operator, add_route, add_street, at_once, removing, running_server, timed)
 
 
 @contextlib.contextmanager
@@ -28,22 +29,21 @@ def busy_cores():
 
 
 with running_server():
-    north, south = [create("/accounts", name=name, role="operator") for name in ("North", "South")]
-    norths, souths = [send("POST", f"/accounts/{id}/token", expect=201)["token"] for id in (north, south)]
-    stops = [create("/stops", **stop(f"S{i}", 50 * i)) for i in range(500)]
+    north, south = add_operator("North"), add_operator("South")
+    stops = add_street("S", 500)
     for _ in range(23):
         add_route(north, stops, range(300, 400))
     pattern, trips = add_route(south, stops[:3], [300])
-    changes = [dict(kind="removal", stop_id=stops[i]) for i in (1, 125, 249, 373, 498)]
-    path = f"/schemes/{create('/schemes', name='Large', changes=changes)}"
+    changes = [removing(stops[i]) for i in (1, 125, 249, 373, 498)]
+    path = add_draft(changes)
 
     with busy_cores():
         made = timed("POST", f"{path}/apply")
-        for part in at_once(*[lambda: timed("GET", f"{path}/report", token=souths)] * 6):
+        for part in at_once(*[lambda: timed("GET", f"{path}/report", token=south.token)] * 6):
             assert [change["stop_id"] for change in part["changes"]] == [stops[1]]
             assert [(it["id"], it["after"]) for it in part["patterns"]] == [(pattern, [stops[0], stops[2]])]
             assert [trip["id"] for trip in part["trips"]] == trips
 
         assert timed("GET", f"{path}/report") == made
-        assert timed("GET", f"{path}/report", token=norths) == dict(
+        assert timed("GET", f"{path}/report", token=north.token) == dict(
             made, patterns=made["patterns"][:-1], trips=made["trips"][:-1])

@@ -10,7 +10,9 @@ import pathlib
 import sys
 
 sys.path.append(str(pathlib.Path(__file__).parent.parent / "test"))
-from harness import add_route, create, running_server, send, stop, timed
+from harness import (
+    add_draft, add_operator, add_route, add_stop, add_street, connect, create, merging, removing,
+    running_server, send, timed)
 
 LIMIT = 1_200_000
 LONGEST_CODE = "\x01" * 40  # JSON takes six bytes for each of these.
@@ -19,8 +21,8 @@ LONGEST_CODE = "\x01" * 40  # JSON takes six bytes for each of these.
 def make_at_limit(name, call_count, route_count, trips_each, connection_count=0):
     assert (call_count + 20) * route_count * max(trips_each, 1) + 20 * connection_count == LIMIT
     print(name, flush=True)
-    operator = create("/accounts", name=name, role="operator")
-    stops = [create("/stops", **stop(f"{name}{i}", 50 * i)) for i in range(call_count)]
+    operator = add_operator(name)
+    stops = add_street(name, call_count)
     starts = [300 + 600 * (i % 2) for i in range(trips_each)]
     lines = [add_route(operator, stops, starts, LONGEST_CODE) for _ in range(route_count)]
 
@@ -29,10 +31,10 @@ def make_at_limit(name, call_count, route_count, trips_each, connection_count=0)
     if connection_count:
         ends = zip(itertools.cycle(lines[0][1][::2]), itertools.cycle(lines[1][1][1::2]), itertools.cycle(going))
         for feeder, onward, at in itertools.islice(ends, connection_count):
-            create("/connections", **{"from": dict(trip_id=feeder, stop_id=at), "to": dict(trip_id=onward, stop_id=at)})
+            connect(feeder, at, onward, at)
 
-    changes = [dict(kind="removal", stop_id=id) for id in going]
-    path = f"/schemes/{create('/schemes', name=name, changes=changes)}"
+    changes = [removing(id) for id in going]
+    path = add_draft(changes)
 
     # One more pattern on a route is the least that can be added.
     route = send("GET", f"/patterns/{lines[0][0]}")["route_id"]
@@ -42,9 +44,9 @@ def make_at_limit(name, call_count, route_count, trips_each, connection_count=0)
     send("DELETE", f"/patterns/{extra}", expect=204)
 
     # A refusal has the whole report in it too.
-    far = create("/stops", **stop(f"{name} far", 90_000))
-    too_far = changes[1:] + [dict(kind="merge", stop_id=going[0], into=far)]
-    refused = timed("POST", f"/schemes/{create('/schemes', name=name, changes=too_far)}/apply", expect=409)
+    far = add_stop(f"{name} far", 90_000)
+    too_far = changes[1:] + [merging(going[0], far)]
+    refused = timed("POST", f"{add_draft(too_far)}/apply", expect=409)
     assert refused["code"] == "too_far" and len(refused["details"]["patterns"]) == route_count
     del refused
 
@@ -53,8 +55,7 @@ def make_at_limit(name, call_count, route_count, trips_each, connection_count=0)
     assert len(preview["moved_connections"]) == connection_count
     assert timed("POST", f"{path}/apply") == preview
     assert timed("GET", f"{path}/report") == preview
-    token = send("POST", f"/accounts/{operator}/token", expect=201)["token"]
-    assert timed("GET", f"{path}/report", token=token) == preview
+    assert timed("GET", f"{path}/report", token=operator.token) == preview
 
 
 with running_server():

@@ -7,7 +7,9 @@ has a connection.
 import os
 import timeit
 
-from harness import TOKEN, add_route, calls, create, read_all, running_server, send, stop, timed
+from harness import (
+    TOKEN, add_operator, add_route, add_stop, add_street, calls, connect, read_all, running_server,
+    send, stop_body, timed)
 
 ROUTES = int(os.environ.get("ROUTES", 10))
 TRIPS = 100
@@ -28,7 +30,7 @@ def longest_pattern(operator, stops):
 def longest_way_back(operator):
     """All 500 calls are within 400 m of the last, but the second is 401 m from the first."""
     easts = [500_000, 500_401] + [500_200] * 498
-    stops = [create("/stops", **stop(f"W{i}", east)) for i, east in enumerate(easts)]
+    stops = [add_stop(f"W{i}", east) for i, east in enumerate(easts)]
     patterns = [add_route(operator, stops, range(10))[0] for _ in range(ROUTES)]
     refused = timed("POST", f"/stops/{stops[0]}/merge", dict(into=stops[-1]), 409)
     assert refused["code"] == "doubles_back" and refused["details"]["doubling_back"] == patterns
@@ -37,16 +39,15 @@ def longest_way_back(operator):
 
 
 def interchange(operator, stops):
-    before, hub, after, far = [create("/stops", **stop(f"H{east}", east)) for east in (0, 30, 60, 9000)]
+    before, hub, after, far = [add_stop(f"H{east}", east) for east in (0, 30, 60, 9000)]
     line = stops[:18] + [before, hub, after] + stops[18:37]
     routes = [add_route(operator, line, range(300, 300 + 5 * TRIPS, 5))[1] for _ in range(ROUTES)]
     for feeders, onward in zip(routes, routes[1:] + routes[:1]):
         for feeder, trip in zip(feeders, onward[1:] + onward[-1:]):
-            create("/connections", **{
-                "from": dict(trip_id=feeder, stop_id=hub), "to": dict(trip_id=trip, stop_id=after)})
+            connect(feeder, hub, trip, after)
     total = ROUTES * TRIPS
 
-    timed("PUT", f"/stops/{hub}", stop("H30", 31))
+    timed("PUT", f"/stops/{hub}", stop_body("H30", 31))
     refused = timed("POST", f"/stops/{hub}/merge", dict(into=far), 409)
     assert len(refused["details"]["too_tight"]) == total
 
@@ -72,24 +73,23 @@ FILTERS = dict(routes="/patterns?route_id=%d", patterns="/trips?pattern_id=%d", 
 
 def operators_reads(operator):
     """The operator runs every line, so it sees all but unused stops, about as fast as a planner."""
-    token = send("POST", f"/accounts/{operator}/token", expect=201)["token"]
     served = {id for pattern in read_all("/patterns") for id in pattern["stop_ids"]}
     paths = []
     for kind in ["stops", "routes", "patterns", "trips", "connections"]:
         items = [item for item in read_all(f"/{kind}") if kind != "stops" or item["id"] in served]
-        assert read_all(f"/{kind}", token) == items
+        assert read_all(f"/{kind}", operator.token) == items
         paths += [f"/{kind}", f"/{kind}/{items[-1]['id']}"]
         if kind in FILTERS:
             paths.append(FILTERS[kind] % items[-1]["id"])
 
     for path in paths:
-        own, planners = quickest(path, token), quickest(path, TOKEN)
+        own, planners = quickest(path, operator.token), quickest(path, TOKEN)
         assert own < 0.2 + 10 * planners, f"{path}: {own:.2f} s, but {planners:.2f} s for a planner"
 
 
 with running_server():
-    operator = create("/accounts", name="Operator", role="operator")
-    stops = [create("/stops", **stop(f"S{i}", 10_000 + 300 * i)) for i in range(500)]
+    operator = add_operator("Operator")
+    stops = add_street("S", 500, first_at=10_000, apart=300)
     longest_pattern(operator, stops)
     longest_way_back(operator)
     interchange(operator, stops)

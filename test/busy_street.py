@@ -2,7 +2,9 @@
 """Runs the built server on a scheme of 20 changes to a street with 2,000 trips of 60 calls."""
 import time
 
-from harness import add_route, calls, create, read_all, running_server, send, stop, timed
+from harness import (
+    add_draft, add_operator, add_route, add_street, calls, connect, merging, read_all, removing,
+    running_server, send, timed)
 
 TRIPS = 100
 
@@ -12,20 +14,20 @@ def thin_street(name, change_count, call_count, route_count):
 
     Returns the seconds that it took to preview and to make.
     """
-    operator = create("/accounts", name=name, role="operator")
-    stops = [create("/stops", **stop(f"{name}{i}", 200_000 + 50 * i)) for i in range(call_count)]
+    operator = add_operator(name)
+    stops = add_street(name, call_count, first_at=200_000)
     routes = [add_route(operator, stops, range(300, 300 + 10 * TRIPS, 10))[1] for _ in range(route_count)]
     for i, (feeders, onward) in enumerate(zip(routes, routes[1:] + routes[:1])):
         at = stops[1 + i % 50]
         for feeder, trip in zip(feeders, onward[2:]):
-            create("/connections", **{"from": dict(trip_id=feeder, stop_id=at), "to": dict(trip_id=trip, stop_id=at)})
+            connect(feeder, at, trip, at)
 
     going = [1 + i * (call_count - 2) // change_count for i in range(change_count)]
     changes = [
-        dict(kind="removal", stop_id=stops[at]) if i % 2
-        else dict(kind="merge", stop_id=stops[at], into=stops[max(set(range(at)) - set(going))])
+        removing(stops[at]) if i % 2
+        else merging(stops[at], stops[max(set(range(at)) - set(going))])
         for i, at in enumerate(going)]
-    path = f"/schemes/{create('/schemes', name=name, changes=changes)}"
+    path = add_draft(changes)
 
     start = time.monotonic()
     preview = timed("GET", f"{path}/report")
@@ -35,9 +37,8 @@ def thin_street(name, change_count, call_count, route_count):
     assert timed("GET", f"{path}/report") == preview
 
     # All of the lines are this operator's, so its part is the whole.
-    token = send("POST", f"/accounts/{operator}/token", expect=201)["token"]
-    assert timed("GET", "/schemes", token=token)["items"] == [send("GET", path)]
-    assert timed("GET", f"{path}/report", token=token) == preview
+    assert timed("GET", "/schemes", token=operator.token)["items"] == [send("GET", path)]
+    assert timed("GET", f"{path}/report", token=operator.token) == preview
 
     left = [call for i, call in enumerate(calls(stops, 300)) if i not in going]
     assert send("GET", f"/trips/{routes[-1][0]}")["calls"] == left

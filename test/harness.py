@@ -1,4 +1,5 @@
 """What the scripts share: the built server, and calls that build a network on it."""
+import collections
 import concurrent.futures
 import contextlib
 import http.client
@@ -55,8 +56,25 @@ def read_all(path, token=TOKEN):
     return items
 
 
-def stop(code, east):
+Operator = collections.namedtuple("Operator", "id token")
+
+
+def add_operator(name):
+    id = create("/accounts", name=name, role="operator")
+    return Operator(id, send("POST", f"/accounts/{id}/token", expect=201)["token"])
+
+
+def stop_body(code, east):
     return dict(code=code, name=code, easting=385_000 + east, northing=6_672_000, bearing=90)
+
+
+def add_stop(code, east):
+    return create("/stops", **stop_body(code, east))
+
+
+def add_street(name, stop_count, first_at=0, apart=50):
+    """A row of stops that runs east. Their codes begin with `name`."""
+    return [add_stop(f"{name}{i}", first_at + apart * i) for i in range(stop_count)]
 
 
 def calls(stop_ids, start):
@@ -66,10 +84,28 @@ def calls(stop_ids, start):
 
 
 def add_route(operator, stop_ids, starts, trip_code="T"):
-    route = create("/routes", code="R", name="Route", operator_id=operator)
+    route = create("/routes", code="R", name="Route", operator_id=operator.id)
     pattern = create("/patterns", route_id=route, direction="outbound", stop_ids=stop_ids)
     trips = [create("/trips", pattern_id=pattern, code=trip_code, calls=calls(stop_ids, at)) for at in starts]
     return pattern, trips
+
+
+def connect(feeder, off_at, onward, on_at):
+    ends = {"from": dict(trip_id=feeder, stop_id=off_at), "to": dict(trip_id=onward, stop_id=on_at)}
+    return create("/connections", **ends)
+
+
+def merging(stop_id, into):
+    return dict(kind="merge", stop_id=stop_id, into=into)
+
+
+def removing(stop_id):
+    return dict(kind="removal", stop_id=stop_id)
+
+
+def add_draft(changes):
+    """Returns the scheme's path."""
+    return f"/schemes/{create('/schemes', name='Scheme', changes=changes)}"
 
 
 def wait_until_up():

@@ -2,7 +2,9 @@
 """Runs the built server on 100 patterns of 500 calls, which each change rewrites from end to end."""
 import time
 
-from harness import add_route, at_once, create, read_all, running_server, send, stop, timed
+from harness import (
+    add_draft, add_operator, add_route, add_stop, add_street, at_once, merging, read_all, removing,
+    running_server, send, timed)
 
 
 def within_ten_seconds(path, body=None):
@@ -13,7 +15,7 @@ def within_ten_seconds(path, body=None):
 
 def add_stop_meanwhile():
     time.sleep(0.2)
-    return create("/stops", **stop("New", 0))
+    return add_stop("New", 0)
 
 
 def expect_patterns(stop_ids):
@@ -21,8 +23,8 @@ def expect_patterns(stop_ids):
 
 
 with running_server():
-    north = create("/accounts", name="North", role="operator")
-    stops = [create("/stops", **stop(f"S{i}", 50 * i)) for i in range(500)]
+    north = add_operator("North")
+    stops = add_street("S", 500)
     for _ in range(100):
         add_route(north, stops, [])
 
@@ -32,6 +34,6 @@ with running_server():
     expect_patterns(stops[:1] + stops[2:])
 
     within_ten_seconds(f"/stops/{stops[10]}/removal")
-    changes = [dict(kind="merge", stop_id=stops[20], into=stops[21]), dict(kind="removal", stop_id=stops[30])]
-    within_ten_seconds(f"/schemes/{create('/schemes', name='Long', changes=changes)}/apply")
+    changes = [merging(stops[20], stops[21]), removing(stops[30])]
+    within_ten_seconds(f"{add_draft(changes)}/apply")
     expect_patterns([id for i, id in enumerate(stops) if i not in (1, 10, 20, 30)])

@@ -8,7 +8,8 @@ import signal
 import threading
 import time
 
-from harness import add_route, at_once, create, running_server, send, stop
+from harness import (
+    add_draft, add_operator, add_route, add_stop, add_street, at_once, removing, running_server, send)
 
 is_over = threading.Event()
 
@@ -31,25 +32,20 @@ def again_and_again(call):
     return run
 
 
-def draft(stop_id):
-    return f"/schemes/{create('/schemes', name='S', changes=[dict(kind='removal', stop_id=stop_id)])}"
-
-
 with running_server() as server:
-    operator = create("/accounts", name="South", role="operator")
-    token = send("POST", f"/accounts/{operator}/token", expect=201)["token"]
-    stops = [create("/stops", **stop(f"S{i}", 50 * i)) for i in range(60)]
+    operator = add_operator("South")
+    stops = add_street("S", 60)
     add_route(operator, stops, range(300, 400))
-    made, unmade = draft(stops[1]), draft(stops[2])
+    made, unmade = add_draft([removing(stops[1])]), add_draft([removing(stops[2])])
     send("POST", f"{made}/apply")
 
     at_once(lambda: starve(server), *map(again_and_again, [
-        lambda _: send("GET", f"{made}/report", token=token),
+        lambda _: send("GET", f"{made}/report", token=operator.token),
         lambda _: send("GET", f"{made}/report"),
         lambda _: send("GET", f"{unmade}/report"),
         lambda _: send("GET", f"/stops/{stops[2]}/removal-preview"),
-        lambda _: send("GET", "/connections", token=token),
-        lambda _: send("GET", "/trips", token=token),
-        lambda i: send("POST", f"{draft(create('/stops', **stop(f'A{i}', 0)))}/apply"),
-        lambda i: send("POST", f"/stops/{create('/stops', **stop(f'B{i}', 0))}/removal"),
+        lambda _: send("GET", "/connections", token=operator.token),
+        lambda _: send("GET", "/trips", token=operator.token),
+        lambda i: send("POST", f"{add_draft([removing(add_stop(f'A{i}', 0))])}/apply"),
+        lambda i: send("POST", f"/stops/{add_stop(f'B{i}', 0)}/removal"),
     ]))
