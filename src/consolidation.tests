@@ -130,6 +130,22 @@ test "opposite stops aren't merged by way of others" {
   })
 }
 
+test "a terminus that a route uses both ways can be removed, but not merged with its other stops" {
+  with_server(() => {
+    (t, a, b) = (add_stop("T", 0), add_stop("A", 100), add_stop("B", 200))
+    (d, c) = (add_stop("D", 200, 20, bearing: 270), add_stop("C", 100, 20, bearing: 270))
+    line = add_line([t, a, b])
+    inbound = add_pattern(line.route, [d, c, t], "inbound")
+    for refused in [merge_stop(t, a), merge_stop(a, t)] {
+      expect refused.status() == 409 and refused.text_at("code") == "opposite_directions"
+    }
+
+    expect remove_stop(t).status() == 200
+    expect line.stop_ids() == [a, b]
+    expect ids_at(planner().get("/patterns/{inbound}"), "stop_ids") == [d, c]
+  })
+}
+
 // ## Slips that can't be undone
 
 test "a removal that names a stop to merge into is refused" {

@@ -213,7 +213,7 @@ fn expect_few_rows_checked(statement: sql.Statement) { expect 0 < rows_checked(s
 
 test "the database's rules only check the rows that a write can affect" {
   set_time_limit(2m)
-  with_rows(thousand_routes, () => {
+  with_rows([thousand_routes], () => {
     expect_few_rows_checked(
       "update pattern_call set stop_id = 9 where pattern_id = 5 and position = 1"
     )

@@ -22,8 +22,8 @@ pub fn test_keys() -> FakeKeys {
 pub fn with_server(scene: fn()) { test_db.run(main.main, database.Migrations.steps, scene) }
 
 // The same, on a database that starts with these rows.
-pub fn with_rows(inserts: Sql, scene: fn()) {
-  test_db.run(main.main, database.Migrations.steps, inserts: [inserts], scene)
+pub fn with_rows(inserts: [Sql], scene: fn()) {
+  test_db.run(main.main, database.Migrations.steps, inserts: inserts, scene)
 }
 
 const old_schemes: Sql = embed "old_schemes.sql"

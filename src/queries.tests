@@ -77,6 +77,23 @@ test "a slip in the query doesn't make or drop a scheme, or widen a list" {
   })
 }
 
+test "a query's names are judged after the path and the method, and before an id" {
+  with_server(() => {
+    expect planner().get("/nowhere?x").status() == 404
+    expect planner().delete("/stops/1?x").status() == 405
+    expect planner().get("/stops/999").status() == 404
+    expect_unknown(planner().get("/stops/999?x"), "x")
+  })
+}
+
+test "a page's limit is at most 200" {
+  with_server(() => {
+    expect planner().get("/stops?limit=200").status() == 200
+    refused = planner().get("/stops?limit=201")
+    expect refused.status() == 400 and refused.text_at("field") == "limit"
+  })
+}
+
 // ## Every request
 
 // A request that works, so long as the ones before it have been sent.

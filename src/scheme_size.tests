@@ -10,11 +10,15 @@ import ./helpers {
 with scenarios
 with Keys, KeyChecks = helpers.test_keys()
 
-// 40 routes, each with one pattern along the same 500 stops and 100 trips.
-const oversized_street: Sql = """
+// An operator, and 500 stops that are 50 m apart.
+const long_street: Sql = """
   insert into account (name, role) values ('North', 'operator');
   insert into stop (code, name, easting, northing, bearing)
-    select n, 'S', 50 * n, 7000000, 90 from generate_series(1, 500) n;
+    select n, 'S', 50 * n, 7000000, 90 from generate_series(1, 500) n
+  """
+
+// 40 routes, each with one pattern along the whole street and 100 trips.
+const forty_routes: Sql = """
   insert into route (code, name, operator_id) select n, 'R', 2 from generate_series(1, 40) n;
   with added as (
       insert into pattern (route_id, direction) select id, 'outbound' from route order by id returning id)
@@ -22,6 +26,15 @@ const oversized_street: Sql = """
   insert into trip (pattern_id, code, arrivals, departures)
     select id, 'T', times, times
     from pattern, generate_series(1, 100), array_fill(28800::int8, array[500]) times order by id
+  """
+
+// One pattern along the whole street, with 2,400 trips.
+const one_crowded_route: Sql = """
+  insert into route (code, name, operator_id) values ('R', 'R', 2);
+  with added as (insert into pattern (route_id, direction) values (1, 'outbound') returning id)
+    insert into pattern_call select id, n - 1, n from added, generate_series(1, 500) n;
+  insert into trip (pattern_id, code, arrivals, departures)
+    select 1, 'T', times, times from generate_series(1, 2400), array_fill(28800::int8, array[500]) times
   """
 
 fn totals() -> List<Text> {
@@ -34,7 +47,7 @@ fn totals() -> List<Text> {
 
 test "a scheme that's too large to make isn't previewed as allowed, and stays a draft" {
   set_time_limit(5m)
-  with_rows(oversized_street, () => {
+  with_rows([long_street, forty_routes], () => {
     id = add_scheme([2, 126, 250, 374, 499].map(removing))
     before = totals()
     for reply in [planner().get("/schemes/{id}/report"), apply_scheme(id)] {
@@ -44,6 +57,17 @@ test "a scheme that's too large to make isn't previewed as allowed, and stays a 
 
     expect planner().get("/schemes/{id}").text_at("status") == "draft" and totals() == before
     expect planner().delete("/schemes/{id}").status() == 204
+  })
+}
+
+test "a draft that's too large can be posted, and is refused for nothing else" {
+  set_time_limit(5m)
+  with_rows([long_street, one_crowded_route], () => {
+    id = add_scheme([merging(1, 500)])  // This is too far as well.
+    for reply in [planner().get("/schemes/{id}/report"), apply_scheme(id)] {
+      expect reply.status() == 409 and reply.text_at("code") == "too_large"
+      expect reply.text_at("error").contains("1248000") and not reply.contains("details")
+    }
   })
 }
 
@@ -61,7 +85,7 @@ fn add_instant_trip(pattern: Int, stop_ids: [Int], time: Str) -> Int {
 
 test "a scheme's size counts just what README.md says" {
   set_time_limit(5m)
-  with_rows(oversized_street, () => {
+  with_rows([long_street, forty_routes], () => {
     (unused, elsewhere) = (add_stop("U", 0), add_operator("South"))
     id = add_scheme([removing(2), merging(126, 127), removing(unused)])
     var size = 4_000 * (500 + 20)

@@ -3,9 +3,9 @@ import tasks
 import server/scenarios { Reply, kill, set_peer, start }
 import ./helpers {
   Street, add_interchange, add_line, add_operator, add_pattern, add_route, add_scheme, add_stop,
-  add_street, add_trip, all_rows, apply_scheme, calls_at, calls_of, changes_json, connect, create,
-  ids_at, merge_stop, merging, network_rows, planner, remove_stop, removing, report_of, scheme_json,
-  stop_json, with_server,
+  add_street, add_trip, all_rows, apply_scheme, calls_at, calls_of, changes_json, client_of,
+  connect, create, ids_at, merge_stop, merging, network_rows, planner, remove_stop, removing,
+  report_of, scheme_json, stop_json, with_server,
 }
 import ./rewrite { Change }
 
@@ -156,6 +156,33 @@ test "the changes are taken in order, and the rest as if a refused one weren't t
 
     expect_made(add_scheme([merging(c, d), merging(b, d)]))
     expect calls_of(line.trip) == "{a} 08:00, {d} 08:03, {e} 08:04, {f} 08:05"
+  })
+}
+
+test "the order of the changes decides whether a bus doubles back" {
+  with_server(() => {
+    (a, x, f) = (add_stop("A", 0), add_stop("X", 50), add_stop("F", 100, 800))
+    (b, e) = (add_stop("B", 100), add_stop("E", 1_000))
+    line = add_line([a, x, f, b, e])
+    expect_refused(add_scheme([removing(f), merging(a, b)]), "doubles_back")
+    expect_made(add_scheme([merging(a, b), removing(f)]))
+    expect line.stop_ids() == [b, x, b, e]
+  })
+}
+
+test "a scheme is worked out afresh when it's applied, so it can do more than was previewed" {
+  with_server(() => {
+    Street { a, b, c, .. } = add_street()
+    id = add_scheme([removing(b)])
+    expect report_of(planner(), id).json_at("patterns") == "[]"
+
+    north = add_operator("North")
+    line = add_line([a, b, c], operator: north)
+    colleague = client_of("Cy", create("/accounts", `{"name":"Cy","role":"planner"}`))
+    made = colleague.post("/schemes/{id}/apply", "")
+    expect made.status() == 200 and made.int_at("patterns.size") == 1
+    expect made.int_at("patterns.0.id") == line.pattern and line.stop_ids() == [a, c]
+    expect report_of(north.client, id).body == made.body
   })
 }
 

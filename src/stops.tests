@@ -18,6 +18,14 @@ test "a planner adds a stop, with a code of its own and a place in Finland" {
   })
 }
 
+test "codes are compared exactly" {
+  with_server(() => {
+    for code in ["H1", "h1", "H1 "] { _ = add_stop(code, 0) }
+    again = planner().post("/stops", stop_json("H1", 0))
+    expect again.status() == 409 and again.text_at("code") == "code_taken"
+  })
+}
+
 test "a stop can be moved only as far as its connections allow" {
   with_server(() => {
     net = add_interchange()

@@ -27,7 +27,7 @@ fn with_drawn_ids(scene: fn()) {
     select setval('stop_id_seq', 100), setval('route_id_seq', 200), setval('pattern_id_seq', 300),
       setval('trip_id_seq', 400), setval('connection_id_seq', 500)
     """
-  with_rows(sequences, scene)
+  with_rows([sequences], scene)
 }
 
 fn drawn_stop_json(stop: Stop) -> Text {

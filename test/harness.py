@@ -20,8 +20,10 @@ class PerThread(threading.local):
 own = PerThread()
 
 
-def send(method, path, body=None, expect=200, token=TOKEN):
+def send(method, path, body=None, expect=200, token=TOKEN, idempotency_key=None):
     headers = {"authorization": f"Bearer {token}", "content-type": "application/json"}
+    if idempotency_key:
+        headers["idempotency-key"] = idempotency_key
     own.client.request(method, path, None if body is None else json.dumps(body), headers)
     reply = own.client.getresponse()
     text = reply.read()
