@@ -2,15 +2,12 @@
 import json
 import keys { KeyChecks }
 import tasks
-import server/db { Schema }
 import server/scenarios { Reply, TestClient, anonymous, wait }
-import server/test_db
 import ./access { Role }
 import ./database
-import ./main
 import ./helpers {
   add_interchange, add_operator, all_rows, connection_json, create, pattern_json, planner,
-  route_json, stop_json, trip_json, with_server, with_token,
+  route_json, stop_json, trip_json, with_older_database, with_server, with_token,
 }
 
 with scenarios
@@ -37,7 +34,8 @@ test "the admin's token is a setting, so a request can't replace it" {
 
 test "a token that an older build stored for the admin is ended" {
   stored: Sql = "update account set token_hash = sha256('stored')"
-  test_db.run(main.main, database.Migrations.steps[..3], inserts: [stored], () => {
+  first_new = each(database.create_stop, database.admin_has_no_stored_token)
+  with_older_database(first_new, [stored], () => {
     expect with_token("admin", "stored").get("/routes").status() == 401
   })
 }

@@ -26,12 +26,20 @@ pub fn with_rows(inserts: [Sql], scene: fn()) {
   test_db.run(main.main, database.Migrations.steps, inserts: inserts, scene)
 }
 
+// The same, on the database of an older build, which had only the steps before `first_new`. The
+// server runs the rest as it starts.
+pub fn with_older_database(first_new: db.Step, inserts: [Sql], scene: fn()) {
+  steps = database.Migrations.steps
+  shipped = steps.find_where(step => step.statement() == first_new.statement())
+    else panic("that isn't one of the migrations")
+  test_db.run(main.main, steps[..shipped], inserts: inserts, scene)
+}
+
 const old_schemes: Sql = embed "old_schemes.sql"
 
-// The same, beside a database from before operators could read schemes. The server runs the
-// later migrations as it starts.
+// The database is from before operators could read schemes, and has three.
 pub fn with_old_schemes(scene: fn()) {
-  test_db.run(main.main, database.Migrations.steps[..20], inserts: [old_schemes], scene)
+  with_older_database(first_new: database.index_made_schemes, inserts: [old_schemes], scene)
 }
 
 pub fn with_token(name: Str, token: Str) -> TestClient {
