@@ -5,7 +5,7 @@ import server/db { Tx }
 import server/http
 import server/verbs { Verbs }
 import ./access { Planner }
-import ./connections
+import ./connection_rows
 import ./plan { Plan, Refusal }
 import ./refusal
 import ./report { Report }
@@ -91,7 +91,7 @@ pub fn explain(reason: Refusal) -> error.Error {
     :doubles_back => error.conflict("a bus would double back", code: "doubles_back")
     :too_few_calls =>
       error.conflict("a pattern would have fewer than two calls", code: "too_few_calls")
-    :too_tight => connections.too_tight_error()
+    :too_tight => connection_rows.too_tight_error()
   }
 }
 

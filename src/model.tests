@@ -2,7 +2,7 @@
 import json { Json }
 import server/row_ids { Id }
 import ./access { Trips }
-import ./connections { View }
+import ./connection_view { View }
 import ./geometry { Bearing, Easting, Northing, Point }
 import ./plan { Refusal }
 import ./promise { End }

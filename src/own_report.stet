@@ -1,5 +1,5 @@
 // The part of a made scheme's report that one operator may read.
-import ./connections { View }
+import ./connection_view { View }
 import ./promise { End }
 import ./report { MovedConnection }
 import ./scheme_report { SchemeReport }
@@ -115,7 +115,7 @@ fn own_moves(moves: [MovedConnection], trip_ids: Set<Int>) -> List<MovedConnecti
 fn own_ends(view: View, trip_ids: Set<Int>) -> View {
   (from, to) = (if_own(view.from, trip_ids), if_own(view.to, trip_ids))
   if from is not none and to is not none { return view }
-  View { id: view.id, from, to, extra_walk_seconds: view.extra_walk_seconds }
+  connection_view.with_hidden_end(view.id, from, to, view.extra_walk_seconds)
 }
 
 fn if_own(end: End?, trip_ids: Set<Int>) -> End? {

@@ -3,7 +3,7 @@ import json
 import keys { KeyChecks }
 import tasks
 import server/scenarios { Reply, TestClient, kill, set_peer, start }
-import ./connections
+import ./connection_view { View }
 import ./helpers {
   Line, Operator, Street, add_interchange, add_line, add_operator, add_pattern, add_scheme,
   add_stop, add_street, apply_scheme, calls_at, changes_json, client_of, connect, ids_at, merging,
@@ -76,7 +76,7 @@ fn fields(report: Reply, list: Str, field: Str) -> List<Text> {
 
 // The ends of a connection that are shown, and its gap and its walk if they are.
 fn connection_at(report: Reply, path: Str) -> Text {
-  view = json.decode<connections.View>(report.json_at(path))
+  view = json.decode<View>(report.json_at(path))
   var parts = List<Text>()
   if view.from is some(end) { parts.push("from {end.stop_id} {end.time}") }
   if view.to is some(end) { parts.push("to {end.stop_id} {end.time}") }

@@ -6,8 +6,9 @@ import server/db { Page, Tx }
 import server/http { Created }
 import server/row
 import server/verbs { Verbs }
-import ./access { Calls, Patterns, Planner, Reader }
+import ./access { Planner, Reader }
 import ./fields { Paging }
+import ./pattern_rows
 import ./timetable { Direction, Pattern, max_calls, min_calls }
 import ./writes
 
@@ -18,32 +19,16 @@ pub fn add_routes(edit router: http.Router<access.Caller>) {
   writes.add(edit router, "DELETE /patterns/:id", delete_pattern)
 }
 
-fn with_stops(patterns: sql.Rows<Patterns>, calls: sql.Rows<Calls>) -> sql.Rows<Pattern> {
-  """
-    select pattern.id, pattern.route_id, pattern.direction,
-      array(select c.stop_id from {calls} c where c.pattern_id = pattern.id order by c.position) as stop_ids
-    from {patterns}
-    """
-}
-
-fn visible(reader: Reader) -> sql.Rows<Pattern> {
-  with_stops(access.visible_patterns(reader), access.visible_calls(reader))
-}
-
-pub fn all(planner: Planner) -> sql.Rows<Pattern> {
-  with_stops(access.patterns(planner).read_only(), access.calls(planner).read_only())
-}
-
 data Filter is http.Query { route_id: Int? = none }
 
 fn list_patterns(reader: Reader, filter: Filter, paging: Paging) -> Page<Pattern> {
-  var rows = visible(reader)
+  var rows = pattern_rows.visible(reader)
   if filter.route_id is some(route_id) { rows = rows.where("route_id = {route_id}") }
   db.page<Pattern>(rows, "id", paging.page())
 }
 
 fn show_pattern(reader: Reader, id: Int) -> Pattern {
-  error.found(db.find<Pattern>(visible(reader), id))
+  error.found(db.find<Pattern>(pattern_rows.visible(reader), id))
 }
 
 type StopIds = List<Int>
@@ -61,7 +46,8 @@ fn create_pattern(planner: Planner, edit tx: Tx, new: NewPattern) -> Created<Pat
     fail error.with_field(error.bad_request("one of these isn't a stop"), "stop_ids")
   }
 
-  siblings = tx.all<Pattern>("select * from {all(planner)} p where p.route_id = {route_id}")
+  siblings =
+    tx.all<Pattern>("select * from {pattern_rows.all(planner)} p where p.route_id = {route_id}")
   if siblings.any(other => other.direction == new.direction and other.stop_ids == new.stop_ids) {
     fail error.conflict("the route already has that pattern", code: "pattern_exists")
   }

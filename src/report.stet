@@ -2,7 +2,7 @@
 import json { Json }
 import server/row_ids { Id }
 import ./access { Trips }
-import ./connections
+import ./connection_view { View }
 import ./plan { ConnectionChange, PatternChange, Plan, Refusal, TripChange }
 import ./promise { End }
 import ./timetable { Call, Direction }
@@ -15,7 +15,7 @@ pub data Report is Json {
   patterns: List<PatternReport>,
   trips: List<TripReport>,
   moved_connections: List<MovedConnection>,
-  too_tight: List<connections.View>,
+  too_tight: List<View>,
   doubling_back: List<Int>,
 }
 
@@ -44,7 +44,7 @@ pub TripReport is row_ids.Searchable {
   skip after
 }
 
-pub data MovedConnection { before: connections.View, after: connections.View }
+pub data MovedConnection { before: View, after: View }
 
 pub spec fn shows_pattern(shown: PatternReport, change: PatternChange) -> Bool {
   shown.id == change.before.id
@@ -86,7 +86,8 @@ spec fn is_noticed(change: ConnectionChange) -> Bool {
 }
 
 spec fn shows_move(shown: MovedConnection, change: ConnectionChange) -> Bool {
-  connections.shows(shown.before, change.before) and connections.shows(shown.after, change.after)
+  connection_view.shows(shown.before, change.before)
+    and connection_view.shows(shown.after, change.after)
 }
 
 // It has every connection that moves, and no others.
@@ -102,16 +103,14 @@ pub spec fn shows_just_the_moved(listed: [MovedConnection], changes: [Connection
 }
 
 // It has every connection that can't be walked, and no others.
-pub spec fn shows_just_the_too_tight(
-  listed: [connections.View],
-  changes: [ConnectionChange],
-) -> Bool {
+pub spec fn shows_just_the_too_tight(listed: [View], changes: [ConnectionChange]) -> Bool {
   (every it in changes {
-    promise.can_be_walked(it.after) or any shown in listed { connections.shows(shown, it.after) }
+    promise.can_be_walked(it.after)
+      or any shown in listed { connection_view.shows(shown, it.after) }
   })
     and every shown in listed {
       any it in changes {
-        not promise.can_be_walked(it.after) and connections.shows(shown, it.after)
+        not promise.can_be_walked(it.after) and connection_view.shows(shown, it.after)
       }
     }
 }
@@ -190,15 +189,15 @@ pub fn list_moved(changes: [ConnectionChange]) -> List<MovedConnection> {
   claim shows_just_the_moved(result, changes)
 
   changes.filter(has_moved).map(it => MovedConnection {
-    before: connections.view(it.before),
-    after: connections.view(it.after),
+    before: connection_view.view(it.before),
+    after: connection_view.view(it.after),
   })
 }
 
-pub fn list_too_tight(changes: [ConnectionChange]) -> List<connections.View> {
+pub fn list_too_tight(changes: [ConnectionChange]) -> List<View> {
   claim shows_just_the_too_tight(result, changes)
 
-  changes.filter(it => it.after.is_too_tight()).map(it => connections.view(it.after))
+  changes.filter(it => it.after.is_too_tight()).map(it => connection_view.view(it.after))
 }
 
 // Passengers don't notice a call that only gets another position.

@@ -1,7 +1,7 @@
 // A scheme's plan as a planner reads it.
 import json { Json }
 import server/row_ids
-import ./connections
+import ./connection_view { View }
 import ./plan { Refusal }
 import ./report { MovedConnection, PatternReport, TripReport }
 import ./scheme { Kind }
@@ -14,7 +14,7 @@ pub data SchemeReport is Json {
   patterns: List<PatternReport>,
   trips: List<TripReport>,
   moved_connections: List<MovedConnection>,
-  too_tight: List<connections.View>,
+  too_tight: List<View>,
 }
 
 // A made scheme's report outlasts the stops and trips that it names, so a retry is sent it too.

@@ -7,7 +7,7 @@ import server/http { Created }
 import server/row_ids { Id }
 import server/verbs { Verbs }
 import ./access { Planner, Reader, Stops }
-import ./connections
+import ./connection_rows
 import ./fields { Code, Name, Paging }
 import ./geometry { Bearing, Easting, Northing }
 import ./writes
@@ -73,7 +73,7 @@ fn replace_stop(planner: Planner, edit tx: Tx, id: Int, new: NewStop) -> Stop {
     select id from {access.trips(planner)}
     where pattern_id in (select c.pattern_id from {access.calls(planner)} c where c.stop_id = {id})
     """)
-  connections.refuse_if_too_tight(planner, edit tx, trip_ids)
+  connection_rows.refuse_if_too_tight(planner, edit tx, trip_ids)
   replaced
 }
 

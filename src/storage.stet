@@ -3,14 +3,14 @@ import sql { Row }
 import server/db { Tx }
 import server/row
 import ./access { Planner }
-import ./connections
+import ./connection_rows
 import ./geometry { Bearing, Point }
-import ./patterns
+import ./pattern_rows
 import ./plan { ConnectionChange, Network, PatternChange, Plan, TripChange }
 import ./rewrite { Change }
 import ./scheme_plan { SchemePlan }
 import ./timetable { Pattern, Schedule }
-import ./trips { TripRow }
+import ./trip_rows { TripRow }
 
 data StopRow is Row { id: Int, point: Point, bearing: Bearing, merged_bearings: List<Bearing> }
 
@@ -24,7 +24,7 @@ pub fn load_network(planner: Planner, edit tx: Tx, changes: [Change]) -> Network
     "select distinct pattern_id from {access.calls(planner)} where stop_id = any({going})"
   )
   siblings = tx.all<Pattern>("""
-    select * from {patterns.all(planner)} p
+    select * from {pattern_rows.all(planner)} p
     where p.route_id in (select own.route_id from {access.patterns(planner)} own where own.id = any({calling}))
     order by p.id
     """)
@@ -33,8 +33,8 @@ pub fn load_network(planner: Planner, edit tx: Tx, changes: [Change]) -> Network
   stop_ids.extend(changes.flat_map(change => change.stop_ids()))
   stop_rows =
     tx.all<StopRow>("select * from {access.stops(planner)} where id = any({stop_ids.keys()})")
-  trip_rows = tx.all<TripRow>(
-    "select * from {trips.all(planner)} t where t.pattern_id = any({calling}) order by t.id"
+  calling_trips = tx.all<TripRow>(
+    "select * from {trip_rows.all(planner)} t where t.pattern_id = any({calling}) order by t.id"
   )
 
   Network {
@@ -43,13 +43,13 @@ pub fn load_network(planner: Planner, edit tx: Tx, changes: [Change]) -> Network
       row => (row.id, plan.Stop { point: row.point, bearings: row.bearings() }),
     ),
     patterns: siblings,
-    trips: trip_rows.map(row => plan.Trip {
+    trips: calling_trips.map(row => plan.Trip {
       id: row.id.value,
       pattern_id: row.pattern_id,
       code: row.code,
       schedule: Schedule.of(row.calls()) else panic("the database only keeps valid trips"),
     }),
-    connections: connections.of_trips(planner, edit tx, trip_rows.map(row => row.id.value)),
+    connections: connection_rows.of_trips(planner, edit tx, calling_trips.map(row => row.id.value)),
   }
 }
 

@@ -6,7 +6,7 @@ import sim { FaultKind }
 import sql
 import server/scenarios { Reply, TestClient }
 import server/test_db
-import ./connections
+import ./connection_view { View }
 import ./drawn { first_route_id, pick }
 import ./geometry { Bearing }
 import ./helpers {
@@ -165,15 +165,10 @@ fn expect_own_lines(world: World, route_id: Int, client: TestClient) {
 
   own_ends = world.links.filter_map(link => {
     (from, to) = world.ends(link)
-    bare = connections.View {
-      id: link.id,
-      from: none,
-      to: none,
-      extra_walk_seconds: link.extra_walk_seconds,
-    }
+    bare = View { id: link.id, from: none, to: none, extra_walk_seconds: link.extra_walk_seconds }
 
-    if world.route_of(from.trip_id) == route_id { return some(connections.View { ..bare, from }) }
-    if world.route_of(to.trip_id) == route_id { return some(connections.View { ..bare, to }) }
+    if world.route_of(from.trip_id) == route_id { return some(View { ..bare, from }) }
+    if world.route_of(to.trip_id) == route_id { return some(View { ..bare, to }) }
     none
   })
 

@@ -1,18 +1,17 @@
 // The requests that keep timed trips.
 import error
 import json { Json }
-import sql { Row }
 import server/db { Page, Tx }
 import server/http { Created }
 import server/row
 import server/row_ids { Id }
 import server/verbs { Verbs }
-import ./access { Calls, Planner, Reader, Trips }
-import ./connections
+import ./access { Planner, Reader, Trips }
+import ./connection_rows
 import ./fields { Code, Paging }
-import ./patterns
-import ./service_time { Seconds, Time }
+import ./pattern_rows
 import ./timetable { Call, Pattern, Schedule }
+import ./trip_rows { TripRow }
 import ./writes
 
 pub fn add_routes(edit router: http.Router<access.Caller>) {
@@ -24,58 +23,24 @@ pub fn add_routes(edit router: http.Router<access.Caller>) {
   writes.add(edit router, "DELETE /trips/:id", delete_trip)
 }
 
-// A trip's row, with its pattern's stops. The three lists have an item for each call.
-pub data TripRow is Row {
-  id: Id<Trips>,
-  pattern_id: Int,
-  code: Code,
-  stop_ids: List<Int>,
-  arrivals: List<Seconds>,
-  departures: List<Seconds>,
-}
-
-fn with_stops(trips: sql.Rows<Trips>, calls: sql.Rows<Calls>) -> sql.Rows<TripRow> {
-  """
-    select trip.id, trip.pattern_id, trip.code, trip.arrivals, trip.departures,
-      array(select c.stop_id from {calls} c where c.pattern_id = trip.pattern_id order by c.position) as stop_ids
-    from {trips}
-    """
-}
-
-fn visible(reader: Reader) -> sql.Rows<TripRow> {
-  with_stops(access.visible_trips(reader), access.visible_calls(reader))
-}
-
-pub fn all(planner: Planner) -> sql.Rows<TripRow> {
-  with_stops(access.trips(planner).read_only(), access.calls(planner).read_only())
-}
-
-pub fn TripRow.calls(self) -> List<Call> {
-  List.filled_by(@stop_ids.size, i => Call {
-    stop_id: @stop_ids[i],
-    arrival: Time { seconds: @arrivals[i] },
-    departure: Time { seconds: @departures[i] },
-  })
-}
-
 data TripView is Json { id: Id<Trips>, pattern_id: Int, code: Code, calls: List<Call> }
 TripView is row_ids.Searchable { skip calls }
 
-fn TripRow.view(self) -> TripView {
-  TripView { id: @id, pattern_id: @pattern_id, code: @code, calls: @calls() }
+fn view(trip: TripRow) -> TripView {
+  TripView { id: trip.id, pattern_id: trip.pattern_id, code: trip.code, calls: trip.calls() }
 }
 
 data Filter is http.Query { pattern_id: Int? = none }
 
 fn list_trips(reader: Reader, filter: Filter, paging: Paging) -> Page<TripView> {
-  var rows = visible(reader)
+  var rows = trip_rows.visible(reader)
   if filter.pattern_id is some(pattern_id) { rows = rows.where("pattern_id = {pattern_id}") }
   page = db.page<TripRow>(rows, "id", paging.page())
-  Page { items: page.items.map(trip => trip.view()), next: page.next }
+  Page { items: page.items.map(view), next: page.next }
 }
 
 fn show_trip(reader: Reader, id: Int) -> TripView {
-  error.found(db.find<TripRow>(visible(reader), id)).view()
+  view(error.found(db.find<TripRow>(trip_rows.visible(reader), id)))
 }
 
 // Each call names its stop, so times that were meant for the pattern as it was before a merge are
@@ -83,7 +48,7 @@ fn show_trip(reader: Reader, id: Int) -> TripView {
 data NewTrip is Json { pattern_id: Int, code: Code, calls: List<Call> }
 
 fn create_trip(planner: Planner, edit tx: Tx, new: NewTrip) -> Created<TripView> {
-  found = tx.find<Pattern>(patterns.all(planner), new.pattern_id)
+  found = tx.find<Pattern>(pattern_rows.all(planner), new.pattern_id)
   pattern = error.check_field("pattern_id", found, "isn't a pattern")
   schedule = checked_schedule(new.calls, pattern.stop_ids)
   id = row.required(tx.execute_one<Id<Trips>>("""
@@ -97,14 +62,14 @@ fn create_trip(planner: Planner, edit tx: Tx, new: NewTrip) -> Created<TripView>
 data TripEdit is Json { code: Code, calls: List<Call> }
 
 fn replace_trip(planner: Planner, edit tx: Tx, id: Int, new: TripEdit) -> TripView {
-  trip = error.found(tx.find<TripRow>(all(planner), id))
+  trip = error.found(tx.find<TripRow>(trip_rows.all(planner), id))
   schedule = checked_schedule(new.calls, trip.stop_ids)
   tx.must_change("""
     update {access.trips(planner)}
     set code = {new.code}, arrivals = {schedule.arrivals()}::int8[], departures = {schedule.departures()}::int8[]
     where id = {id}
     """)
-  connections.refuse_if_too_tight(planner, edit tx, [id])
+  connection_rows.refuse_if_too_tight(planner, edit tx, [id])
   TripView { id: trip.id, pattern_id: trip.pattern_id, code: new.code, calls: schedule.calls }
 }
 
