@@ -1,5 +1,4 @@
 // Planners add accounts, and hand out their tokens.
-import error
 import json { Json }
 import sql { Row }
 import server/auth
@@ -9,6 +8,7 @@ import server/row
 import server/verbs { Verbs }
 import ./access { Planner, Role }
 import ./fields { Name, Paging }
+import ./refusal
 import ./writes
 
 pub fn add_routes(edit router: http.Router<access.Caller>) {
@@ -37,9 +37,7 @@ fn add_account(planner: Planner, edit tx: Tx, new: NewAccount) -> Created<Added>
 
 // The account's last token stops working. `must_change` fails with 404 if no row matches.
 fn replace_token(planner: Planner, edit tx: Tx, id: Int) -> http.Response {
-  if id == access.admin_id {
-    fail error.conflict("the admin's token is the setting ADMIN_TOKEN", code: "admin_token")
-  }
+  if id == access.admin_id { fail refusal.admin_token() }
 
   token = auth.new_token()
   tx.must_change("update {access.accounts(planner)} set token_hash = {token.hash} where id = {id}")

@@ -1,7 +1,5 @@
 // Reads stored connections. A row has only a trip and a position for each end, so the stop and the
 // time are looked up from that call.
-import error
-import json { Json }
 import sql { Row }
 import server/db { Tx }
 import ./access { Planner, Reader, TimedCall }
@@ -90,14 +88,5 @@ pub fn of_trips(planner: Planner, edit tx: Tx, trip_ids: [Int]) -> List<Connecti
 // Call this after changing the trips' times or moving one of their stops. Its failure undoes that.
 pub fn refuse_if_too_tight(planner: Planner, edit tx: Tx, trip_ids: [Int]) {
   too_tight = of_trips(planner, edit tx, trip_ids).filter(it => it.is_too_tight())
-  if too_tight.is_empty() { return }
-  fail refusal.with_details(too_tight_error(), TooTight {
-    too_tight: too_tight.map(connection_view.view),
-  })
+  if not too_tight.is_empty() { fail refusal.too_tight(too_tight) }
 }
-
-pub fn too_tight_error() -> error.Error {
-  error.conflict("a connection would be shorter than its walking time", code: "too_tight")
-}
-
-data TooTight is Json { too_tight: List<View> }

@@ -10,6 +10,7 @@ import ./connection_rows { ConnectionRow, end_at }
 import ./connection_view { View }
 import ./fields { Paging }
 import ./promise { Connection }
+import ./refusal
 import ./service_time { Seconds }
 import ./writes
 
@@ -68,13 +69,7 @@ fn create_connection(planner: Planner, edit tx: Tx, new: NewConnection) -> Creat
     extra_walk_seconds: new.extra_walk_seconds,
   }
 
-  if connection.is_too_tight() {
-    fail error.conflict(
-      "the walk takes {connection.walk_seconds()} s, and the buses are {connection.gap_seconds()} s apart",
-      code: "too_tight",
-    )
-  }
-
+  if connection.is_too_tight() { fail refusal.too_tight_to_promise(connection) }
   Created(connection_view.view(connection))
 }
 

@@ -5,17 +5,17 @@ import server/db { Tx }
 import server/http
 import server/verbs { Verbs }
 import ./access { Planner }
-import ./connection_rows
-import ./plan { Plan, Refusal }
+import ./fields
+import ./plan { Plan }
 import ./refusal
 import ./report { Report }
+import ./request_limits
 import ./rewrite { Change }
-import ./stops
 import ./storage { load_network, save }
 import ./writes
 
 pub fn add_routes(edit router: http.Router<access.Caller>) {
-  router.with(stops.whole_stop, group => {
+  router.with(request_limits.whole_stop, group => {
     group.query("GET /stops/:id/merge-preview", preview_merge)
     group.query("GET /stops/:id/removal-preview", preview_removal)
     writes.add(edit group, "POST /stops/:id/merge", merge)
@@ -39,20 +39,8 @@ fn merge(planner: Planner, edit tx: Tx, id: Int, request: MergeRequest) -> Repor
   carry_out(planner, edit tx, merging(id, request.into))
 }
 
-data EmptyObject is Json {}
-
-// Whether there's no body, or just an empty JSON object.
-pub fn is_plain(body: http.Body) -> Bool {
-  if body.bytes.is_empty() { return true }
-  _ = json.decode_strict<EmptyObject>(body.bytes) catch _ { return false }
-  true
-}
-
 fn remove(planner: Planner, edit tx: Tx, id: Int, body: http.Body) -> Report {
-  if not is_plain(body) {
-    fail error.bad_request("a removal takes no body, or an empty JSON object")
-  }
-
+  if not fields.is_plain(body) { fail refusal.removal_has_body() }
   carry_out(planner, edit tx, Change { stop_id: id })
 }
 
@@ -73,26 +61,10 @@ fn carry_out(planner: Planner, edit tx: Tx, change: Change) -> Report {
   claim after make_plan returned made { not plan.keeps_the_rules(made) or save called }
 
   planned = make_plan(planner, edit tx, change)
-  if planned.refusals().first() is some(reason) {
-    fail refusal.with_details(explain(reason), Report(planned))
-  }
+  if planned.refusals().first() is some(reason) { fail refusal.of_plan(reason, Report(planned)) }
 
   save(planner, edit tx, planned)
   Report(planned)
-}
-
-pub fn explain(reason: Refusal) -> error.Error {
-  match reason {
-    :stop_gone => error.conflict("a stop no longer exists", code: "stop_gone")
-    :opposite_directions =>
-      error.conflict("the stops serve opposite directions", code: "opposite_directions")
-    :too_far =>
-      error.conflict("the stops are more than {plan.near_meters} m apart", code: "too_far")
-    :doubles_back => error.conflict("a bus would double back", code: "doubles_back")
-    :too_few_calls =>
-      error.conflict("a pattern would have fewer than two calls", code: "too_few_calls")
-    :too_tight => connection_rows.too_tight_error()
-  }
 }
 
 fn merging(stop_id: Int, into: Int) -> Change {

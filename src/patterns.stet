@@ -9,6 +9,7 @@ import server/verbs { Verbs }
 import ./access { Planner, Reader }
 import ./fields { Paging }
 import ./pattern_rows
+import ./refusal
 import ./timetable { Direction, Pattern, max_calls, min_calls }
 import ./writes
 
@@ -49,7 +50,7 @@ fn create_pattern(planner: Planner, edit tx: Tx, new: NewPattern) -> Created<Pat
   siblings =
     tx.all<Pattern>("select * from {pattern_rows.all(planner)} p where p.route_id = {route_id}")
   if siblings.any(other => other.direction == new.direction and other.stop_ids == new.stop_ids) {
-    fail error.conflict("the route already has that pattern", code: "pattern_exists")
+    fail refusal.pattern_exists()
   }
 
   id = row.required(tx.execute_one<Int>("""

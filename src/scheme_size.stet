@@ -1,8 +1,8 @@
 // The limit on how much of the timetable one scheme may take in. README.md says how to work it out.
-import error
 import server/db { Tx }
 import server/row
 import ./access { Planner }
+import ./refusal
 import ./rewrite { Change }
 
 // At this size a report has up to about 160 MB, and keeping it takes four times that in memory.
@@ -13,12 +13,7 @@ const row_size = 20
 
 pub fn refuse_if_too_large(planner: Planner, edit tx: Tx, changes: [Change]) {
   size = measure(planner, edit tx, changes.map(change => change.stop_id))
-  if size > max_size {
-    fail error.conflict(
-      "the scheme's size is {size}, and the limit is {max_size}",
-      code: "too_large",
-    )
-  }
+  if size > max_size { fail refusal.too_large(size, max_size) }
 }
 
 // This counts all that `storage.load_network` would read, without reading it.

@@ -8,10 +8,10 @@ import server/row
 import server/row_ids { Id }
 import server/verbs { Verbs }
 import ./access { Planner, Reader, SchemeRow, Schemes }
-import ./consolidation
 import ./fields { Name, Paging }
 import ./own_report
 import ./refusal
+import ./request_limits
 import ./scheme { Entries, Entry }
 import ./scheme_plan { SchemePlan }
 import ./scheme_report { SchemeReport, Sign }
@@ -19,16 +19,12 @@ import ./scheme_size
 import ./storage
 import ./writes
 
-// A scheme holds the trips of up to 50 stops, before and after, and may report nearly all of each.
-// The largest takes about a minute, and these limits leave room for a machine that's far slower.
-const whole_street = http.Options { cpu: 60s, time_limit: 30m, memory: 1 << 30 }
-
 pub fn add_routes(edit router: http.Router<access.Caller>) {
   router.read("GET /schemes", list_schemes)
   router.read("GET /schemes/:id", show_scheme)
   writes.add(edit router, "POST /schemes", create_scheme)
   writes.add(edit router, "DELETE /schemes/:id", delete_scheme)
-  router.with(whole_street, group => {
+  router.with(request_limits.whole_street, group => {
     group.query("GET /schemes/:id/report", show_report)
     writes.add(edit group, "POST /schemes/:id/apply", apply)
   })
@@ -85,10 +81,7 @@ fn create_scheme(planner: Planner, edit tx: Tx, new: NewScheme) -> Created<Schem
 
 fn find_draft(planner: Planner, edit tx: Tx, id: Int) -> Scheme {
   found = error.found(tx.find<Scheme>(all(planner), id))
-  if found.status == :made {
-    fail error.conflict("the scheme has already been made", code: "already_made")
-  }
-
+  if found.status == :made { fail refusal.already_made() }
   found
 }
 
@@ -160,17 +153,13 @@ fn apply(planner: Planner, edit tx: Tx, id: Int, body: http.Body) -> SchemeRepor
     not scheme_plan.keeps_the_rules(made) or storage.save_scheme called
   }
 
-  if not consolidation.is_plain(body) {
-    fail error.bad_request("applying a scheme takes no body, or an empty JSON object")
-  }
+  if not fields.is_plain(body) { fail refusal.apply_has_body() }
 
   draft = find_draft(planner, edit tx, id)
   signs = load_signs(planner, edit tx, draft)
   planned = make_plan(planner, edit tx, draft)
   report = SchemeReport(planned, signs)
-  if report.refusals.first() is some(reason) {
-    fail refusal.with_details(consolidation.explain(reason), report)
-  }
+  if report.refusals.first() is some(reason) { fail refusal.of_plan(reason, report) }
 
   storage.save_scheme(planner, edit tx, planned)
   keep_report(planner, edit tx, id, report)

@@ -10,16 +10,18 @@ import ./access { Planner, Reader, Stops }
 import ./connection_rows
 import ./fields { Code, Name, Paging }
 import ./geometry { Bearing, Easting, Northing }
+import ./refusal
+import ./request_limits
 import ./writes
-
-// For a request that goes through every trip at a stop, which may be many thousands.
-pub const whole_stop = http.Options { cpu: 10s, time_limit: 5m }
 
 pub fn add_routes(edit router: http.Router<access.Caller>) {
   router.read("GET /stops", list_stops)
   router.read("GET /stops/:id", show_stop)
   writes.add(edit router, "POST /stops", create_stop)
-  router.with(whole_stop, group => writes.add(edit group, "PUT /stops/:id", replace_stop))
+  router.with(
+    request_limits.whole_stop,
+    group => writes.add(edit group, "PUT /stops/:id", replace_stop),
+  )
 }
 
 data NewStop is Json {
@@ -53,14 +55,14 @@ fn create_stop(planner: Planner, edit tx: Tx, new: NewStop) -> Created<Stop> {
     values ({new.code}, {new.name}, {new.easting}, {new.northing}, {new.bearing})
     on conflict (code) do nothing returning *
     """)
-    else fail code_taken()
+    else fail refusal.code_taken()
   Created(added)
 }
 
 fn replace_stop(planner: Planner, edit tx: Tx, id: Int, new: NewStop) -> Stop {
   stops = access.stops(planner)
   if tx.one<Int>("select id from {stops} where code = {new.code} and id <> {id}") is not none {
-    fail code_taken()
+    fail refusal.code_taken()
   }
 
   replaced = error.found(tx.execute_one<Stop>("""
@@ -75,8 +77,4 @@ fn replace_stop(planner: Planner, edit tx: Tx, id: Int, new: NewStop) -> Stop {
     """)
   connection_rows.refuse_if_too_tight(planner, edit tx, trip_ids)
   replaced
-}
-
-fn code_taken() -> error.Error {
-  error.conflict("another stop has that code", code: "code_taken")
 }

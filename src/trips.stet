@@ -10,13 +10,13 @@ import ./access { Planner, Reader, Trips }
 import ./connection_rows
 import ./fields { Code, Paging }
 import ./pattern_rows
+import ./request_limits
 import ./timetable { Call, Pattern, Schedule }
 import ./trip_rows { TripRow }
 import ./writes
 
 pub fn add_routes(edit router: http.Router<access.Caller>) {
-  // A page may have 100,000 calls.
-  router.with(http.Options { cpu: 2s }, group => group.read("GET /trips", list_trips))
+  router.with(request_limits.page_of_trips, group => group.read("GET /trips", list_trips))
   router.read("GET /trips/:id", show_trip)
   writes.add(edit router, "POST /trips", create_trip)
   writes.add(edit router, "PUT /trips/:id", replace_trip)
