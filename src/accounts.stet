@@ -8,6 +8,7 @@ import server/row
 import server/verbs { Verbs }
 import ./access { Planner, Role }
 import ./fields { Name, Paging }
+import ./queries { Taken, names_in }
 import ./refusal
 import ./writes
 
@@ -18,6 +19,8 @@ pub fn add_routes(edit router: http.Router<access.Caller>) {
   // A token is never stored, so a retry can't be sent the same one. It gets a new one.
   writes.add(edit router, "POST /accounts/:id/token", replace_token, key: :ignored)
 }
+
+pub const query_names = Taken { path: "/accounts", names: names_in<Paging> }
 
 data Account is Json, Row { id: Int, name: Name, role: Role }
 

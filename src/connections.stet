@@ -10,6 +10,7 @@ import ./connection_rows { ConnectionRow, end_at }
 import ./connection_view { View }
 import ./fields { Paging }
 import ./promise { Connection }
+import ./queries { Taken, names_in }
 import ./refusal
 import ./service_time { Seconds }
 import ./writes
@@ -20,6 +21,8 @@ pub fn add_routes(edit router: http.Router<access.Caller>) {
   writes.add(edit router, "POST /connections", create_connection)
   writes.add(edit router, "DELETE /connections/:id", delete_connection)
 }
+
+pub const query_names = Taken { path: "/connections", names: names_in<Filter> + names_in<Paging> }
 
 data Filter is http.Query { trip_id: Int? = none }
 

@@ -7,6 +7,7 @@ import server/verbs { Verbs }
 import ./access { Planner }
 import ./fields
 import ./plan { Plan }
+import ./queries { Taken, names_in }
 import ./refusal
 import ./report { Report }
 import ./request_limits
@@ -22,6 +23,8 @@ pub fn add_routes(edit router: http.Router<access.Caller>) {
     writes.add(edit group, "POST /stops/:id/removal", remove)
   })
 }
+
+pub const query_names = Taken { path: "/stops/:id/merge-preview", names: names_in<MergeQuery> }
 
 data MergeQuery is http.Query { into: Int }
 

@@ -12,11 +12,11 @@ import server/http
 import server/kept_replies
 import ./access { Role }
 import ./accounts
-import ./admission { Admission }
 import ./connections
 import ./consolidation
 import ./database
 import ./patterns
+import ./queries
 import ./refusal
 import ./routes
 import ./schemes
@@ -38,6 +38,18 @@ fn add_routes(edit router: http.Router<access.Caller>) {
   kept_replies.delete_when_expired(edit router)
   router.health("/healthz", () => true)
 }
+
+// A request gets 400 for any name in its query that these don't give it.
+const query_names: List<queries.Taken> = [
+  accounts.query_names,
+  stops.query_names,
+  routes.query_names,
+  patterns.query_names,
+  trips.query_names,
+  connections.query_names,
+  consolidation.query_names,
+  schemes.query_names,
+]
 
 // HOSTS lists the names that the server answers to, and DATABASE_URL names the database.
 pub fn main() {
@@ -78,7 +90,7 @@ pub fn main() {
         request => access.sign_in(request, admin_token),
         refusal.respond,
         add_routes,
-        order: Admission {},
+        order: queries.NamesChecked { taken: query_names },
       )
     }
   })

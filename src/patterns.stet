@@ -9,6 +9,7 @@ import server/verbs { Verbs }
 import ./access { Planner, Reader }
 import ./fields { Paging }
 import ./pattern_rows
+import ./queries { Taken, names_in }
 import ./refusal
 import ./timetable { Direction, Pattern, max_calls, min_calls }
 import ./writes
@@ -19,6 +20,8 @@ pub fn add_routes(edit router: http.Router<access.Caller>) {
   writes.add(edit router, "POST /patterns", create_pattern)
   writes.add(edit router, "DELETE /patterns/:id", delete_pattern)
 }
+
+pub const query_names = Taken { path: "/patterns", names: names_in<Filter> + names_in<Paging> }
 
 data Filter is http.Query { route_id: Int? = none }
 

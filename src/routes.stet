@@ -9,6 +9,7 @@ import server/row_ids { Id }
 import server/verbs { Verbs }
 import ./access { Planner, Reader, Routes }
 import ./fields { Code, Name, Paging }
+import ./queries { Taken, names_in }
 import ./writes
 
 pub fn add_routes(edit router: http.Router<access.Caller>) {
@@ -18,6 +19,8 @@ pub fn add_routes(edit router: http.Router<access.Caller>) {
   writes.add(edit router, "PUT /routes/:id", replace_route)
   writes.add(edit router, "DELETE /routes/:id", delete_route)
 }
+
+pub const query_names = Taken { path: "/routes", names: names_in<Paging> }
 
 data NewRoute is Json { code: Code, name: Name, operator_id: Int }
 data Route is Json, Row { id: Id<Routes>, code: Code, name: Name, operator_id: Int }

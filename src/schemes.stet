@@ -10,6 +10,7 @@ import server/verbs { Verbs }
 import ./access { Planner, Reader, SchemeRow, Schemes }
 import ./fields { Name, Paging }
 import ./own_report
+import ./queries { Taken, names_in }
 import ./refusal
 import ./request_limits
 import ./scheme { Entries, Entry }
@@ -29,6 +30,8 @@ pub fn add_routes(edit router: http.Router<access.Caller>) {
     writes.add(edit group, "POST /schemes/:id/apply", apply)
   })
 }
+
+pub const query_names = Taken { path: "/schemes", names: names_in<Paging> }
 
 type Status = draft | made
 

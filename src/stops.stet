@@ -10,6 +10,7 @@ import ./access { Planner, Reader, Stops }
 import ./connection_rows
 import ./fields { Code, Name, Paging }
 import ./geometry { Bearing, Easting, Northing }
+import ./queries { Taken, names_in }
 import ./refusal
 import ./request_limits
 import ./writes
@@ -23,6 +24,8 @@ pub fn add_routes(edit router: http.Router<access.Caller>) {
     group => writes.add(edit group, "PUT /stops/:id", replace_stop),
   )
 }
+
+pub const query_names = Taken { path: "/stops", names: names_in<Paging> }
 
 data NewStop is Json {
   code: Code,

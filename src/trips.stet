@@ -10,6 +10,7 @@ import ./access { Planner, Reader, Trips }
 import ./connection_rows
 import ./fields { Code, Paging }
 import ./pattern_rows
+import ./queries { Taken, names_in }
 import ./request_limits
 import ./timetable { Call, Pattern, Schedule }
 import ./trip_rows { TripRow }
@@ -22,6 +23,8 @@ pub fn add_routes(edit router: http.Router<access.Caller>) {
   writes.add(edit router, "PUT /trips/:id", replace_trip)
   writes.add(edit router, "DELETE /trips/:id", delete_trip)
 }
+
+pub const query_names = Taken { path: "/trips", names: names_in<Filter> + names_in<Paging> }
 
 data TripView is Json { id: Id<Trips>, pattern_id: Int, code: Code, calls: List<Call> }
 TripView is row_ids.Searchable { skip calls }
