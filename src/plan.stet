@@ -43,14 +43,20 @@ pub data TripChange { before: Trip, pattern_id: Int, schedule: Schedule? }
 // The two are equal if the change leaves the connection alone.
 pub data ConnectionChange { before: Connection, after: Connection }
 
+// What a change or a whole scheme does to the timetable. It has just the patterns and the trips
+// that change, and every connection of the network.
+pub data Rewrites {
+  patterns: List<PatternChange>,
+  trips: List<TripChange>,
+  connections: List<ConnectionChange>,
+}
+
 pub type Plan {
   pub readonly change: Change,
   pub readonly joins_opposites: Bool,
   pub readonly is_too_far: Bool,
   pub readonly doubling_back: List<Int>,
-  pub readonly patterns: List<PatternChange>,
-  pub readonly trips: List<TripChange>,
-  pub readonly connections: List<ConnectionChange>,
+  pub readonly rewrites: Rewrites,
 }
 
 pub fn Plan.new(network: Network, change: Change) -> Plan {
@@ -82,31 +88,36 @@ pub fn Plan.new(network: Network, change: Change) -> Plan {
   }
 
   // The plan has just the patterns that call at the stop, and each gets its rewritten stops.
-  claim result.patterns.map(it => it.before)
+  claim result.rewrites.patterns.map(it => it.before)
     == network.patterns.filter(pattern => pattern.stop_ids.has(change.stop_id))
 
-  claim every it in result.patterns { it.stop_ids == rewrite.rewritten(it.before.stop_ids, change) }
-  claim unites_only_twins(network.patterns, result.patterns, change)
-  claim leaves_no_twins(network.patterns, result.patterns, change)
+  claim every it in result.rewrites.patterns {
+    it.stop_ids == rewrite.rewritten(it.before.stop_ids, change)
+  }
+
+  claim unites_only_twins(network.patterns, result.rewrites.patterns, change)
+  claim leaves_no_twins(network.patterns, result.rewrites.patterns, change)
 
   // The plan has just the trips that call at the stop, and each gets its rewritten schedule.
-  claim result.trips.map(it => it.before)
+  claim result.rewrites.trips.map(it => it.before)
     == network.trips.filter(trip => trip.schedule.stop_ids().has(change.stop_id))
 
-  claim every trip in result.trips {
+  claim every trip in result.rewrites.trips {
     trip.schedule == rewrite.new_schedule(trip.before.schedule, change)
   }
 
-  claim every trip in result.trips { follows_its_pattern(trip, result.patterns) }
+  claim every trip in result.rewrites.trips { follows_its_pattern(trip, result.rewrites.patterns) }
 
   // No promise is dropped, given to other trips or eased.
-  claim result.connections.size == network.connections.size
-  claim every i, it in result.connections {
+  claim result.rewrites.connections.size == network.connections.size
+  claim every i, it in result.rewrites.connections {
     it.before == network.connections[i] and is_same_promise(it.before, it.after)
   }
 
   // So the time and the place that a connection is judged by are where its buses will really be.
-  claim every it in result.connections { is_repaired(it, result.trips, network, change) }
+  claim every it in result.rewrites.connections {
+    is_repaired(it, result.rewrites.trips, network, change)
+  }
 
   patterns = change_patterns(network.patterns, change)
   trips = change_trips(network.trips, patterns, change)
@@ -117,9 +128,7 @@ pub fn Plan.new(network: Network, change: Change) -> Plan {
     doubling_back: network.patterns
       .filter(it => would_double_back(network, it.stop_ids, change))
       .map(it => it.id),
-    connections: change_connections(network, trips, change),
-    patterns,
-    trips,
+    rewrites: Rewrites { connections: change_connections(network, trips, change), patterns, trips },
   }
 }
 
@@ -135,12 +144,12 @@ pub type Refusal =
 pub Refusal is Json
 
 spec fn leaves_two_calls(planned: Plan) -> Bool {
-  (every pattern in planned.patterns { pattern.stop_ids.size >= 2 })
-    and (every trip in planned.trips { trip.schedule is not none })
+  (every pattern in planned.rewrites.patterns { pattern.stop_ids.size >= 2 })
+    and (every trip in planned.rewrites.trips { trip.schedule is not none })
 }
 
 spec fn leaves_time_to_walk(planned: Plan) -> Bool {
-  every connection in planned.connections { promise.can_be_walked(connection.after) }
+  every connection in planned.rewrites.connections { promise.can_be_walked(connection.after) }
 }
 
 pub spec fn keeps_the_rules(planned: Plan) -> Bool {
@@ -172,9 +181,9 @@ fn Plan.has(self, refusal: Refusal) -> Bool {
     :opposite_directions => @joins_opposites
     :too_far => @is_too_far
     :doubles_back => not @doubling_back.is_empty()
-    :too_few_calls => @patterns.any(pattern => pattern.stop_ids.size < min_calls)
-      or @trips.any(trip => trip.schedule is none)
-    :too_tight => @connections.any(connection => connection.after.is_too_tight())
+    :too_few_calls => @rewrites.patterns.any(pattern => pattern.stop_ids.size < min_calls)
+      or @rewrites.trips.any(trip => trip.schedule is none)
+    :too_tight => @rewrites.connections.any(connection => connection.after.is_too_tight())
   }
 }
 
@@ -322,7 +331,7 @@ fn change_connections(
     it.before == network.connections[i] and is_same_promise(it.before, it.after)
   }
 
-  trip_at = Map.of_pairs(List.filled_by(trips.size, i => (trips[i].before.id, i)))
+  trip_at = positions_by_id(trips, it => it.before.id)
   network.connections.map(before => {
     var arrivals: List<End> = [before.from], departures: List<End> = [before.to]
     if trip_at.get(before.from.trip_id) is some(i) {
@@ -383,4 +392,12 @@ fn roomiest(connection: Connection, arrivals: [End], departures: [End]) -> Conne
 
   choices = arrivals.flat_map(from => departures.map(to => Connection { ..connection, from, to }))
   choices.min_by(choice => -choice.spare_seconds()) else panic("every call has a stand-in")
+}
+
+// Says where each item is in its list. A map of the items themselves would copy all of their calls.
+pub fn positions_by_id<T>(items: [T], id_of: pure fn(T) -> Int) -> Map<Int, Int> {
+  claim every id, at in result { 0 <= at < items.size and id_of(items[at]) == id }
+  claim every item in items { result.has(id_of(item)) }
+
+  Map.of_pairs(List.filled_by(items.size, at => (id_of(items[at]), at)))
 }

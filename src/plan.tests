@@ -50,7 +50,9 @@ fn Network.connect(edit self, from: (Int, Size), to: (Int, Size), extra: Seconds
 
 // Each connection's new stops and its seconds to spare.
 fn Plan.walks(self) -> List<(Int, Int, Int)> {
-  @connections.map(it => (it.after.from.stop_id, it.after.to.stop_id, it.after.spare_seconds()))
+  @rewrites.connections.map(
+    it => (it.after.from.stop_id, it.after.to.stop_id, it.after.spare_seconds())
+  )
 }
 
 fn Network.merge(self, stop_id: Int, into: Int) -> Plan { Plan(self, Change { stop_id, into }) }
@@ -67,9 +69,9 @@ test "patterns that become identical are united, within one route and direction"
 
   planned = network.remove(2)
   expect planned.refusals() == []
-  expect planned.patterns.map(it => (it.before.id, it.united_into else 0))
+  expect planned.rewrites.patterns.map(it => (it.before.id, it.united_into else 0))
     == [(1, 2), (3, 2), (4, 0), (5, 0), (6, 5)]
-  expect planned.trips.map(it => (it.before.id, it.pattern_id))
+  expect planned.rewrites.trips.map(it => (it.before.id, it.pattern_id))
     == [(1, 2), (3, 2), (4, 4), (5, 5), (6, 5)]
 }
 
@@ -145,7 +147,7 @@ test "a connection elsewhere on a trip keeps its call, whose position may change
   network.run(1, "1 08:00, 2 08:01, 3 08:02")
   network.run(2, "3 08:05, 9 08:10")
   network.connect((1, 2), (2, 0))
-  ConnectionChange { before, after } = network.remove(2).connections[0]
+  ConnectionChange { before, after } = network.remove(2).rewrites.connections[0]
   expect after == Connection { ..before, from: End { ..before.from, position: 1 } }
 }
 
@@ -161,7 +163,7 @@ test "every change to a small network agrees with the model" (seed: u64, is_crow
     expect Report(planned) == world.report(change)
 
     // A report leaves out a connection that only gets other positions.
-    expect planned.connections.map(it => (it.after.from.position, it.after.to.position))
+    expect planned.rewrites.connections.map(it => (it.after.from.position, it.after.to.position))
       == world.after(change).links.map(it => (it.from.position, it.to.position))
   }
 }
@@ -188,7 +190,7 @@ test "each new loop at the stop that stays goes over 400 m away, if the merge is
     into = change.into else continue
     planned = Plan(network, change)
     if not planned.refusals().is_empty() { continue }
-    for it in planned.patterns {
+    for it in planned.rewrites.patterns {
       for calls in new_loops(change.stop_id, into, it.before.stop_ids, it.stop_ids) {
         expect calls.any(id => world.meters_apart(id, into) > 400.0)
       }

@@ -122,13 +122,13 @@ pub fn Report.new(planned: Plan) -> Report {
   claim result.doubling_back == planned.doubling_back
 
   // It has each of the plan's patterns and trips, and no others.
-  claim result.patterns.size == planned.patterns.size
-  claim every i, it in planned.patterns { shows_pattern(result.patterns[i], it) }
-  claim result.trips.size == planned.trips.size
-  claim every i, it in planned.trips { shows_trip(result.trips[i], it) }
+  claim result.patterns.size == planned.rewrites.patterns.size
+  claim every i, it in planned.rewrites.patterns { shows_pattern(result.patterns[i], it) }
+  claim result.trips.size == planned.rewrites.trips.size
+  claim every i, it in planned.rewrites.trips { shows_trip(result.trips[i], it) }
 
-  claim shows_just_the_moved(result.moved_connections, planned.connections)
-  claim shows_just_the_too_tight(result.too_tight, planned.connections)
+  claim shows_just_the_moved(result.moved_connections, planned.rewrites.connections)
+  claim shows_just_the_too_tight(result.too_tight, planned.rewrites.connections)
 
   refusals = planned.refusals()
   Report {
@@ -136,10 +136,10 @@ pub fn Report.new(planned: Plan) -> Report {
     into: planned.change.into,
     is_allowed: refusals.is_empty(),
     refusals,
-    patterns: planned.patterns.map(report_pattern),
-    trips: planned.trips.map(report_trip),
-    moved_connections: list_moved(planned.connections),
-    too_tight: list_too_tight(planned.connections),
+    patterns: planned.rewrites.patterns.map(report_pattern),
+    trips: planned.rewrites.trips.map(report_trip),
+    moved_connections: list_moved(planned.rewrites.connections),
+    too_tight: list_too_tight(planned.rewrites.connections),
     doubling_back: planned.doubling_back,
   }
 }

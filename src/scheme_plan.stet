@@ -4,20 +4,17 @@ part scheme_terms
 
 import ./geometry
 import ./promise
-import ./plan { ConnectionChange, Network, PatternChange, Plan, Refusal, Trip, TripChange }
+import ./plan {
+  ConnectionChange, Network, PatternChange, Plan, Refusal, Rewrites, Trip, TripChange,
+}
 import ./rewrite { Change }
 import ./timetable { Pattern, Schedule }
 
 // A change, with its own refusals. It's taken if there are none, and otherwise skipped.
 pub data Step { change: Change, refusals: List<Refusal>, doubling_back: List<Int> }
 
-// The last three compare the network before the scheme with the network at its end.
-pub type SchemePlan {
-  pub readonly steps: List<Step>,
-  pub readonly patterns: List<PatternChange>,
-  pub readonly trips: List<TripChange>,
-  pub readonly connections: List<ConnectionChange>,
-}
+// `rewrites` compares the network before the scheme with the network at its end.
+pub type SchemePlan { pub readonly steps: List<Step>, pub readonly rewrites: Rewrites }
 
 // Each change goes through the whole network, so the caller can `pause` after it.
 pub fn SchemePlan.new<E>(network: Network, changes: [Change], pause: fn() fails E) -> SchemePlan {
@@ -31,7 +28,7 @@ pub fn SchemePlan.new<E>(network: Network, changes: [Change], pause: fn() fails 
 
   // A trip has the stops that the taken changes give it, one after another.
   claim if succeeds {
-    every trip in result.trips {
+    every trip in result.rewrites.trips {
       network.trips.has(trip.before)
         and trip.schedule is some(schedule)
         and schedule.stop_ids() == rewritten_by(result.steps, trip.before.schedule.stop_ids())
@@ -42,22 +39,23 @@ pub fn SchemePlan.new<E>(network: Network, changes: [Change], pause: fn() fails 
   claim if succeeds {
     every was in network.trips {
       rewritten_by(result.steps, was.schedule.stop_ids()) == was.schedule.stop_ids()
-        or any trip in result.trips { trip.before == was }
+        or any trip in result.rewrites.trips { trip.before == was }
     }
   }
 
   // Nobody at a stop that stays loses their bus.
   claim if succeeds {
-    every trip in result.trips {
+    every trip in result.rewrites.trips {
       trip.schedule is some(now) and keeps_other_calls(trip.before.schedule, now, changes)
     }
   }
 
   // No promise is dropped, given to other trips or eased.
   claim if succeeds {
-    result.connections.size == network.connections.size and every i, it in result.connections {
-      it.before == network.connections[i] and plan.is_same_promise(it.before, it.after)
-    }
+    result.rewrites.connections.size == network.connections.size
+      and every i, it in result.rewrites.connections {
+        it.before == network.connections[i] and plan.is_same_promise(it.before, it.after)
+      }
   }
 
   var now = copy network, united = Map<Int, Int>(), steps = List<Step>()
@@ -86,8 +84,7 @@ pub fn SchemePlan.new<E>(network: Network, changes: [Change], pause: fn() fails 
     pause()
   }
 
-  SchemePlan {
-    steps,
+  rewrites = Rewrites {
     patterns: changed_patterns(network, now, united),
     trips: changed_trips(network, now),
     connections: List.filled_by(network.connections.size, i => ConnectionChange {
@@ -95,12 +92,14 @@ pub fn SchemePlan.new<E>(network: Network, changes: [Change], pause: fn() fails 
       after: now.connections[i],
     }),
   }
+
+  SchemePlan { steps, rewrites }
 }
 
 // No change is refused, and at the end there's time to walk every connection.
 pub spec fn keeps_the_rules(planned: SchemePlan) -> Bool {
   (every step in planned.steps { step.refusals.is_empty() })
-    and every connection in planned.connections { promise.can_be_walked(connection.after) }
+    and every connection in planned.rewrites.connections { promise.can_be_walked(connection.after) }
 }
 
 // The scheme is allowed if there are none.
@@ -112,10 +111,10 @@ pub fn SchemePlan.refusals(self) -> List<Refusal> {
     result.has(refusal)
       == ((any step in @steps { step.refusals.has(refusal) })
         or (refusal == :too_tight
-          and any it in @connections { not promise.can_be_walked(it.after) }))
+          and any it in @rewrites.connections { not promise.can_be_walked(it.after) }))
   }
 
-  is_too_tight = @connections.any(connection => connection.after.is_too_tight())
+  is_too_tight = @rewrites.connections.any(connection => connection.after.is_too_tight())
   Refusal.all.filter(refusal => {
     @steps.any(step => step.refusals.has(refusal)) or (refusal == :too_tight and is_too_tight)
   })
@@ -159,9 +158,9 @@ fn take_step(edit network: Network, edit united: Map<Int, Int>, change: Change) 
   refusals = planned.refusals().filter(refusal => refusal != :too_tight)
   if refusals.is_empty() {
     drop_stop(edit network.stops, change)
-    rewrite_patterns(edit network.patterns, edit united, planned.patterns)
+    rewrite_patterns(edit network.patterns, edit united, planned.rewrites.patterns)
     rewrite_trips(edit network.trips, planned)
-    network.connections = planned.connections.map(it => it.after)
+    network.connections = planned.rewrites.connections.map(it => it.after)
   }
 
   Step { change, refusals, doubling_back: planned.doubling_back }
@@ -181,7 +180,7 @@ fn rewrite_patterns(
   edit united: Map<Int, Int>,
   changes: [PatternChange],
 ) {
-  change_at = Map.of_pairs(List.filled_by(changes.size, i => (changes[i].before.id, i)))
+  change_at = plan.positions_by_id(changes, it => it.before.id)
   for edit pattern in patterns {
     change = changes[change_at.get(pattern.id) else continue]
     pattern.stop_ids = change.stop_ids
@@ -193,16 +192,16 @@ fn rewrite_patterns(
 
 fn rewrite_trips(edit trips: List<Trip>, planned: Plan) {
   proved require plan.trip_ids_rise(trips)
-  proved require planned.trips.map(it => it.before)
+  proved require planned.rewrites.trips.map(it => it.before)
     == trips.filter(trip => trip.schedule.stop_ids().has(planned.change.stop_id))
-  proved require every it in planned.trips {
+  proved require every it in planned.rewrites.trips {
     it.schedule == rewrite.new_schedule(it.before.schedule, planned.change)
   }
 
   claim are_rewritten(old trips, trips, planned.change)
 
-  changes = planned.trips
-  change_at = Map.of_pairs(List.filled_by(changes.size, i => (changes[i].before.id, i)))
+  changes = planned.rewrites.trips
+  change_at = plan.positions_by_id(changes, it => it.before.id)
   for edit trip in trips {
     change = changes[change_at.get(trip.id) else continue]
     trip.pattern_id = change.pattern_id

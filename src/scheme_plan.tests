@@ -30,7 +30,7 @@ test "schemes on a small network agree with the model" (seed: u64, is_crowded: B
 
     // A report leaves out a connection that only gets other positions.
     planned = plan_of(drawn.network_of(now), changes)
-    expect planned.connections.map(it => (it.after.from.position, it.after.to.position))
+    expect planned.rewrites.connections.map(it => (it.after.from.position, it.after.to.position))
       == now.after_scheme(changes).links.map(it => (it.from.position, it.to.position))
   }
 }
@@ -47,8 +47,7 @@ test "a scheme of one change is refused as that change is, and otherwise does ju
     own = single.refusals().filter(it => it != :too_tight)
     expect planned.refusals() == if own.is_empty() { single.refusals() } else { copy own }
     if not own.is_empty() { continue }
-    expect planned.patterns == single.patterns and planned.trips == single.trips
-    expect planned.connections == single.connections
+    expect planned.rewrites == single.rewrites
   }
 }
 

@@ -53,23 +53,23 @@ pub fn SchemeReport.new(planned: SchemePlan, signs: Map<Int, Sign>) -> SchemeRep
   // It has each of the plan's changes, patterns and trips, and no others.
   claim result.changes.size == planned.steps.size
   claim every i, it in planned.steps { shows_step(result.changes[i], it) }
-  claim result.patterns.size == planned.patterns.size
-  claim every i, it in planned.patterns { report.shows_pattern(result.patterns[i], it) }
-  claim result.trips.size == planned.trips.size
-  claim every i, it in planned.trips { report.shows_trip(result.trips[i], it) }
+  claim result.patterns.size == planned.rewrites.patterns.size
+  claim every i, it in planned.rewrites.patterns { report.shows_pattern(result.patterns[i], it) }
+  claim result.trips.size == planned.rewrites.trips.size
+  claim every i, it in planned.rewrites.trips { report.shows_trip(result.trips[i], it) }
 
-  claim report.shows_just_the_moved(result.moved_connections, planned.connections)
-  claim report.shows_just_the_too_tight(result.too_tight, planned.connections)
+  claim report.shows_just_the_moved(result.moved_connections, planned.rewrites.connections)
+  claim report.shows_just_the_too_tight(result.too_tight, planned.rewrites.connections)
 
   refusals = planned.refusals()
   SchemeReport {
     is_allowed: refusals.is_empty(),
     refusals,
     changes: planned.steps.map(step => report_step(step, signs)),
-    patterns: planned.patterns.map(report.report_pattern),
-    trips: planned.trips.map(report.report_trip),
-    moved_connections: report.list_moved(planned.connections),
-    too_tight: report.list_too_tight(planned.connections),
+    patterns: planned.rewrites.patterns.map(report.report_pattern),
+    trips: planned.rewrites.trips.map(report.report_trip),
+    moved_connections: report.list_moved(planned.rewrites.connections),
+    too_tight: report.list_too_tight(planned.rewrites.connections),
   }
 }
 

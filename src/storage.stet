@@ -6,7 +6,7 @@ import ./access { Planner }
 import ./connection_rows
 import ./geometry { Bearing, Point }
 import ./pattern_rows
-import ./plan { ConnectionChange, Network, PatternChange, Plan, TripChange }
+import ./plan { Network, PatternChange, Plan, Rewrites }
 import ./rewrite { Change }
 import ./scheme_plan { SchemePlan }
 import ./timetable { Pattern, Schedule }
@@ -56,7 +56,7 @@ pub fn load_network(planner: Planner, edit tx: Tx, changes: [Change]) -> Network
 pub fn save(planner: Planner, edit tx: Tx, planned: Plan) {
   proved require plan.keeps_the_rules(planned)
 
-  save_rewrites(planner, edit tx, planned.patterns, planned.trips, planned.connections)
+  save_rewrites(planner, edit tx, planned.rewrites)
   delete_stop(planner, edit tx, planned.change)
 }
 
@@ -64,18 +64,12 @@ pub fn save(planner: Planner, edit tx: Tx, planned: Plan) {
 pub fn save_scheme(planner: Planner, edit tx: Tx, planned: SchemePlan) {
   proved require scheme_plan.keeps_the_rules(planned)
 
-  save_rewrites(planner, edit tx, planned.patterns, planned.trips, planned.connections)
+  save_rewrites(planner, edit tx, planned.rewrites)
   for step in planned.steps { delete_stop(planner, edit tx, step.change) }
 }
 
-fn save_rewrites(
-  planner: Planner,
-  edit tx: Tx,
-  pattern_changes: [PatternChange],
-  trip_changes: [TripChange],
-  connection_changes: [ConnectionChange],
-) {
-  for trip in trip_changes {
+fn save_rewrites(planner: Planner, edit tx: Tx, rewrites: Rewrites) {
+  for trip in rewrites.trips {
     schedule = trip.schedule else panic("a plan that shortens a trip too much is refused")
     tx.must_change("""
       update {access.trips(planner)}
@@ -85,7 +79,7 @@ fn save_rewrites(
       """)
   }
 
-  for pattern in pattern_changes {
+  for pattern in rewrites.patterns {
     id = pattern.before.id
     if pattern.united_into is none {
       save_calls(planner, edit tx, pattern)
@@ -94,7 +88,7 @@ fn save_rewrites(
     }
   }
 
-  for connection in connection_changes {
+  for connection in rewrites.connections {
     (before, after) = (connection.before, connection.after)
     if after.from.position == before.from.position and after.to.position == before.to.position {
       continue
