@@ -3,7 +3,7 @@ import json { Json }
 import server/row_ids { Id }
 import ./access { Trips }
 import ./connection_view { View }
-import ./plan { ConnectionChange, PatternChange, Plan, Refusal, TripChange }
+import ./plan { ConnectionChange, PatternChange, Plan, Refusal, Rewrites, TripChange }
 import ./promise { End }
 import ./timetable { Call, Direction }
 
@@ -17,6 +17,15 @@ pub data Report is Json {
   moved_connections: List<MovedConnection>,
   too_tight: List<View>,
   doubling_back: List<Int>,
+}
+
+// The part that a change's report and a scheme's share. Each has these fields as its own, since
+// with a `format.Flat` an operator's read of a large report takes 10 to 20% longer.
+pub data Effects {
+  patterns: List<PatternReport>,
+  trips: List<TripReport>,
+  moved_connections: List<MovedConnection>,
+  too_tight: List<View>,
 }
 
 pub data PatternReport {
@@ -46,7 +55,7 @@ pub TripReport is row_ids.Searchable {
 
 pub data MovedConnection { before: View, after: View }
 
-pub spec fn shows_pattern(shown: PatternReport, change: PatternChange) -> Bool {
+spec fn shows_pattern(shown: PatternReport, change: PatternChange) -> Bool {
   shown.id == change.before.id
     and shown.route_id == change.before.route_id
     and shown.direction == change.before.direction
@@ -63,7 +72,7 @@ spec fn is_whole_difference(was: [Call], now: [Call], removed: [Call], added: [C
   }
 }
 
-pub spec fn shows_trip(shown: TripReport, change: TripChange) -> Bool {
+spec fn shows_trip(shown: TripReport, change: TripChange) -> Bool {
   was = change.before
   shown.id.value == was.id
     and shown.code == was.code
@@ -91,7 +100,7 @@ spec fn shows_move(shown: MovedConnection, change: ConnectionChange) -> Bool {
 }
 
 // It has every connection that moves, and no others.
-pub spec fn shows_just_the_moved(listed: [MovedConnection], changes: [ConnectionChange]) -> Bool {
+spec fn shows_just_the_moved(listed: [MovedConnection], changes: [ConnectionChange]) -> Bool {
   (every it in changes {
     if is_noticed(it) {
       any shown in listed { shows_move(shown, it) }
@@ -103,7 +112,7 @@ pub spec fn shows_just_the_moved(listed: [MovedConnection], changes: [Connection
 }
 
 // It has every connection that can't be walked, and no others.
-pub spec fn shows_just_the_too_tight(listed: [View], changes: [ConnectionChange]) -> Bool {
+spec fn shows_just_the_too_tight(listed: [View], changes: [ConnectionChange]) -> Bool {
   (every it in changes {
     promise.can_be_walked(it.after)
       or any shown in listed { connection_view.shows(shown, it.after) }
@@ -115,36 +124,59 @@ pub spec fn shows_just_the_too_tight(listed: [View], changes: [ConnectionChange]
     }
 }
 
+// It has just the rewritten patterns and trips, and the connections that move or are too tight.
+pub spec fn shows_rewrites(shown: Effects, rewrites: Rewrites) -> Bool {
+  shown.patterns.size == rewrites.patterns.size
+    and (every i, it in rewrites.patterns { shows_pattern(shown.patterns[i], it) })
+    and shown.trips.size == rewrites.trips.size
+    and (every i, it in rewrites.trips { shows_trip(shown.trips[i], it) })
+    and shows_just_the_moved(shown.moved_connections, rewrites.connections)
+    and shows_just_the_too_tight(shown.too_tight, rewrites.connections)
+}
+
+spec fn Report.effects(self) -> Effects {
+  Effects {
+    patterns: @patterns,
+    trips: @trips,
+    moved_connections: @moved_connections,
+    too_tight: @too_tight,
+  }
+}
+
 pub fn Report.new(planned: Plan) -> Report {
   claim result.stop_id == planned.change.stop_id and result.into == planned.change.into
   claim result.is_allowed == plan.keeps_the_rules(planned)
   claim result.refusals == planned.refusals()
   claim result.doubling_back == planned.doubling_back
+  claim shows_rewrites(result.effects(), planned.rewrites)
 
-  // It has each of the plan's patterns and trips, and no others.
-  claim result.patterns.size == planned.rewrites.patterns.size
-  claim every i, it in planned.rewrites.patterns { shows_pattern(result.patterns[i], it) }
-  claim result.trips.size == planned.rewrites.trips.size
-  claim every i, it in planned.rewrites.trips { shows_trip(result.trips[i], it) }
-
-  claim shows_just_the_moved(result.moved_connections, planned.rewrites.connections)
-  claim shows_just_the_too_tight(result.too_tight, planned.rewrites.connections)
-
+  Effects { patterns, trips, moved_connections, too_tight } = take Effects(planned.rewrites)
   refusals = planned.refusals()
   Report {
     stop_id: planned.change.stop_id,
     into: planned.change.into,
     is_allowed: refusals.is_empty(),
     refusals,
-    patterns: planned.rewrites.patterns.map(report_pattern),
-    trips: planned.rewrites.trips.map(report_trip),
-    moved_connections: list_moved(planned.rewrites.connections),
-    too_tight: list_too_tight(planned.rewrites.connections),
+    patterns,
+    trips,
+    moved_connections,
+    too_tight,
     doubling_back: planned.doubling_back,
   }
 }
 
-pub fn report_pattern(change: PatternChange) -> PatternReport {
+pub fn Effects.new(rewrites: Rewrites) -> Effects {
+  claim shows_rewrites(result, rewrites)
+
+  Effects {
+    patterns: rewrites.patterns.map(report_pattern),
+    trips: rewrites.trips.map(report_trip),
+    moved_connections: list_moved(rewrites.connections),
+    too_tight: list_too_tight(rewrites.connections),
+  }
+}
+
+fn report_pattern(change: PatternChange) -> PatternReport {
   PatternReport {
     id: change.before.id,
     route_id: change.before.route_id,
@@ -155,7 +187,7 @@ pub fn report_pattern(change: PatternChange) -> PatternReport {
   }
 }
 
-pub fn report_trip(change: TripChange) -> TripReport {
+fn report_trip(change: TripChange) -> TripReport {
   claim shows_trip(result, change)
 
   trip = change.before
@@ -185,7 +217,7 @@ fn drop_common_ends(edit a: List<Call>, edit b: List<Call>) {
   b.remove_range(0, same)
 }
 
-pub fn list_moved(changes: [ConnectionChange]) -> List<MovedConnection> {
+fn list_moved(changes: [ConnectionChange]) -> List<MovedConnection> {
   claim shows_just_the_moved(result, changes)
 
   changes.filter(has_moved).map(it => MovedConnection {
@@ -194,7 +226,7 @@ pub fn list_moved(changes: [ConnectionChange]) -> List<MovedConnection> {
   })
 }
 
-pub fn list_too_tight(changes: [ConnectionChange]) -> List<View> {
+fn list_too_tight(changes: [ConnectionChange]) -> List<View> {
   claim shows_just_the_too_tight(result, changes)
 
   changes.filter(it => it.after.is_too_tight()).map(it => connection_view.view(it.after))

@@ -3,7 +3,7 @@ import json { Json }
 import server/row_ids
 import ./connection_view { View }
 import ./plan { Refusal }
-import ./report { MovedConnection, PatternReport, TripReport }
+import ./report { Effects, MovedConnection, PatternReport, TripReport }
 import ./scheme { Kind }
 import ./scheme_plan { SchemePlan, Step }
 
@@ -45,31 +45,36 @@ spec fn shows_step(shown: ChangeReport, step: Step) -> Bool {
     and shown.doubling_back == step.doubling_back
 }
 
+spec fn SchemeReport.effects(self) -> Effects {
+  Effects {
+    patterns: @patterns,
+    trips: @trips,
+    moved_connections: @moved_connections,
+    too_tight: @too_tight,
+  }
+}
+
 // `signs` has each stop that goes and still exists, by its id.
 pub fn SchemeReport.new(planned: SchemePlan, signs: Map<Int, Sign>) -> SchemeReport {
   claim result.is_allowed == scheme_plan.keeps_the_rules(planned)
   claim result.refusals == planned.refusals()
 
-  // It has each of the plan's changes, patterns and trips, and no others.
+  // It has each of the plan's changes, and no others.
   claim result.changes.size == planned.steps.size
   claim every i, it in planned.steps { shows_step(result.changes[i], it) }
-  claim result.patterns.size == planned.rewrites.patterns.size
-  claim every i, it in planned.rewrites.patterns { report.shows_pattern(result.patterns[i], it) }
-  claim result.trips.size == planned.rewrites.trips.size
-  claim every i, it in planned.rewrites.trips { report.shows_trip(result.trips[i], it) }
 
-  claim report.shows_just_the_moved(result.moved_connections, planned.rewrites.connections)
-  claim report.shows_just_the_too_tight(result.too_tight, planned.rewrites.connections)
+  claim report.shows_rewrites(result.effects(), planned.rewrites)
 
+  Effects { patterns, trips, moved_connections, too_tight } = take Effects(planned.rewrites)
   refusals = planned.refusals()
   SchemeReport {
     is_allowed: refusals.is_empty(),
     refusals,
     changes: planned.steps.map(step => report_step(step, signs)),
-    patterns: planned.rewrites.patterns.map(report.report_pattern),
-    trips: planned.rewrites.trips.map(report.report_trip),
-    moved_connections: report.list_moved(planned.rewrites.connections),
-    too_tight: report.list_too_tight(planned.rewrites.connections),
+    patterns,
+    trips,
+    moved_connections,
+    too_tight,
   }
 }
 
