@@ -5,6 +5,7 @@ import server/db { Tx }
 import server/http
 import server/verbs { Verbs }
 import ./access { Planner }
+import ./extent { Extent }
 import ./fields
 import ./plan { Plan }
 import ./queries { Taken, names_in }
@@ -79,7 +80,8 @@ fn merging(stop_id: Int, into: Int) -> Change {
 }
 
 fn make_plan(planner: Planner, edit tx: Tx, change: Change) -> Plan {
-  network = load_network(planner, edit tx, [change])
+  needed = Extent(planner, edit tx, [change])
+  network = load_network(planner, edit tx, needed)
   if not network.stops.has(change.stop_id) { fail error.not_found() }
   if change.into is some(into) and not network.stops.has(into) {
     fail error.with_field(error.bad_request("isn't a stop"), "into")

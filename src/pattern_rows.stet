@@ -3,7 +3,7 @@ import sql
 import ./access { Calls, Patterns, Planner, Reader }
 import ./timetable { Pattern }
 
-fn with_stops(patterns: sql.Rows<Patterns>, calls: sql.Rows<Calls>) -> sql.Rows<Pattern> {
+pub fn with_stops(patterns: sql.Rows<Patterns>, calls: sql.Rows<Calls>) -> sql.Rows<Pattern> {
   """
     select pattern.id, pattern.route_id, pattern.direction,
       array(select c.stop_id from {calls} c where c.pattern_id = pattern.id order by c.position) as stop_ids

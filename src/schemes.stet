@@ -8,6 +8,7 @@ import server/row
 import server/row_ids { Id }
 import server/verbs { Verbs }
 import ./access { Planner, Reader, SchemeRow, Schemes }
+import ./extent { Extent }
 import ./fields { Name, Paging }
 import ./own_report
 import ./queries { Taken, names_in }
@@ -178,8 +179,9 @@ fn keep_report(planner: Planner, edit tx: Tx, id: Int, report: SchemeReport) {
 
 fn make_plan(planner: Planner, edit tx: Tx, draft: Scheme) -> SchemePlan {
   changes = draft.changes.value.map(entry => entry.change())
-  scheme_size.refuse_if_too_large(planner, edit tx, changes)
-  network = storage.load_network(planner, edit tx, changes)
+  needed = Extent(planner, edit tx, changes)
+  scheme_size.refuse_if_too_large(planner, edit tx, needed)
+  network = storage.load_network(planner, edit tx, needed)
 
   // A large scheme takes seconds, and the wait for this statement lets other requests run.
   SchemePlan(network, changes, pause: () => { _ = tx.one<Int>("select 1") })

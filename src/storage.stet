@@ -4,6 +4,7 @@ import server/db { Tx }
 import server/row
 import ./access { Planner }
 import ./connection_rows
+import ./extent { Extent }
 import ./geometry { Bearing, Point }
 import ./pattern_rows
 import ./plan { Network, PatternChange, Plan, Rewrites }
@@ -16,25 +17,18 @@ data StopRow is Row { id: Int, point: Point, bearing: Bearing, merged_bearings: 
 
 fn StopRow.bearings(self) -> List<Bearing> { @merged_bearings + [@bearing] }
 
-// What the changes need is read before any is made. That's enough, so long as no stop both goes and
-// is merged into, since then no change brings a pattern to the stop of a later one.
-pub fn load_network(planner: Planner, edit tx: Tx, changes: [Change]) -> Network {
-  going = changes.map(change => change.stop_id)
-  calling = tx.all<Int>(
-    "select distinct pattern_id from {access.calls(planner)} where stop_id = any({going})"
+pub fn load_network(planner: Planner, edit tx: Tx, extent: Extent) -> Network {
+  calls = access.calls(planner).read_only()
+  patterns = tx.all<Pattern>(
+    "select * from {pattern_rows.with_stops(extent.patterns(planner), calls)} p order by p.id"
   )
-  siblings = tx.all<Pattern>("""
-    select * from {pattern_rows.all(planner)} p
-    where p.route_id in (select own.route_id from {access.patterns(planner)} own where own.id = any({calling}))
-    order by p.id
-    """)
 
-  var stop_ids = Set.of(siblings.flat_map(pattern => copy pattern.stop_ids))
-  stop_ids.extend(changes.flat_map(change => change.stop_ids()))
+  var stop_ids = Set.of(patterns.flat_map(pattern => copy pattern.stop_ids))
+  stop_ids.extend(extent.changes.flat_map(change => change.stop_ids()))
   stop_rows =
     tx.all<StopRow>("select * from {access.stops(planner)} where id = any({stop_ids.keys()})")
-  calling_trips = tx.all<TripRow>(
-    "select * from {trip_rows.all(planner)} t where t.pattern_id = any({calling}) order by t.id"
+  trips = tx.all<TripRow>(
+    "select * from {trip_rows.with_stops(extent.trips(planner), calls)} t order by t.id"
   )
 
   Network {
@@ -42,14 +36,14 @@ pub fn load_network(planner: Planner, edit tx: Tx, changes: [Change]) -> Network
       stop_rows,
       row => (row.id, plan.Stop { point: row.point, bearings: row.bearings() }),
     ),
-    patterns: siblings,
-    trips: calling_trips.map(row => plan.Trip {
+    patterns,
+    trips: trips.map(row => plan.Trip {
       id: row.id.value,
       pattern_id: row.pattern_id,
       code: row.code,
       schedule: Schedule.of(row.calls()) else panic("the database only keeps valid trips"),
     }),
-    connections: connection_rows.of_trips(planner, edit tx, calling_trips.map(row => row.id.value)),
+    connections: connection_rows.of_trips(planner, edit tx, trips.map(row => row.id.value)),
   }
 }
 

@@ -16,7 +16,7 @@ pub data TripRow is Row {
   departures: List<Seconds>,
 }
 
-fn with_stops(trips: sql.Rows<Trips>, calls: sql.Rows<Calls>) -> sql.Rows<TripRow> {
+pub fn with_stops(trips: sql.Rows<Trips>, calls: sql.Rows<Calls>) -> sql.Rows<TripRow> {
   """
     select trip.id, trip.pattern_id, trip.code, trip.arrivals, trip.departures,
       array(select c.stop_id from {calls} c where c.pattern_id = trip.pattern_id order by c.position) as stop_ids
