@@ -75,17 +75,14 @@ judged at its end.
 - A retry of a scheme's apply, under the same idempotency key, gets its report even if the trips in
   it have since been deleted.
 - Any planner may read, apply or drop any draft. Two schemes may have the same name.
+- A report that an older build kept, before operators could read schemes, doesn't say whose a trip was
+  unless the scheme changed it. If such a trip was deleted before a newer build first started, no
+  operator sees its end of a connection.
 
 ### Accounts
 - Any planner can add an account and replace any account's token, which ends the last one. The
   admin's is only replaced by changing `ADMIN_TOKEN`, and a request to replace it gets 409. No account
   can be closed.
-- An operator's part of a scheme follows the routes that it has now, so it passes on when a route is
-  handed over, and ends when the route is deleted. Nothing else changes it, not even deleting the
-  patterns, trips and connections that it names.
-- A report that an older build kept, before operators could read schemes, doesn't say whose a trip was
-  unless the scheme changed it. If such a trip was deleted before a newer build first started, no
-  operator sees its end of a connection.
 
 ### Requests
 - A query's names are judged after the 404 or 405 for a path or a method that doesn't exist, and

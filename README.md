@@ -1,46 +1,131 @@
 # Bus stop consolidation
 
-An HTTP service on Postgres, where transit planners merge and remove bus stops. It repairs the route
-patterns, trip times and promised connections that depended on a stop, and refuses a change that
-would break them. A *scheme* makes several changes as one, and keeps the record. Bus operators can
-read their own lines, and what schemes did to them. NOTES.md has the rules in full.
+This is an HTTP service for a transit authority that's thinning out bus stops which stand too close
+together. Planners keep the timetable in it, and then merge or remove stops. The service repairs all
+that depended on a stop, shows the result in a preview, and refuses a change that would break the
+timetable. Bus operators can read their own lines, and change nothing. The data is kept in Postgres.
 
-## Running it
-It needs Postgres 14 or later. `stet release` builds out/main.
+A *route* is a bus line, and each of its *patterns* is an ordered list of *calls* at stops. A *trip*
+gives a time to each call of a pattern. A *connection* is a promise that passengers can walk from one
+trip to another in time. A *scheme* makes several merges and removals as one, and keeps the record.
 
-    export ADMIN_TOKEN=$(openssl rand -hex 16)    # the first planner's token
-    kit/bin/with-database out/main &
+NOTES.md has the rules that must always hold, and the finer points that this page leaves out.
+AGENTS.md is for whoever changes the code.
 
-That serves http://127.0.0.1:8080, on a development database. In production, set `DATABASE_URL` and
-run out/main itself. `HOST` and `PORT` say where it listens, and `HOSTS` lists its names.
-Several copies can share a database, but stop the old ones before you start a new build.
+## Trying it
+You need Stet, Postgres 14 or later, and curl 7.82 or later. Paste the commands into one shell, in
+this folder. The replies are shown with line breaks added, and with `…` where a part is left out.
 
-On a new database, this builds two lines that connect, and merges a stop into its neighbor:
+First build the server, start it on a new database, and wait until it answers.
 
-    api() { curl -s "127.0.0.1:8080$1" -H "Authorization: Bearer $ADMIN_TOKEN" ${2:+--json} ${2:+"$2"}; echo; }
-    api /accounts '{"name": "Liikenne Oy", "role": "operator"}'
-    for east in 385000 385500 385540 386000; do
-      api /stops '{"code": "H'$east'", "name": "Hämeentie", "easting": '$east', "northing": 6672000, "bearing": 90}'
-    done
-    api /routes '{"code": "55", "name": "Koskela", "operator_id": 2}'
-    api /routes '{"code": "71", "name": "Malmi", "operator_id": 2}'
-    api /patterns '{"route_id": 1, "direction": "outbound", "stop_ids": [1, 2, 3]}'
-    api /patterns '{"route_id": 2, "direction": "outbound", "stop_ids": [2, 4]}'
-    api /trips '{"pattern_id": 1, "code": "55-0800", "calls": [
-      {"stop_id": 1, "arrival": "08:00", "departure": "08:00"},
-      {"stop_id": 2, "arrival": "08:02", "departure": "08:02"},
-      {"stop_id": 3, "arrival": "08:03", "departure": "08:03"}]}'
-    api /trips '{"pattern_id": 2, "code": "71-0803", "calls": [
-      {"stop_id": 2, "arrival": "08:03", "departure": "08:03"},
-      {"stop_id": 4, "arrival": "08:05", "departure": "08:05"}]}'
-    api /connections '{"from": {"trip_id": 1, "stop_id": 2}, "to": {"trip_id": 2, "stop_id": 2}, "extra_walk_seconds": 30}'
-    api '/stops/2/merge-preview?into=3'    # too tight: the 55 would arrive as the 71 leaves
-    api /stops/3/merge '{"into": 2}'       # the other way round is allowed
+```sh
+stet build
+export ADMIN_TOKEN=$(openssl rand -hex 16)
+DATA=$(mktemp -d) kit/bin/with-database tmp/main 2> server.log &
+curl -s --retry 60 --retry-delay 1 --retry-connrefused -o /dev/null 127.0.0.1:8080/healthz
+
+api() {
+  curl -s "127.0.0.1:8080$1" -H "Authorization: Bearer $ADMIN_TOKEN" ${2:+--json} ${2:+"$2"}
+  echo
+}
+```
+
+Add an operator, six stops along a street, and two lines. The 55 reaches stop 2 a minute before the 71
+leaves it, and that connection is promised. Each reply has the `id` of what was added.
+
+```sh
+api /accounts '{"name": "Liikenne Oy", "role": "operator"}'
+for east in 385000 385500 385540 386000 386050 386100; do
+  api /stops '{"code": "H'$east'", "name": "Hämeentie", "easting": '$east', "northing": 6672000, "bearing": 90}'
+done
+api /routes '{"code": "55", "name": "Koskela", "operator_id": 2}'
+api /routes '{"code": "71", "name": "Malmi", "operator_id": 2}'
+api /patterns '{"route_id": 1, "direction": "outbound", "stop_ids": [1, 2, 3]}'
+api /patterns '{"route_id": 2, "direction": "outbound", "stop_ids": [2, 4, 5]}'
+api /trips '{"pattern_id": 1, "code": "55-0800", "calls": [
+  {"stop_id": 1, "arrival": "08:00", "departure": "08:00"},
+  {"stop_id": 2, "arrival": "08:02", "departure": "08:02"},
+  {"stop_id": 3, "arrival": "08:03", "departure": "08:03"}]}'
+api /trips '{"pattern_id": 2, "code": "71-0803", "calls": [
+  {"stop_id": 2, "arrival": "08:03", "departure": "08:03"},
+  {"stop_id": 4, "arrival": "08:05", "departure": "08:05"},
+  {"stop_id": 5, "arrival": "08:06", "departure": "08:06"}]}'
+api /connections '{"from": {"trip_id": 1, "stop_id": 2}, "to": {"trip_id": 2, "stop_id": 2}, "extra_walk_seconds": 30}'
+```
+```text
+{"id":2}
+{"id":1,"code":"H385000","name":"Hämeentie","easting":385000,"northing":6672000,"bearing":90}
+…
+{"id":1,"from":{…},"to":{…},"extra_walk_seconds":30,"walk_seconds":30,"gap_seconds":60}
+```
+
+Stops 2 and 3 are only 40 m apart. A preview shows that 2 can't be merged into 3, since the 55 would
+then arrive just as the 71 leaves.
+
+```sh
+api '/stops/2/merge-preview?into=3'
+```
+```text
+{"stop_id":2,"into":3,"is_allowed":false,"refusals":["too_tight"],
+ "patterns":[…],"trips":[…],"moved_connections":[…],
+ "too_tight":[{"id":1,"from":{…},"to":{…},"extra_walk_seconds":30,"walk_seconds":30,"gap_seconds":0}],
+ "doubling_back":[]}
+```
+
+The other way round is allowed. This makes the merge, and the reply says what it changed.
+
+```sh
+api /stops/3/merge '{"into": 2}'
+```
+```text
+{"stop_id":3,"into":2,"is_allowed":true,"refusals":[],
+ "patterns":[{"id":1,"route_id":1,"direction":"outbound","before":[1,2,3],"after":[1,2]}],
+ "trips":[{"id":1,"code":"55-0800","pattern_id":1,"new_pattern_id":1,
+   "before":[{"stop_id":3,"arrival":"08:03:00","departure":"08:03:00"}],"after":[]}],
+ "moved_connections":[],"too_tight":[],"doubling_back":[]}
+```
+
+Now draft a scheme that removes stop 4 and merges 5 into 6, and read its report. Nothing changes yet.
+
+```sh
+api /schemes '{"name": "East end", "changes": [
+  {"kind": "removal", "stop_id": 4}, {"kind": "merge", "stop_id": 5, "into": 6}]}'
+api /schemes/1/report
+```
+```text
+{"id":1,"name":"East end","changes":[…],"status":"draft"}
+{"is_allowed":true,"refusals":[],"changes":[…],
+ "patterns":[{"id":2,"route_id":2,"direction":"outbound","before":[2,4,5],"after":[2,6]}],
+ "trips":[…],"moved_connections":[],"too_tight":[]}
+```
+
+Applying it makes both changes, and replies with the same report. The last line stops the server.
+
+```sh
+api /schemes/1/apply '{}'
+api /schemes/1
+api /patterns/2
+kill $!
+```
+```text
+{"is_allowed":true,"refusals":[],…}
+{"id":1,"name":"East end","changes":[…],"status":"made"}
+{"id":2,"route_id":2,"direction":"outbound","stop_ids":[2,6]}
+```
+
+## Running it in production
+`stet release` proves the claims, runs the tests and builds out/main. Run that with `DATABASE_URL` set
+to your database, and `ADMIN_TOKEN` set to a secret of at least 16 bytes, which is the first planner's
+token. It serves http://127.0.0.1:8080 unless `HOST` and `PORT` say otherwise, and `HOSTS` lists the
+names that it answers to.
+
+The server creates or updates its tables as it starts. Several copies can share a database, but stop
+the old ones before you start a new build.
 
 ## Requests
-Each needs a bearer token, except /healthz, which doesn't ask the database. Operators may list and
-read stops, routes, patterns, trips, connections and schemes, and read a scheme's report. The rest is
-for planners.
+Each request needs a bearer token, except /healthz, which doesn't ask the database. Operators may list
+and read stops, routes, patterns, trips, connections and schemes, and read a scheme's report. The rest
+is for planners.
 
 | Path | Methods | Body |
 |-|-|-|
@@ -73,6 +158,7 @@ Writes are made one at a time. On each copy of the server, 50 can wait behind th
 made. Any more get 503 at once, and change nothing. Reads don't wait for them, since writes hold at
 most two of a copy's connections to the database. It has 16, and `SQL_POOL` should give it at least 5.
 
+### Merges and removals
 A preview, a merge and a removal reply with the same report: `is_allowed`, the `refusals`, the
 `patterns` and `trips` that change, the `moved_connections`, those that are `too_tight`, and the
 ids of the patterns that would be `doubling_back`, lowest first. A refused change gets 409 with the
@@ -133,14 +219,21 @@ draft. The replies have the same forms as a planner's, with only its own part:
 - `moved_connections` has those whose end on one of its trips moved. If only the other end moved, the
   connection is left out.
 
+That part follows the routes that the operator has now, so it passes on when a route is handed over,
+and ends when the route is deleted. Nothing else changes it, not even deleting the patterns, trips and
+connections that it names.
+
 ## What's proved, and what isn't
+`stet prove` shows that what's listed as proved holds for every input. The rest is tried on examples
+and random inputs, by `stet test --scripts`.
+
 A change reads part of the network, works out a *plan*, reports it and saves it. The proofs begin
 with the network as it was read, and end at the report's fields and the call that saves. They can't
 see what SQL does. A scheme makes such a plan for each of its changes, and then one of its own, which
 compares its start with its end.
 
 ### Proved
-Of one merge or removal:
+These hold of one merge or removal:
 - **Times.** A trip's schedule has at least two calls, and its times never run backward. Rewriting
   one only fails if fewer than two calls would be left.
 - **Calls.** A plan rewrites just the patterns and trips that call at the stop. Each call there
@@ -165,7 +258,7 @@ Of one merge or removal:
   gaps and walking times are exact. A change that succeeds replies with the report of the plan that
   it saved.
 
-Of a scheme:
+These hold of a scheme:
 - **Changes.** Each is refused for just the reasons that a single change would be on the network that
   the earlier ones leave, apart from `too_tight`. If one of its stops is gone, it's refused for
   `stop_gone` alone. A refused change leaves that network as it was.
@@ -185,7 +278,7 @@ Carrying the patterns and the connections' ends from one change to the next is o
 isn't proved that a scheme as a whole turns no bus back, keeps a route's two directions apart or
 leaves time to walk every connection. Postgres checks the last of those on every commit.
 
-Of an operator's report:
+These hold of an operator's report:
 - **Its part.** It has just the patterns of the operator's routes, their trips, and the changes that
   took a stop from those patterns. It has just the connections whose end on one of the operator's
   trips moved. An end on another's trip is left out, along with the gap and the walk.
@@ -194,7 +287,7 @@ Of an operator's report:
 
 Finding which routes and trips are the operator's, and which schemes it may read, is only tested.
 
-Of the whole server:
+This holds of the whole server:
 - **Access.** Every request that can save requires a planner.
 
 ### Checked at run time
@@ -208,63 +301,45 @@ doubling back. It also refuses to update or delete a made scheme. In the transac
 a trigger records whose routes it changed, which is what lets their operators read it.
 
 ### Only tested
-- Which of a removed stop's two neighbors a connection moves to, and that a report shows no more of
-  a trip than differs. Whole reports are compared with the slow model in src/model.tests, for every
-  change to many random networks.
-- The order of `refusals`, and that the first is the reply's `code`.
-- That an allowed merge leaves no new loop at the stop that stays, unless it goes over 400 m away.
-- The SQL that reads the network and saves a plan, and so that a change does all that its preview
-  shows, and that a stop remembers merged bearings. src/stored.tests runs random networks through
-  the server, and compares each preview, each reply and what's stored with the model.
-- What a scheme's changes add up to for patterns, which pattern each trip ends on, and where each
-  connection ends up. The same goes for each change's `doubling_back`, `stop_code` and `stop_name`.
-  Whole reports of random schemes are compared with the model, both directly and through the server
-  and its SQL.
-- That a request's plan is for the stops that it names, and that a preview replies with that plan's
-  report.
-- A scheme's size, and that one within the limit can be made and read. Five schemes are made that are
-  exactly at it, through long or short trips, long or short patterns, and connections.
-- That a malformed scheme gets 400, and that a made one's report is read back as it was replied.
-- That a removal or a scheme's apply with a body other than `{}` is refused.
-- That a request with a query name that it doesn't take gets 400 and changes nothing. Each request is
-  sent the names that only others take, and random ones.
-- That moving a stop, retiming a trip or promising a connection is refused just when a connection
-  would be too tight.
-- That a change is saved whole or not at all. One merge, one removal and one scheme each get every
-  single fault that the simulator has, such as a crash or a lost reply, and are then retried.
-- That planners who act at once take turns, and so that a scheme is made at most once. There are nine
-  simulated races, each run in only a dozen or so orders, and slow changes among quick ones.
-- That no read waits for a write. Every kind of read is tried while a merge is held up, with as many as
-  600 writes sent behind it. Of those, 50 are saved and the rest get 503.
-- That saving a change takes time in step with the calls that it rewrites. The rows that Postgres's
-  checks read are counted on networks of four shapes.
-- That a busy machine makes requests slower, and doesn't make them fail. A scheme near the limit is
-  made and read while every core is busy, and the server is stopped for up to 12 seconds in the middle
-  of reads and writes.
-- That nobody sees a scheme half made. Six readers keep asking while one slow scheme is made.
-- Which schemes an operator can read, and so that it's shown no draft, which `changes` it sees outside
-  a report, and finding which routes and trips are its own. Random schemes are compared with the
-  model through the server, before and after a route changes hands. Three readers keep asking while a
-  slow scheme is made, and two operators ask after each fault in making one.
-- That schemes from before operators could read them count too. The test starts on rows that the
-  older build wrote, in src/old_schemes.sql.
-- That only an account's latest token works, even for a write that's already under way.
-- That a token signs in as its own account and role, and that an operator reads only its own lines.
-  Eight kinds of change to one operator's lines make no difference to any reply to another, and nor
-  does adding a merge on them to a scheme that the other reads. That leaves out timing, and gaps in
-  ids, which show how many rows others have.
+- **The details of a plan.** These are which neighbor of a removed stop a connection moves to, the
+  order of `refusals`, and that a report shows no more of a trip than differs. For a scheme, they also
+  include where each pattern, trip and connection ends up, and each change's `doubling_back`,
+  `stop_code` and `stop_name`. Whole reports on many random networks are compared with a slow model,
+  in src/model.tests. Another test looks for short loops that an allowed merge has made.
+- **Reading and saving.** No SQL is proved. So it's only tested that a request's plan is for the stops
+  that it names, that a change does all that its preview shows, that a stop remembers merged bearings,
+  and that a made scheme's report is read back as it was replied. Random networks are run through the
+  server, and each reply and all that's stored are compared with the model.
+- **The other refusals.** Tests cover malformed requests, unknown names in a query, a scheme's size,
+  and a moved stop, a retimed trip or a new connection that would leave too little time to walk.
+- **Failures.** A change is saved whole or not at all. One merge, one removal and one scheme each get
+  every single fault that the simulator has, such as a crash or a lost reply, and are then retried.
+- **Several callers at once.** Planners take turns, a scheme is made at most once, nobody sees one half
+  made, and no read waits for a write. There are nine simulated races, each run in only a dozen or so
+  orders, and reads are tried with as many as 600 writes sent behind a merge that's held up.
+- **Who sees what.** Only an account's latest token works, even for a write that's under way. An
+  operator reads only its own lines and its own part of made schemes, including those that an older
+  build made. Eight kinds of change to one operator's lines make no difference to any reply to another.
+  That leaves out timing, and gaps in ids, which show how many rows others have.
+- **Size and load.** Saving takes time in step with the calls that are rewritten, a scheme at the limit
+  on size can be made and read, and a busy machine makes requests slower without making them fail.
 
-test/busy_stop.py runs the built server on a busy interchange. With 10,000 trips and as many
-connections at one stop, a preview takes a second or two. A merge or a removal takes about 8
-seconds. test/long_patterns.py rewrites 100 patterns of 500 calls, which takes about 2. A request has
-256 MiB, which was enough for 5,000 trips of 500 calls at one stop, but not for 7,000.
+## Speed and memory
+These times are from the built server on four cores. `stet test --scripts` runs the scripts in test/.
+Those in slow/ take minutes, and each says how to run it.
 
-test/busy_street.py runs a scheme of 20 changes on 2,000 trips of 60 calls. It's previewed in about a
-second, and made in about 3. slow/largest_schemes.py runs 50 changes on 10,000 trips of 60 calls, and
-on 2,000 of 500. Each is previewed in about 4 seconds, and made in about 15. The schemes in
-slow/schemes_at_the_limit.py are previewed in up to 8 seconds, and made in 15 to 80, the slowest having
-50,000 patterns. A scheme's report and apply have 1 GiB. A server with only one core answers nothing
-else while it writes out a report, which for the largest takes just over a second.
+| Change | Preview | Making it | Script |
+|-|-|-|-|
+| A merge or a removal at a stop with 10,000 trips and as many connections | 1 to 2 s | 8 s | test/busy_stop.py, with `ROUTES=100` |
+| A merge or a removal on 100 patterns of 500 calls | | 2 s | test/long_patterns.py |
+| A scheme of 20 changes, on 2,000 trips of 60 calls | 1 s | 3 s | test/busy_street.py |
+| A scheme of 50 changes, on 10,000 trips of 60 calls or 2,000 of 500 | 4 s | 15 s | slow/largest_schemes.py |
+| Five schemes that are exactly at the limit, the slowest with 50,000 patterns | up to 8 s | 15 to 80 s | slow/schemes_at_the_limit.py |
 
-An operator whose part is all of a 228 MB report reads it in about as long as a planner does, 3 to 4
-seconds. The first start after the upgrade reads each kept report once, at about 100 MB a second.
+A request has 256 MiB, which was enough for 5,000 trips of 500 calls at one stop, but not for 7,000. A
+scheme's report and apply have 1 GiB. An operator whose part is all of a 228 MB report reads it in about
+as long as a planner does, 3 to 4 seconds. A server with only one core answers nothing else while it
+writes out a report, which for the largest takes just over a second.
+
+If a database is from a build in which operators couldn't yet read schemes, the first start on it reads
+each kept report once, at about 100 MB a second.

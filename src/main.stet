@@ -1,6 +1,6 @@
 // An HTTP service on Postgres, where transit planners merge and remove bus stops. Any number of
 // copies can share the database. NOTES.md lists the rules that must always hold, and README.md says
-// what keeps each. database.stet has the tables, and access.stet says who may reach which rows.
+// what's proved. database.stet has the tables, and access.stet says who may reach which rows.
 
 import cores
 import keys
